@@ -1,0 +1,78 @@
+import ./resources { max_demand }
+
+fn day(number: Int) -> time.Date { time.Date.from_day_number(20_000 + number) }
+
+// Forecasts from one CPU sample a day, starting on day 0.
+fn cpu_peak(amounts: [Int], until: Int) -> Int {
+  samples =
+    List.filled_by(amounts.size, i => Sample { date: day(i), demand: Demand { cpu: amounts[i] } })
+
+  peak(samples, day(until)).cpu
+}
+
+test "with no growth, the forecast is the highest sample" {
+  expect cpu_peak([], until: 90) == 0
+  expect cpu_peak([70], until: 90) == 70
+  expect cpu_peak([50, 50, 300, 50, 50, 50], until: 90) == 300
+}
+
+test "a decline isn't projected" { expect cpu_peak([90, 80, 70, 60], until: 90) == 90 }
+
+test "steady growth goes on in a straight line" {
+  expect cpu_peak([100, 110], until: 10) == 200
+  expect cpu_peak([100, 110, 120, 130, 140], until: 10) == 200
+}
+
+test "a fraction is rounded up" { expect cpu_peak([100, 100, 101, 101], until: 4) == 103 }
+
+test "last year's seasonal peak grows with the service" {
+  // The usual demand doubles in a year, and on day 60 it's three times the usual.
+  var amounts = List.filled_by(365, i => 365 + i)
+  amounts[60] *= 3
+  expect 3 * (365 + 425) - 10 <= cpu_peak(amounts, until: 425) <= 3 * (365 + 425)
+}
+
+test "the noise before a launch isn't scaled up" {
+  // The line is at 120.4 on day 5 and 279.6 on day 9, and day 5 decides. Day 1 only grows to 14.
+  expect cpu_peak([1, 5, 1, 1, 1, 200, 200, 200, 200, 200], until: 9) == 465
+}
+
+test "CPU and memory are forecast separately" {
+  samples = [
+    Sample { date: day(0), demand: Demand { cpu: 100, memory: 900 } },
+    Sample { date: day(1), demand: Demand { cpu: 110, memory: 800 } },
+  ]
+
+  expect peak(samples, day(2)) == Demand { cpu: 120, memory: 900 }
+}
+
+test "a date inside the history doesn't lower the forecast" {
+  expect cpu_peak([100, 110, 120, 130], until: 0) == 130
+}
+
+test "a forecast that's out of range fails" {
+  expect cpu_peak([max_demand - 1, max_demand], until: 1) == max_demand
+  expect cpu_peak([max_demand - 1, max_demand], until: 2) fails TooLarge {}
+}
+
+type NearDay = Int where 0 <= it <= 9
+
+test "only the highest sample of each day matters, and order doesn't" (
+  points: List<(NearDay, u16)>,
+) {
+  samples = points.map(((at, cpu)) => Sample { date: day(at), demand: Demand { cpu } })
+  halved = points.map(((at, cpu)) => Sample { date: day(at), demand: Demand { cpu: cpu / 2 } })
+  expect peak(halved + samples.reversed(), day(30)) == peak(samples, day(30))
+}
+
+test "a later date never lowers the forecast" (amounts: List<u16>, until: u8, more: u8) {
+  wide = amounts.map(Int)
+  expect cpu_peak(wide, until) <= cpu_peak(wide, Int(until) + more)
+}
+
+test "any dates and amounts give a forecast or fail cleanly" (
+  samples: List<Sample>,
+  until: time.Date,
+) {
+  _ = peak(samples, until) catch TooLarge(_) { return }
+}

@@ -1,0 +1,13 @@
+// Amounts of CPU and memory. Both are whole numbers, so sums and comparisons are exact.
+
+// `cpu` is in millicores, and `memory` is in megabytes.
+pub data Resources { cpu: Size = 0, memory: Size = 0 }
+
+// A million cores, or a petabyte. It's far above any one machine, and low enough that the demands
+// of a whole fleet can be added up without overflow.
+pub const max_demand = 1_000_000_000
+
+pub type Amount = Int where 0 <= it <= max_demand
+
+// What one service uses on one host, in the same units.
+pub data Demand { cpu: Amount = 0, memory: Amount = 0 }
