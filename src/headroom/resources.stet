@@ -11,3 +11,14 @@ pub type Amount = Int where 0 <= it <= max_demand
 
 // What one service uses on one host, in the same units.
 pub data Demand { cpu: Amount = 0, memory: Amount = 0 }
+
+pub fn Resources.is_zero(self) -> Bool { @cpu == 0 and @memory == 0 }
+
+pub fn Resources.plus(self, other: Resources) -> Resources {
+  Resources { cpu: @cpu + other.cpu, memory: @memory + other.memory }
+}
+
+// Returns how far each resource is above `limit`, which is zero for one that isn't above it.
+pub fn Resources.above(self, limit: Resources) -> Resources {
+  Resources { cpu: max(@cpu - limit.cpu, 0), memory: max(@memory - limit.memory, 0) }
+}
