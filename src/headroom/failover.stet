@@ -5,6 +5,9 @@ import maps
 import ./packing
 import ./resources { Demand, Resources }
 
+// How long to search for a placement, in looks at one host for one service.
+pub const default_max_steps = 2_000_000
+
 // `services` has the forecast peak of each service that the host runs.
 pub data Host {
   name: Text,
@@ -38,9 +41,10 @@ pub fn Outcome.is_safe(self) -> Bool { @stranded.is_empty() and @overloads.is_em
 pub fn check(
   hosts: [Host],
   allows: readonly fn(service: Str, from: Host, to: Host) -> Bool,
+  max_steps: Size = default_max_steps,
 ) -> List<Outcome> {
   var outcomes = List<Outcome>()
-  for failed in 0..hosts.size { outcomes.push(play_out(hosts, failed, allows)) }
+  for failed in 0..hosts.size { outcomes.push(play_out(hosts, failed, allows, max_steps)) }
   outcomes
 }
 
@@ -49,6 +53,7 @@ pub fn play_out(
   hosts: [Host],
   failed: Size,
   allows: readonly fn(service: Str, from: Host, to: Host) -> Bool,
+  max_steps: Size = default_max_steps,
 ) -> Outcome {
   require failed < hosts.size
 
@@ -63,10 +68,10 @@ pub fn play_out(
     }
   }
 
-  choices = packing.pack(items, hosts.map(host => host.capacity.above(host.load())))
+  packed = packing.pack(items, hosts.map(host => host.capacity.above(host.load())), max_steps)
   var moves = Map<Text, Move>()
   for at, item in items {
-    moves[names[at]] = Move { to: item.hosts[choices[at]], demand: item.demand }
+    moves[names[at]] = Move { to: item.hosts[packed.choices[at]], demand: item.demand }
   }
 
   Outcome { failed, overloads: find_overloads(hosts, failed, moves), moves, stranded }

@@ -1,0 +1,94 @@
+import random
+
+// The plain model: the cost of one packing, and the least cost of all of them.
+fn model_cost(items: [Item], rooms: [Resources], choices: [Size]) -> Int {
+  var cost = 0
+  for host, room in rooms {
+    var cpu = 0, memory = 0
+    for at, item in items {
+      if item.hosts[choices[at]] != host { continue }
+      cpu += item.demand.cpu
+      memory += item.demand.memory
+    }
+
+    cost += 4 * max(cpu - room.cpu, 0) + max(memory - room.memory, 0)
+  }
+
+  cost
+}
+
+fn model_least_cost(items: [Item], rooms: [Resources], chosen: [Size] = []) -> Int {
+  max_depth 10
+
+  if chosen.size == items.size { return model_cost(items, rooms, chosen) }
+  var least = Int.max_value()
+  for choice in 0..items[chosen.size].hosts.size {
+    least = min(least, model_least_cost(items, rooms, chosen + [choice]))
+  }
+
+  least
+}
+
+data Puzzle { items: List<Item>, rooms: List<Resources> }
+
+// The room is about what the items need, which is where packing is hard. With a small `largest`,
+// many items and hosts are alike.
+fn random_puzzle(seed: Int, item_count: Size, host_count: Size, largest: Int) -> Puzzle {
+  var rng = random.new(seed), puzzle = Puzzle { items: [], rooms: [] }
+  for _ in 0..item_count {
+    certain = rng.below(host_count)
+    var hosts = List<Size>()
+    for host in 0..host_count {
+      if host == certain or rng.below(4) > 0 { hosts.push(host) }
+    }
+
+    demand = Demand { cpu: rng.below(largest + 1), memory: rng.below(largest + 1) * 3 }
+    puzzle.items.push(Item { demand, hosts })
+  }
+
+  share = largest * item_count / host_count / 2
+  for _ in 0..host_count {
+    puzzle.rooms.push(Resources {
+      cpu: share / 2 + rng.below(share + 2),
+      memory: (share / 2 + rng.below(share + 2)) * 3,
+    })
+  }
+
+  puzzle
+}
+
+fn on_both(cpu: Int) -> Item { Item { demand: Demand { cpu }, hosts: [0, 1] } }
+
+test "a fit that the greedy pass misses is found" {
+  items = [5, 4, 3, 3, 3, 2].map(on_both)
+  rooms = [Resources { cpu: 10 }, Resources { cpu: 10 }]
+
+  greedy = pack(items, rooms, max_steps: 0)
+  expect model_cost(items, rooms, greedy.choices) > 0 and not greedy.is_best
+
+  searched = pack(items, rooms, max_steps: 1000)
+  expect model_cost(items, rooms, searched.choices) == 0 and searched.is_best
+}
+
+test "an answer that meets a lower bound needs no search" {
+  expect pack([on_both(30)], [Resources { cpu: 10 }, Resources { cpu: 20 }], max_steps: 0)
+    == Packing { choices: [1], is_best: true }
+}
+
+test "the search finds the least cost of all packings" {
+  largest = each(2, 5, 100)
+  for seed in 0..300 {
+    Puzzle { items, rooms } = random_puzzle(seed, seed % 8, 1 + seed / 8 % 4, largest)
+    packing = pack(items, rooms, max_steps: 1_000_000)
+    expect packing.is_best
+    expect model_cost(items, rooms, packing.choices) == model_least_cost(items, rooms)
+  }
+}
+
+test "a search that's cut short never calls a worse packing the best" (seed: u32, max_steps: u8) {
+  Puzzle { items, rooms } = random_puzzle(seed, 6, 3, 20)
+  packing = pack(items, rooms, max_steps)
+  if packing.is_best {
+    expect model_cost(items, rooms, packing.choices) == model_least_cost(items, rooms)
+  }
+}
