@@ -26,12 +26,19 @@ pub fn Host.load(self) -> Resources {
 
 pub data Move { to: Size, demand: Demand }
 
+// An amount for each of some hosts. The others have none.
+pub type ByHost = Map<Size, Resources>
+
+pub fn amount_for(amounts: ByHost, host: Size) -> Resources { amounts.get(host) else Resources {} }
+
 // What happens when one host fails.
 pub data Outcome {
   failed: Size,
-  moves: Map<Text, Move>,           // by service
-  stranded: Map<Text, Demand>,      // the services that no survivor is allowed to take
-  overloads: Map<Size, Resources>,  // how far each overloaded survivor is above its capacity
+  moves: Map<Text, Move>,       // by service
+  stranded: Map<Text, Demand>,  // the services that no survivor is allowed to take
+  overloads: ByHost,            // how far the moves leave survivors above their capacities
+  suggested: ByHost,            // the capacity to add, so that there's no overload
+  is_smallest: Bool,            // false if the search ran out of steps, so that less may be enough
 }
 
 pub fn Outcome.is_safe(self) -> Bool { @stranded.is_empty() and @overloads.is_empty() }
@@ -57,24 +64,33 @@ pub fn play_out(
 ) -> Outcome {
   require failed < hosts.size
 
-  var names = List<Text>(), items = List<packing.Item>(), stranded = Map<Text, Demand>()
+  displaced = displace(hosts, failed, allows)
+  Placement { moves, is_best } = place(hosts, displaced.movable, Map(), max_steps)
+  overloads = find_overloads(hosts, failed, moves, Map())
+  suggested = suggest(hosts, failed, displaced.movable, overloads, max_steps)
+  is_smallest = is_best and suggested == overloads
+  Outcome { failed, moves, stranded: displaced.stranded, overloads, suggested, is_smallest }
+}
+
+// The failed host's services, divided by whether any survivor may take them.
+data Displaced { movable: Map<Text, packing.Item>, stranded: Map<Text, Demand> }
+
+fn displace(
+  hosts: [Host],
+  failed: Size,
+  allows: readonly fn(service: Str, from: Host, to: Host) -> Bool,
+) -> Displaced {
+  var movable = Map<Text, packing.Item>(), stranded = Map<Text, Demand>()
   for service, demand in hosts[failed].services {
     allowed = allowed_survivors(hosts, failed, service, allows)
     if allowed.is_empty() {
       stranded[service] = demand
     } else {
-      names.push(service)
-      items.push(packing.Item { demand, hosts: allowed })
+      movable[service] = packing.Item { demand, hosts: allowed }
     }
   }
 
-  packed = packing.pack(items, hosts.map(host => host.capacity.above(host.load())), max_steps)
-  var moves = Map<Text, Move>()
-  for at, item in items {
-    moves[names[at]] = Move { to: item.hosts[packed.choices[at]], demand: item.demand }
-  }
-
-  Outcome { failed, overloads: find_overloads(hosts, failed, moves), moves, stranded }
+  Displaced { movable, stranded }
 }
 
 fn allowed_survivors(
@@ -91,15 +107,61 @@ fn allowed_survivors(
   allowed
 }
 
-fn find_overloads(hosts: [Host], failed: Size, moves: Map<Text, Move>) -> Map<Size, Resources> {
+data Placement { moves: Map<Text, Move>, is_best: Bool }
+
+// Places the services as if each host had been given what's in `added`.
+fn place(
+  hosts: [Host],
+  movable: Map<Text, packing.Item>,
+  added: ByHost,
+  max_steps: Size,
+) -> Placement {
+  var rooms = List<Resources>()
+  for at, host in hosts {
+    rooms.push(host.capacity.plus(amount_for(added, at)).above(host.load()))
+  }
+
+  packed = packing.pack(movable.values(), rooms, max_steps)
+
+  var moves = Map<Text, Move>()
+  for service, item in movable {
+    choice = packed.choices[moves.size]
+    moves[service] = Move { to: item.hosts[choice], demand: item.demand }
+  }
+
+  Placement { moves, is_best: packed.is_best }
+}
+
+// Returns how far the survivors would be above their capacities, even with what's in `added`.
+fn find_overloads(hosts: [Host], failed: Size, moves: Map<Text, Move>, added: ByHost) -> ByHost {
   var overloads = Map<Size, Resources>()
   for at, host in hosts {
     if at == failed { continue }
-    excess = host.load().plus(received(moves, at)).above(host.capacity)
+    capacity = host.capacity.plus(amount_for(added, at))
+    excess = host.load().plus(received(moves, at)).above(capacity)
     if not excess.is_zero() { overloads[at] = excess }
   }
 
   overloads
+}
+
+// Adding just the overloads is enough for the placement that was found. But it leaves an exact fit,
+// which a search that runs out of steps may not find again, and then whoever bought the capacity
+// would still be told of an overload. So this adds more until a fresh search does find a fit.
+fn suggest(
+  hosts: [Host],
+  failed: Size,
+  movable: Map<Text, packing.Item>,
+  overloads: ByHost,
+  max_steps: Size,
+) -> ByHost {
+  var added = Map<Size, Resources>(), missing = copy overloads
+  while not missing.is_empty() {
+    for at, amount in missing { added[at] = amount_for(added, at).plus(amount) }
+    missing = find_overloads(hosts, failed, place(hosts, movable, added, max_steps).moves, added)
+  }
+
+  added
 }
 
 fn received(moves: Map<Text, Move>, host: Size) -> Resources {

@@ -1,3 +1,5 @@
+import random
+
 fn host(name: Str, cpu: Size, memory: Size, services: [(Str, Int, Int)] = []) -> Host {
   var made = Host { name, capacity: Resources { cpu, memory } }
   for service in services {
@@ -57,4 +59,107 @@ test "a cluster of one host, or of none" {
   expect check([], anywhere).is_empty()
   expect check([host("a", 9, 9)], anywhere)[0].is_safe()
   expect check([host("a", 9, 9, [("idle", 0, 0)])], anywhere)[0].stranded.has("idle")
+}
+
+test "the suggestion trades a millicore for four megabytes" {
+  a = host("a", 99, 99, [("web", 50, 50)])
+  short_of_cpu = host("b", 40, 99)
+  cpu_wins = play_out([a, short_of_cpu, host("c", 99, 9)], 0, anywhere)
+  expect cpu_wins.suggested == Map.of_pairs([(1, Resources { cpu: 10 })]) and cpu_wins.is_smallest
+
+  memory_wins = play_out([a, short_of_cpu, host("c", 99, 11)], 0, anywhere)
+  expect memory_wins.suggested == Map.of_pairs([(2, Resources { memory: 39 })])
+}
+
+// A cluster that's about as full as it can be and still lose a host.
+fn random_cluster(seed: Int, host_count: Size, service_count: Size) -> List<Host> {
+  var rng = random.new(seed), hosts = List<Host>()
+  for number in 0..host_count {
+    var made = host("h{number}", 0, 0)
+    for service in 0..rng.below(service_count + 1) {
+      made.services["s{service}"] = Demand { cpu: rng.below(50), memory: rng.below(200) }
+      if rng.below(4) == 0 { made.labels.add("no s{service}") }
+    }
+
+    slack = 50 * service_count / host_count + 10
+    made.capacity.cpu = max(made.load().cpu + rng.below(slack) - 3, 0)
+    made.capacity.memory = max(made.load().memory + rng.below(4 * slack) - 3, 0)
+    hosts.push(made)
+  }
+
+  hosts
+}
+
+fn by_label(service: Str, _from: Host, to: Host) -> Bool { not to.labels.has("no {service}") }
+
+fn with_added(take hosts: List<Host>, added: ByHost) -> List<Host> {
+  for at, amount in added {
+    hosts[at].capacity.cpu += amount.cpu
+    hosts[at].capacity.memory += amount.memory
+  }
+
+  hosts
+}
+
+test "checking again with the suggested capacity finds no overload, however short the search" {
+  max_steps = each(0, 100, 5_000)
+  var topped_up = 0
+  for seed in 0..60 {
+    hosts = random_cluster(seed, 5, 20)
+    for outcome in check(hosts, by_label, max_steps) {
+      again = play_out(with_added(hosts, outcome.suggested), outcome.failed, by_label, max_steps)
+      expect again.overloads.is_empty() and again.suggested.is_empty()
+      if outcome.suggested != outcome.overloads {
+        expect not outcome.is_smallest
+        topped_up += 1
+      }
+    }
+  }
+
+  expect topped_up > 0
+}
+
+// The plain model: moves the services in every allowed way, and returns the least capacity that
+// would then have to be added.
+fn model_least_added(hosts: [Host], failed: Size, waiting: [Text]) -> Int {
+  max_depth 10
+
+  service = waiting.first() else return model_shortage(hosts, failed)
+  var costs = List<Int>()
+  for to in 0..hosts.size {
+    if to == failed or hosts[to].labels.has("no {service}") { continue }
+    var moved = copy hosts
+    moved[to].services["moved {service}"] = hosts[failed].services[service]
+    costs.push(model_least_added(moved, failed, waiting[1..]))
+  }
+
+  costs.min() else model_least_added(hosts, failed, waiting[1..])
+}
+
+fn model_shortage(hosts: [Host], failed: Size) -> Int {
+  var total = 0
+  for at, survivor in hosts {
+    if at == failed { continue }
+    demands = survivor.services.values()
+    total += 4 * max(demands.sum(demand => demand.cpu) - survivor.capacity.cpu, 0)
+    total += max(demands.sum(demand => demand.memory) - survivor.capacity.memory, 0)
+  }
+
+  total
+}
+
+test "no allowed placement needs less than the suggestion" {
+  var safe_count = 0, unsafe_count = 0
+  for seed in 0..150 {
+    hosts = random_cluster(seed, 1 + seed % 4, 5)
+    for outcome in check(hosts, by_label) {
+      least = model_least_added(hosts, outcome.failed, hosts[outcome.failed].services.keys())
+      expect outcome.is_smallest
+      expect outcome.suggested.values().sum(added => 4 * added.cpu + added.memory) == least
+      expect outcome.overloads.is_empty() == (least == 0)
+      if outcome.is_safe() { safe_count += 1 } else { unsafe_count += 1 }
+    }
+  }
+
+  expect safe_count > 50 and unsafe_count > 50
 }
