@@ -1,0 +1,74 @@
+import ./headroom/resources { Demand }
+
+const three_hosts = """
+  "hosts": [
+    \{"name": "a", "cpu_millicores": 10, "memory_mb": 20, "labels": ["ssd", "gpu"]},
+    \{"name": "b", "cpu_millicores": 10, "memory_mb": 20, "labels": ["ssd"]},
+    \{"name": "c", "cpu_millicores": 10, "memory_mb": 20, "spare": true}
+  ]
+  """
+
+const usual_rows = "2026-01-01,b,web,3,4\n2026-01-01,b,db,1,2\n2026-01-01,a,web,5,6"
+
+fn with_rules(rules: Str) -> Fleet { Fleet.parse("\{{three_hosts}, \"rules\": {rules}}") }
+
+fn hosts_of(fleet: Fleet, rows: Str) -> List<Host> {
+  var reader = history.Reader.new()
+  reader.add_line("date,host,service,cpu_millicores,memory_mb")
+  for line in rows.lines() { reader.add_line(line) }
+  fleet.forecast_hosts(reader.finish(), time.Date { year: 2026, month: 1, day: 31 })
+}
+
+// Returns the hosts that db may move onto.
+fn allowed_by(rules: Str) -> Text {
+  fleet = with_rules(rules)
+  hosts_of(fleet, usual_rows)
+    .filter(host => fleet.allows("db", host))
+    .map(host => host.name)
+    .join("")
+}
+
+test "each host gets its own services' forecasts" {
+  hosts = hosts_of(with_rules(`{}`), usual_rows)
+  expect hosts.map(host => host.services.keys().join(" ")) == ["web", "db web", ""]
+  expect hosts[1].services["web"] == Demand { cpu: 3, memory: 4 }
+  expect hosts[1].capacity == Resources { cpu: 10, memory: 20 }
+}
+
+test "each kind of rule, alone and with the others" {
+  expect allowed_by(`{"web": {"needs": ["gpu"]}}`) == "abc"
+  expect allowed_by(`{"db": {"needs": ["ssd"]}}`) == "ab"
+  expect allowed_by(`{"db": {"needs": ["ssd", "gpu"]}}`) == "a"
+  expect allowed_by(`{"db": {"needs": ["tape"]}}`) == ""
+  expect allowed_by(`{"db": {"avoids": ["gpu"]}}`) == "bc"
+  expect allowed_by(`{"db": {"avoids": ["gpu", "ssd"]}}`) == "c"
+  expect allowed_by(`{"db": {"one_per_host": true}}`) == "ac"
+  expect allowed_by(`{"db": {"needs": ["ssd"], "avoids": ["gpu"], "one_per_host": true}}`) == ""
+}
+
+test "a mistake in the fleet file is refused" {
+  entry = `{"name": "a", "cpu_millicores": 1, "memory_mb": 1}`
+  expect Fleet.parse("\{\"hosts\": [{entry}, {entry}]}") fails :repeated_host("a")
+  expect Fleet.parse("\{\"hosts\": [{entry.replace("1", "-1")}]}") fails :malformed(_)
+  expect Fleet.parse(`{"hosts": []}`) fails :malformed(_)
+  expect with_rules(`{"db": {"avoid": ["gpu"]}}`) fails :malformed(_)
+  expect with_rules(`{"db": {"needs": ["gpu"]}, "db": {}}`) fails :malformed(_)
+  expect with_rules(`{"db": {"avoids": ["GPU"]}}`) fails :unknown_label("db", "GPU")
+}
+
+test "a history that doesn't match the fleet is refused" {
+  fleet = with_rules(`{}`)
+  expect hosts_of(fleet, "{usual_rows}\n2026-01-01,d,web,1,1") fails :unknown_host("d")
+  expect hosts_of(fleet, "2026-01-01,a,web,1,1") fails :no_history("b")
+  expect hosts_of(with_rules(`{"bd": {}}`), usual_rows) fails :unknown_service("bd")
+}
+
+test "a history that can't be forecast is refused" {
+  fleet = with_rules(`{}`)
+  expect hosts_of(fleet, "{usual_rows}\n2026-01-31,a,web,5,6").size == 3
+  expect hosts_of(fleet, "{usual_rows}\n2026-02-01,a,web,5,6") fails :history_is_later(_)
+  expect hosts_of(fleet, "{usual_rows}\n2026-01-02,a,web,900000000,6") fails :forecast_too_large(
+    "a",
+    "web",
+  )
+}
