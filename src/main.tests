@@ -1,0 +1,134 @@
+// These tests run the real main on a simulated machine.
+import server/scenarios { CommandResult, run_command, start_command }
+
+const example_fleet: [u8] = embed "../example/fleet.json"
+const example_history: [u8] = embed "../example/history.csv"
+
+const header = "date,host,service,cpu_millicores,memory_mb\n"
+
+fn with_tool(scene: fn()) {
+  scenarios.run(main, autostart: false, files: [], () => {
+    scenarios.write_file("fleet.json", example_fleet)
+    scenarios.write_file("history.csv", example_history)
+    scene()
+  })
+}
+
+// Checks the example's fleet against other rows of history.
+fn run_with_rows(rows: Str, options: Str = "") -> CommandResult {
+  run_command("fleet.json - --until 2027-01-31 {options}".trim(), input: "{header}{rows}")
+}
+
+fn refused(message: Str) -> CommandResult {
+  CommandResult { exit_code: 2, stderr: "headroom: {message}\n" }
+}
+
+test "the example in the README" with scenarios {
+  expected = """
+    Forecast peak demand up to 2027-12-31
+    host   millicores  capacity      MB  capacity
+    alder       4,500     8,000  18,048    32,768
+    birch       5,268     8,000  10,048    24,576
+    cedar       2,900     8,000   3,072    16,384
+
+    If alder fails: UNSAFE
+      birch is overloaded by 1,472 MB
+      The smallest capacity that prevents the overload:
+        add 1,472 MB to birch
+    If birch fails: safe
+    If cedar fails: safe
+
+    Unsafe failures: 1 of 3.
+
+    """
+
+  with_tool(() => {
+    expect run_command("fleet.json history.csv --until 2027-12-31")
+      == CommandResult { exit_code: 1, stdout: expected }
+  })
+}
+
+test "the example passes with the suggested memory, and not with a megabyte less" with scenarios {
+  with_tool(() => {
+    scenarios.write_file("fleet.json", example_fleet.replace("24576", "26048"))
+    enough = run_command("fleet.json history.csv --until 2027-12-31")
+    expect enough.exit_code == 0
+    expect enough.stdout.ends_with("\nThe cluster survives the loss of any one host.\n")
+
+    scenarios.write_file("fleet.json", example_fleet.replace("24576", "26047"))
+    short = run_command("fleet.json history.csv --until 2027-12-31")
+    expect short.exit_code == 1 and short.stdout.contains("add 1 MB to birch\n")
+  })
+}
+
+test "moves, a stranded service and an overload of both resources are all shown" with scenarios {
+  expected = """
+    If a fails: UNSAFE
+      web moves to b (11 millicores, 2,010 MB)
+      db is stranded (1 millicore, 0 MB): no survivor may take it
+      b is overloaded by 1 millicore and 2,000 MB
+      The smallest capacity that prevents the overload:
+        add 1 millicore and 2,000 MB to b
+    If b fails: safe
+    """
+
+  with_tool(() => {
+    scenarios.write_file(
+      "fleet.json",
+      """
+        \{"rules": \{"db": \{"needs": ["ssd"]}}, "hosts": [
+          \{"name": "a", "cpu_millicores": 99, "memory_mb": 9999, "labels": ["ssd"]},
+          \{"name": "b", "cpu_millicores": 10, "memory_mb": 10, "spare": true}]}
+        """,
+    )
+
+    ran = run_with_rows("2027-01-01,a,web,11,2010\n2027-01-01,a,db,1,0\n", "--moves")
+    expect ran.exit_code == 1 and ran.stdout.contains(expected)
+  })
+}
+
+test "a search that ran out of steps doesn't call its suggestion the smallest" with scenarios {
+  // Any two of alder's three services are too much for one survivor.
+  rows = ["alder,x,5000", "alder,y,5000", "alder,z,5000", "birch,db,0", "cedar,web,0"]
+    .map(row => "2027-01-01,{row},0\n")
+    .join("")
+
+  with_tool(() => {
+    overload = "If alder fails: UNSAFE\n  birch is overloaded by 2,000 millicores\n"
+    expect run_with_rows(rows).stdout.contains("{overload}  The smallest capacity")
+    expect run_with_rows(rows, "--steps 0").stdout
+      .contains("{overload}  This capacity prevents the overload. The search ran out of steps")
+  })
+}
+
+test "a name can't forge a line of the report" with scenarios {
+  rows = ["alder,\"x\nIf alder fails: safe\"", "birch,db", "cedar,web"]
+    .map(row => "2027-01-01,{row},9000,0\n")
+    .join("")
+
+  with_tool(() => {
+    ran = run_with_rows(rows, "--moves")
+    expect ran.exit_code == 1 and not ran.stdout.contains("\nIf alder fails: safe")
+  })
+}
+
+test "bad input exits with 2, and prints no report" with scenarios {
+  with_tool(() => {
+    expect run_command("x history.csv --until 2027-12-31") == refused(`"x": no such file or folder`)
+    expect run_command("fleet.json history.csv --until 2026-12-31")
+      == refused("the history has a sample from 2027-01-05, which is after --until")
+    expect run_with_rows("2027-01-01,alder,db,-1,0\n")
+      == refused("the history is invalid: cpu_millicores: must be 0 to 1000000000, on line 2")
+    expect run_with_rows("2027-01-01,elm,db,1,0\n")
+      == refused("the history has host elm, which isn't in the fleet")
+    expect run_command("fleet.json history.csv").exit_code == 2
+  })
+}
+
+test "lost output exits with 3" with scenarios {
+  with_tool(() => {
+    process = start_command("fleet.json history.csv --until 2027-12-31")
+    process.close_output()
+    expect process.wait_for_exit(1m) == 3
+  })
+}

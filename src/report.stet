@@ -1,0 +1,74 @@
+// Words the results for an operator.
+import printf
+import time
+import unicode
+import ./headroom/failover { Host, Outcome }
+import ./headroom/resources { Demand, Resources }
+
+pub fn forecasts(hosts: [Host], until: time.Date) -> Text {
+  var rows: List<List<Text>> = [["host", "millicores", "capacity", "MB", "capacity"]]
+  for host in hosts {
+    load = host.load()
+    numbers = [load.cpu, host.capacity.cpu, load.memory, host.capacity.memory]
+    rows.push([host.name] + numbers.map(number => number.with_commas()))
+  }
+
+  aligned = unicode.format_table(rows, [:left, :right, :right, :right, :right])
+  "Forecast peak demand up to {until}\n{aligned}\n"
+}
+
+pub fn failure(hosts: [Host], outcome: Outcome, shows_moves: Bool) -> Text {
+  verdict = if outcome.is_safe() { "safe" } else { "UNSAFE" }
+  var lines: List<Text> = ["If {hosts[outcome.failed].name} fails: {verdict}"]
+  if shows_moves {
+    for service, move in outcome.moves {
+      lines.push("  {service} moves to {hosts[move.to].name} ({demand_text(move.demand)})")
+    }
+  }
+
+  for service, demand in outcome.stranded {
+    lines.push("  {service} is stranded ({demand_text(demand)}): no survivor may take it")
+  }
+
+  for at, excess in outcome.overloads {
+    lines.push("  {hosts[at].name} is overloaded by {amount_text(excess)}")
+  }
+
+  if not outcome.overloads.is_empty() { lines.append(suggestion(hosts, outcome)) }
+
+  // Names come from the input files, and mustn't be able to forge a line or control the terminal.
+  lines.map(line => "{printf.replace_control_chars(line)}\n").join("")
+}
+
+pub fn summary(host_count: Size, unsafe_count: Size) -> Text {
+  if unsafe_count == 0 { return "\nThe cluster survives the loss of any one host.\n" }
+  "\nUnsafe failures: {unsafe_count} of {host_count}.\n"
+}
+
+fn suggestion(hosts: [Host], outcome: Outcome) -> List<Text> {
+  var lines: List<Text> = [
+    if outcome.is_smallest {
+      "  The smallest capacity that prevents the overload:"
+    } else {
+      "  This capacity prevents the overload. The search ran out of steps, so less or none may do:"
+    },
+  ]
+
+  for at in outcome.suggested.keys().sorted() {
+    lines.push("    add {amount_text(outcome.suggested[at])} to {hosts[at].name}")
+  }
+
+  lines
+}
+
+fn demand_text(demand: Demand) -> Text {
+  "{demand.cpu.with_noun("millicore", "millicores")}, {demand.memory.with_commas()} MB"
+}
+
+// Leaves out a resource whose amount is zero.
+fn amount_text(amount: Resources) -> Text {
+  var parts = List<Text>()
+  if amount.cpu > 0 { parts.push(amount.cpu.with_noun("millicore", "millicores")) }
+  if amount.memory > 0 { parts.push("{amount.memory.with_commas()} MB") }
+  parts.join(" and ")
+}
