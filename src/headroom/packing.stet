@@ -4,6 +4,7 @@
 //
 // This module only proposes. The failover module works out for itself what a proposal overloads,
 // and an answer can only name hosts from each item's own list.
+import random
 import ./resources { Demand, Resources }
 
 // The rate at which CPU is traded against memory: a core for 4 GB, as in a general-purpose server.
@@ -25,16 +26,11 @@ pub fn pack(items: [Item], rooms: [Resources], max_steps: Size) -> Packing {
   empty = Board.new(sorted, rooms)
 
   var board = copy empty
-  var search = Search {
-    best: board.fill_greedily(sorted),
-    best_cost: board.cost,
-    steps_left: max_steps,
-  }
-
-  is_best = search.best_cost == 0 or search.try_all(sorted, empty)
+  var best = Best { choices: board.fill_greedily(sorted), cost: board.cost }
+  is_best = best.cost == 0 or best.improve(sorted, empty, max_steps)
 
   var choices = List<Size>.filled(items.size, 0)
-  for sorted_at, at in order { choices[at] = search.best[sorted_at] }
+  for sorted_at, at in order { choices[at] = best.choices[sorted_at] }
   Packing { choices, is_best }
 }
 
@@ -182,31 +178,47 @@ fn Board.next_candidate(self, item: Item, kinds: [Size], previous: Rank?) -> Can
 }
 
 // The best packing so far.
-type Search { best: List<Size>, best_cost: Int, steps_left: Int }
+type Best { choices: List<Size>, cost: Int }
+
+// Returns whether the packing is then known to be the best of all. The exhaustive search settles
+// small cases. In a large one it only gets to vary the last few items, so half of the steps are
+// kept for a search that varies them all.
+fn Best.improve(edit self, items: [Item], empty: Board, max_steps: Size) -> Bool {
+  unavoidable = empty.unavoidable_costs(items)
+  lowest_possible = max(unavoidable[0], empty.pooled.cost())
+  if @try_all(items, empty, unavoidable, lowest_possible, max_steps / 2) { return true }
+  @try_changes(items, empty, lowest_possible, max_steps / 2)
+  @cost == lowest_possible
+}
 
 // Tries every packing that could beat the best, by branch and bound from an empty board. Returns
 // false if the steps ran out first.
-fn Search.try_all(edit self, items: [Item], take board: Board) -> Bool {
-  unavoidable = board.unavoidable_costs(items)
-  lowest_possible = max(unavoidable[0], board.pooled.cost())
+fn Best.try_all(
+  edit self,
+  items: [Item],
+  take board: Board,
+  unavoidable: [Int],
+  lowest_possible: Int,
+  max_steps: Size,
+) -> Bool {
   kinds = host_kinds(items, board.rooms.size)
 
   // `path` has the hosts of the items that are on the board, and `previous` is the last host that
   // was tried for the item after those.
-  var path = List<Candidate>(), previous: Rank? = none
-  while @best_cost > lowest_possible {
+  var path = List<Candidate>(), previous: Rank? = none, steps = 0
+  while @cost > lowest_possible {
     at = path.size
     if at == items.size {
-      @best = path.map(candidate => candidate.choice)
-      @best_cost = board.cost
-    } else if board.cost + board.pooled.cost() < @best_cost {
+      @choices = path.map(candidate => candidate.choice)
+      @cost = board.cost
+    } else if board.cost + board.pooled.cost() < @cost {
       item = items[at]
-      @steps_left -= item.hosts.size
-      if @steps_left < 0 { return false }
+      steps += item.hosts.size
+      if steps > max_steps { return false }
 
       // Hosts come in order of cost, so if this one costs too much, the rest do too.
       if board.next_candidate(item, kinds, previous) is some(next)
-          and board.cost + next.rank.cost + unavoidable[at + 1] < @best_cost {
+          and board.cost + next.rank.cost + unavoidable[at + 1] < @cost {
         board.put(item.demand, item.hosts[next.choice])
         path.push(next)
         previous = none
@@ -220,4 +232,85 @@ fn Search.try_all(edit self, items: [Item], take board: Board) -> Bool {
   }
 
   true
+}
+
+// A random change takes about as long as this many looks at a host.
+const steps_per_change = 4
+
+// Moves and swaps items at random, starting from the best packing. A change that costs a little is
+// kept too, so as to get out of a dead end, and what counts as a little shrinks to nothing.
+fn Best.try_changes(
+  edit self,
+  items: [Item],
+  take board: Board,
+  lowest_possible: Int,
+  max_steps: Size,
+) {
+  var choices = copy @choices
+  for at, item in items { board.put(item.demand, item.hosts[choices[at]]) }
+
+  // The seed is fixed, since a check has to give the same answer each time.
+  var rng = random.new(1)
+  rounds = max_steps / steps_per_change
+  mean_weight = items.sum(item => weigh(item.demand.cpu, item.demand.memory)) / items.size
+  first_tolerance = mean_weight / 60  // Of the shares that were tried, this packed full hosts best.
+  for round in 0..rounds {
+    tolerance = Int(i128(first_tolerance) * (rounds - round) / rounds)
+    at = rng.below(items.size)
+    if round % 4 == 0 {
+      board.try_move(items[at], edit choices[at], rng.below(items[at].hosts.size), tolerance)
+    } else {
+      board.try_swap(items, edit choices, at, rng.below(items.size), tolerance)
+    }
+
+    if board.cost < @cost { self = Best { choices, cost: board.cost } }
+    if @cost == lowest_possible { return }
+  }
+}
+
+fn Board.move(edit self, demand: Demand, from: Size, to: Size) {
+  @lift(demand, from)
+  @put(demand, to)
+}
+
+// Moves an item to another of its hosts, unless that adds more than `tolerance` to the cost.
+fn Board.try_move(edit self, item: Item, edit choice: Size, other_choice: Size, tolerance: Int) {
+  limit = @cost + tolerance
+  @move(item.demand, item.hosts[choice], item.hosts[other_choice])
+  if @cost <= limit {
+    choice = other_choice
+  } else {
+    @move(item.demand, item.hosts[other_choice], item.hosts[choice])
+  }
+}
+
+// Swaps two items' hosts, if each may take the other's and that adds no more than `tolerance`.
+fn Board.try_swap(
+  edit self,
+  items: [Item],
+  edit choices: [Size],
+  a: Size,
+  b: Size,
+  tolerance: Int,
+) {
+  host_a = items[a].hosts[choices[a]]
+  host_b = items[b].hosts[choices[b]]
+  if host_a == host_b { return }
+
+  room_a = @rooms[host_a].given(items[a].demand).without(items[b].demand)
+  room_b = @rooms[host_b].given(items[b].demand).without(items[a].demand)
+  added = room_a.cost() + room_b.cost() - @rooms[host_a].cost() - @rooms[host_b].cost()
+  if added > tolerance { return }
+
+  choice_a = items[a].choice_of(host_b) else return
+  choice_b = items[b].choice_of(host_a) else return
+  @set_room(host_a, room_a)
+  @set_room(host_b, room_b)
+  choices[a] = choice_a
+  choices[b] = choice_b
+}
+
+fn Item.choice_of(self, host: Size) -> Size? {
+  choice = @hosts.partition_point(other => other < host)
+  if @hosts.get(choice) == host { choice } else { none }
 }

@@ -92,3 +92,25 @@ test "a search that's cut short never calls a worse packing the best" (seed: u32
     expect model_cost(items, rooms, packing.choices) == model_least_cost(items, rooms)
   }
 }
+
+test "a tight fit is found among too many items to try every packing" {
+  // The hosts have 3% more room than one random packing needs.
+  var rng = random.new(each(0..5)), items = List<Item>(), rooms = List.filled(8, Resources {})
+  for at in 0..64 {
+    demand = Demand { cpu: 100 + rng.below(1900), memory: 200 + rng.below(7800) }
+    items.push(Item { demand, hosts: [0, 1, 2, 3, 4, 5, 6, 7] })
+    rooms[at % 8].cpu += demand.cpu * 103 / 100
+    rooms[at % 8].memory += demand.memory * 103 / 100
+  }
+
+  expect model_cost(items, rooms, pack(items, rooms, max_steps: 0).choices) > 0
+  packing = pack(items, rooms, max_steps: 2_000_000)
+  expect model_cost(items, rooms, packing.choices) == 0 and packing.is_best
+}
+
+test "searching never leaves a packing worse than the greedy one" (seed: u32) {
+  Puzzle { items, rooms } = random_puzzle(seed, 20, 5, 100)
+  greedy = pack(items, rooms, max_steps: 0)
+  searched = pack(items, rooms, max_steps: 2_000)
+  expect model_cost(items, rooms, searched.choices) <= model_cost(items, rooms, greedy.choices)
+}
