@@ -50,6 +50,11 @@ pub fn check(
   allows: readonly fn(service: Str, from: Host, to: Host) -> Bool,
   max_steps: Size = default_max_steps,
 ) -> List<Outcome> {
+  claim result.size == hosts.size
+  claim every failed in 0..hosts.size {
+    identical(result[failed], play_out(hosts, failed, allows, max_steps))
+  }
+
   var outcomes = List<Outcome>()
   for failed in 0..hosts.size { outcomes.push(play_out(hosts, failed, allows, max_steps)) }
   outcomes
@@ -64,12 +69,55 @@ pub fn play_out(
 ) -> Outcome {
   require failed < hosts.size
 
+  spec services = hosts[failed].services
+  claim result.failed == failed
+
+  // No load is lost or invented.
+  claim maps.sum(result.moves, move => move.demand.cpu)
+      + maps.sum(result.stranded, demand => demand.cpu)
+    == maps.sum(services, demand => demand.cpu)
+  claim maps.sum(result.moves, move => move.demand.memory)
+      + maps.sum(result.stranded, demand => demand.memory)
+    == maps.sum(services, demand => demand.memory)
+
+  // Each service either moves whole or is stranded, and nothing else does.
+  claim every service, demand in services {
+    if result.moves.get(service) is some(move) {
+      move.demand == demand and not result.stranded.has(service)
+    } else {
+      result.stranded.get(service) == demand
+    }
+  }
+
+  claim every service, _ in result.moves { services.has(service) }
+  claim every service, _ in result.stranded { services.has(service) }
+
+  // A service only moves to a survivor that the rule allows, and is only stranded if there's none.
+  claim every service, move in result.moves { may_move(hosts, failed, service, move.to, allows) }
+  claim every service, _ in result.stranded {
+    every at in 0..hosts.size { not may_move(hosts, failed, service, at, allows) }
+  }
+
   displaced = displace(hosts, failed, allows)
   Placement { moves, is_best } = place(hosts, displaced.movable, Map(), max_steps)
   overloads = find_overloads(hosts, failed, moves, Map())
   suggested = suggest(hosts, failed, displaced.movable, overloads, max_steps)
   is_smallest = is_best and suggested == overloads
   Outcome { failed, moves, stranded: displaced.stranded, overloads, suggested, is_smallest }
+}
+
+// Whether `to` is a survivor that the rule allows for a service of the failed host.
+spec fn may_move(
+  hosts: [Host],
+  failed: Size,
+  service: Str,
+  to: Int,
+  allows: readonly fn(service: Str, from: Host, to: Host) -> Bool,
+) -> Bool {
+  failed < hosts.size
+    and 0 <= to < hosts.size
+    and to != failed
+    and allows(service, hosts[failed], hosts[to])
 }
 
 // The failed host's services, divided by whether any survivor may take them.
@@ -80,8 +128,40 @@ fn displace(
   failed: Size,
   allows: readonly fn(service: Str, from: Host, to: Host) -> Bool,
 ) -> Displaced {
+  require failed < hosts.size
+
+  spec services = hosts[failed].services
+  claim maps.sum(result.movable, item => item.demand.cpu)
+      + maps.sum(result.stranded, demand => demand.cpu)
+    == maps.sum(services, demand => demand.cpu)
+  claim maps.sum(result.movable, item => item.demand.memory)
+      + maps.sum(result.stranded, demand => demand.memory)
+    == maps.sum(services, demand => demand.memory)
+  claim every service, _ in services { result.movable.has(service) != result.stranded.has(service) }
+  claim every service, item in result.movable {
+    services.get(service) == item.demand
+      and every at in item.hosts { may_move(hosts, failed, service, at, allows) }
+  }
+
+  claim every service, demand in result.stranded {
+    services.get(service) == demand
+      and every at in 0..hosts.size { not may_move(hosts, failed, service, at, allows) }
+  }
+
   var movable = Map<Text, packing.Item>(), stranded = Map<Text, Demand>()
-  for service, demand in hosts[failed].services {
+  entries = hosts[failed].services.entry_list()
+  for at, entry in entries {
+    invariant every later in entries[at..] {
+      not movable.has(later.key) and not stranded.has(later.key)
+    }
+
+    invariant maps.sum(movable, item => item.demand.cpu) + maps.sum(stranded, left => left.cpu)
+      == entries[..at].sum(done => done.value.cpu)
+    invariant maps.sum(movable, item => item.demand.memory)
+        + maps.sum(stranded, left => left.memory)
+      == entries[..at].sum(done => done.value.memory)
+
+    MapEntry { key: service, value: demand } = entry
     allowed = allowed_survivors(hosts, failed, service, allows)
     if allowed.is_empty() {
       stranded[service] = demand
@@ -99,6 +179,13 @@ fn allowed_survivors(
   service: Str,
   allows: readonly fn(service: Str, from: Host, to: Host) -> Bool,
 ) -> List<Size> {
+  require failed < hosts.size
+
+  claim every at in result { may_move(hosts, failed, service, at, allows) }
+  claim if result.is_empty() {
+    every at in 0..hosts.size { not may_move(hosts, failed, service, at, allows) }
+  }
+
   var allowed = List<Size>()
   for at, host in hosts {
     if at != failed and allows(service, hosts[failed], host) { allowed.push(at) }
@@ -116,6 +203,15 @@ fn place(
   added: ByHost,
   max_steps: Size,
 ) -> Placement {
+  claim maps.sum(result.moves, move => move.demand.cpu)
+    == maps.sum(movable, item => item.demand.cpu)
+  claim maps.sum(result.moves, move => move.demand.memory)
+    == maps.sum(movable, item => item.demand.memory)
+  claim every service, _ in movable { result.moves.has(service) }
+  claim every service, move in result.moves {
+    movable.get(service) is some(item) and move.demand == item.demand and item.hosts.has(move.to)
+  }
+
   var rooms = List<Resources>()
   for at, host in hosts {
     rooms.push(host.capacity.plus(amount_for(added, at)).above(host.load()))
@@ -124,9 +220,16 @@ fn place(
   packed = packing.pack(movable.values(), rooms, max_steps)
 
   var moves = Map<Text, Move>()
-  for service, item in movable {
-    choice = packed.choices[moves.size]
-    moves[service] = Move { to: item.hosts[choice], demand: item.demand }
+  entries = movable.entry_list()
+  for at, entry in entries {
+    invariant every later in entries[at..] { not moves.has(later.key) }
+    invariant maps.sum(moves, move => move.demand.cpu)
+      == entries[..at].sum(done => done.value.demand.cpu)
+    invariant maps.sum(moves, move => move.demand.memory)
+      == entries[..at].sum(done => done.value.demand.memory)
+
+    MapEntry { key: service, value: item } = entry
+    moves[service] = Move { to: item.hosts[packed.choices[at]], demand: item.demand }
   }
 
   Placement { moves, is_best: packed.is_best }
