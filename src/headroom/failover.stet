@@ -98,10 +98,31 @@ pub fn play_out(
     every at in 0..hosts.size { not may_move(hosts, failed, service, at, allows) }
   }
 
+  // Safe means that all of the load has moved, and that every survivor can carry its share.
+  claim result.is_safe()
+    == (result.stranded.is_empty()
+      and every at, host in hosts { at == failed or fits(host, at, result.moves, Resources {}) })
+
+  // Overloads are reported for survivors only, exactly, and the suggestion removes them all.
+  claim every at, excess in result.overloads {
+    at < hosts.size and at != failed and not excess.is_zero()
+  }
+
+  claim every at, host in hosts {
+    at == failed or is_excess(host, at, result.moves, amount_for(result.overloads, at))
+  }
+
+  claim every at, host in hosts {
+    at == failed or fits(host, at, result.moves, amount_for(result.suggested, at))
+  }
+
+  claim if result.overloads.is_empty() { result.suggested.is_empty() }
+
   displaced = displace(hosts, failed, allows)
   Placement { moves, is_best } = place(hosts, displaced.movable, Map(), max_steps)
   overloads = find_overloads(hosts, failed, moves, Map())
   suggested = suggest(hosts, failed, displaced.movable, overloads, max_steps)
+  prove every at, _ in overloads { not fits(hosts[at], at, moves, Resources {}) }
   is_smallest = is_best and suggested == overloads
   Outcome { failed, moves, stranded: displaced.stranded, overloads, suggested, is_smallest }
 }
@@ -118,6 +139,29 @@ spec fn may_move(
     and 0 <= to < hosts.size
     and to != failed
     and allows(service, hosts[failed], hosts[to])
+}
+
+// How far the host at position `at` is above its capacity after the moves. It's negative if there's
+// room to spare.
+spec fn cpu_over(host: Host, at: Int, moves: Map<Text, Move>) -> Int {
+  maps.sum(host.services, demand => demand.cpu)
+    + maps.sum(moves, move => if move.to == at { move.demand.cpu } else { 0 })
+    - host.capacity.cpu
+}
+
+spec fn memory_over(host: Host, at: Int, moves: Map<Text, Move>) -> Int {
+  maps.sum(host.services, demand => demand.memory)
+    + maps.sum(moves, move => if move.to == at { move.demand.memory } else { 0 })
+    - host.capacity.memory
+}
+
+spec fn fits(host: Host, at: Int, moves: Map<Text, Move>, added: Resources) -> Bool {
+  cpu_over(host, at, moves) <= added.cpu and memory_over(host, at, moves) <= added.memory
+}
+
+spec fn is_excess(host: Host, at: Int, moves: Map<Text, Move>, excess: Resources) -> Bool {
+  excess.cpu == max(cpu_over(host, at, moves), 0)
+    and excess.memory == max(memory_over(host, at, moves), 0)
 }
 
 // The failed host's services, divided by whether any survivor may take them.
@@ -237,6 +281,13 @@ fn place(
 
 // Returns how far the survivors would be above their capacities, even with what's in `added`.
 fn find_overloads(hosts: [Host], failed: Size, moves: Map<Text, Move>, added: ByHost) -> ByHost {
+  claim every at, excess in result { at < hosts.size and at != failed and not excess.is_zero() }
+  claim if added.is_empty() {
+    every at, host in hosts {
+      at == failed or is_excess(host, at, moves, amount_for(result, at))
+    }
+  }
+
   var overloads = Map<Size, Resources>()
   for at, host in hosts {
     if at == failed { continue }
@@ -258,13 +309,19 @@ fn suggest(
   overloads: ByHost,
   max_steps: Size,
 ) -> ByHost {
-  var added = Map<Size, Resources>(), missing = copy overloads
-  while not missing.is_empty() {
-    for at, amount in missing { added[at] = amount_for(added, at).plus(amount) }
-    missing = find_overloads(hosts, failed, place(hosts, movable, added, max_steps).moves, added)
+  claim every at, excess in overloads {
+    excess.cpu <= amount_for(result, at).cpu and excess.memory <= amount_for(result, at).memory
   }
 
-  added
+  claim if overloads.is_empty() { result.is_empty() }
+
+  if overloads.is_empty() { return Map() }
+  var added = copy overloads
+  loop {
+    missing = find_overloads(hosts, failed, place(hosts, movable, added, max_steps).moves, added)
+    if missing.is_empty() { return added }
+    for at, amount in missing { added[at] = amount_for(added, at).plus(amount) }
+  }
 }
 
 fn received(moves: Map<Text, Move>, host: Size) -> Resources {

@@ -163,3 +163,20 @@ test "no allowed placement needs less than the suggestion" {
 
   expect safe_count > 50 and unsafe_count > 50
 }
+
+test "the largest demands and capacities don't overflow" {
+  most = resources.max_demand
+  full = host("full", 0, 0, [("x", most, most), ("y", most, most), ("z", most, most)])
+  expect play_out([full, host("vast", 1 << 56, 1 << 56)], 0, anywhere).is_safe()
+  expect play_out([full, host("lopsided", 1 << 56, 0)], 0, anywhere).suggested
+    == Map.of_pairs([(1, Resources { memory: 3 * most })])
+}
+
+test "any cluster has an outcome for each host, whose suggestion works" (hosts: List<Host>) {
+  outcomes = check(hosts, by_label, max_steps: 200)
+  expect outcomes.size == hosts.size
+  for failed, outcome in outcomes {
+    grown = with_added(hosts, outcome.suggested)
+    expect play_out(grown, failed, by_label, max_steps: 200).overloads.is_empty()
+  }
+}
