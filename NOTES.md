@@ -4,6 +4,7 @@
 - **What is "smallest", when capacity is both CPU and memory?** The spec doesn't say. We take the smallest total over all survivors, counting a millicore as 4 MB (a core as 4 GB).
 - **Can a service be split?** We take it that it can't: what a service runs on the failed host moves whole, to one survivor.
 - **What if the rules forbid every survivor?** Then not all of the load can be redistributed, and no capacity would help. The service is reported as stranded, and the failure as unsafe.
+- **Is a service still on a host if its history there stopped long ago?** We count it, since a gap in monitoring looks the same. To retire one, remove its rows.
 
 ## Rules that must always hold
 1. No load is lost or invented. What moves off a failed host, with anything that is stranded, is exactly that host's load, in whole millicores and megabytes.
@@ -12,3 +13,18 @@
 4. If I add the capacity that's suggested for a failure, every overload that was reported for it is gone.
 5. If I'm told that a suggestion is the smallest, no placement needs less.
 6. A service's forecast is never below what it has already been seen to use.
+
+## Other rules that a user would notice
+- Growth is a straight line through the medians of the first and second halves of a service's daily peaks, for CPU and memory separately. A decline isn't projected. Forecasts round up.
+- The line is never taken as lower than half of the later median, so that a new service's first days aren't scaled up without limit.
+- Even two days of history are extrapolated, so a short or noisy history can give a high forecast.
+- A time counts toward its day in UTC. Of several samples in a day, the highest counts. A day with no sample is skipped, and isn't a zero.
+- A survivor whose own forecast is above its capacity is an overload in every other host's failure.
+- A placement rule sees the hosts as they were before the failure, without the other services that are moving.
+- Without `one_per_host`, a service may move to a host that already runs it, and the two demands add up.
+- Each suggestion is for one failure alone. It leaves out stranded services.
+- If the search runs out of steps, the suggestion may be more than the overloads, so that a second check finds a fit. That supposes the same `--steps`, and a rule that doesn't look at capacity.
+- The same input always gives the same report.
+- A sample or a forecast above 1,000,000,000 millicores or megabytes is refused, so that sums can't overflow.
+- These are refused, since each could hide a load or a rule: an unknown field in the fleet file, a host that's listed twice, history for a host that isn't listed, a rule for a service with no history, and `avoids` with a label that no host has.
+- A fleet with no hosts is refused, and so is a sample that's later than `--until`.
