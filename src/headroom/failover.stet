@@ -29,7 +29,16 @@ pub data Move { to: Size, demand: Demand }
 // An amount for each of some hosts. The others have none.
 pub type ByHost = Map<Size, Resources>
 
-pub fn amount_for(amounts: ByHost, host: Size) -> Resources { amounts.get(host) else Resources {} }
+pub fn amount_for(amounts: ByHost, host: Size) -> Resources {
+  // The claims on `play_out` read their amounts through this, so it needs one of its own.
+  claim if amounts.has(host) {
+    result == amounts[host]
+  } else {
+    result.cpu == 0 and result.memory == 0
+  }
+
+  amounts.get(host) else Resources {}
+}
 
 // What happens when one host fails.
 pub data Outcome {
