@@ -71,8 +71,18 @@ pub fn Fleet.parse(source: [u8]) -> Fleet fails Problem {
   fleet
 }
 
+// What the rules mean, as README.md's table gives it. Nothing else keeps a service off a host.
+pub spec fn Fleet.forbids(self, service: Str, host: Host) -> Bool {
+  rule = @rules.get(service) else return false
+  lacks_a_label = any label in rule.needs { not host.labels.has(label) }
+  has_avoided_label = any label in rule.avoids { host.labels.has(label) }
+  lacks_a_label or has_avoided_label or (rule.one_per_host and host.services.has(service))
+}
+
 // Whether the rules let `service` move onto `host`.
 pub fn Fleet.allows(self, service: Str, host: Host) -> Bool {
+  claim result == not @forbids(service, host)
+
   rule = @rules.get(service) else return true
   rule.needs.all(label => host.labels.has(label))
     and not rule.avoids.any(label => host.labels.has(label))

@@ -34,6 +34,22 @@ fn read_cluster(options: Options) -> Cluster {
 
 // Prints each failure as it's worked out, and returns how many are unsafe.
 fn print_report(cluster: Cluster, options: Options) -> Size {
+  // Each move that's reported obeys the fleet file's rules, as they apply to the receiving host,
+  // and a service is only reported as stranded if they forbid every survivor.
+  claim before report.failure(_, outcome, _) {
+    every service, move in outcome.moves {
+      move.to < cluster.hosts.size and not cluster.fleet.forbids(service, cluster.hosts[move.to])
+    }
+  }
+
+  claim before report.failure(_, outcome, _) {
+    every service, _ in outcome.stranded {
+      every at, host in cluster.hosts {
+        at == outcome.failed or cluster.fleet.forbids(service, host)
+      }
+    }
+  }
+
   hosts = cluster.hosts
   io.write_stdout(report.forecasts(hosts, options.until))
 
