@@ -3,7 +3,7 @@ const header = "date,host,service,cpu_millicores,memory_mb\n"
 fn read_all(text: Str) -> List<Text> {
   var reader = Reader.new(), shown = List<Text>()
   for line in text.lines() { reader.add_line(line) }
-  for host, services in reader.finish() {
+  for host, services in reader.finish().samples {
     for service, samples in services {
       for Sample { date, demand } in samples {
         shown.push("{host}/{service} {date} {demand.cpu} {demand.memory}")

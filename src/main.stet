@@ -29,7 +29,7 @@ fn read_cluster(options: Options) -> Cluster {
   listed = Fleet.parse(io.read(options.fleet.path()))
   var reader = history.Reader.new()
   io.reader_or_stdin(options.history.path()).each_line(f: line => reader.add_line(line))
-  Cluster { hosts: listed.forecast_hosts(reader.finish(), options.until), fleet: listed }
+  Cluster { hosts: listed.forecast_hosts(reader.finish().samples, options.until), fleet: listed }
 }
 
 // Prints each failure as it's worked out, and returns how many are unsafe.
