@@ -6,8 +6,8 @@ import json { Json }
 import time
 import ./headroom/failover { Host }
 import ./headroom/forecast
-import ./headroom/resources { Resources }
-import ./history
+import ./headroom/resources { Demand, Resources }
+import ./history { History }
 
 pub type Fleet { hosts: List<HostEntry>, rules: Map<Text, Rule> = Map() }
   where not hosts.is_empty(), "needs at least one host"
@@ -53,6 +53,13 @@ pub Problem is Shown {
 }
 
 pub fn Fleet.parse(source: [u8]) -> Fleet fails Problem {
+  claim if succeeds {
+    json.decode_strict<Fleet>(source) returns decoded and identical(result, decoded)
+  }
+
+  // A host that was listed twice would count as its own survivor.
+  claim if succeeds { result.hosts.all_distinct(host => host.name) }
+
   fleet = json.decode_strict<Fleet>(source) catch e { fail Problem.malformed("{e}") }
 
   var names = Set<Text>(), labels = Set<Text>()
@@ -89,33 +96,96 @@ pub fn Fleet.allows(self, service: Str, host: Host) -> Bool {
     and not (rule.one_per_host and host.services.has(service))
 }
 
+// Whether these are the file's hosts, in its order and with its names, capacities and labels.
+pub spec fn Fleet.describes(self, hosts: [Host]) -> Bool {
+  hosts.size == @hosts.size and every at, entry in @hosts { is_listed_as(hosts[at], entry) }
+}
+
+spec fn is_listed_as(host: Host, entry: HostEntry) -> Bool {
+  host.name == entry.name
+    and host.capacity.cpu == entry.cpu_millicores
+    and host.capacity.memory == entry.memory_mb
+    and every label: Text { host.labels.has(label) == entry.labels.has(label) }
+}
+
+spec fn has_forecasts(host: Host, samples: history.Samples, until: time.Date) -> Bool {
+  services = samples.get(host.name) else return host.services.is_empty()
+  (every service, _ in host.services { services.has(service) })
+    and every service, seen in services { is_forecast(host.services.get(service), seen, until) }
+}
+
+spec fn is_forecast(demand: Demand?, samples: [forecast.Sample], until: time.Date) -> Bool {
+  forecast.peak(samples, until) returns peak and demand == peak
+}
+
+// Whether this is the row's host, with a forecast for the row's service that's at least as high.
+pub spec fn provides_for(host: Host, entry: history.Entry) -> Bool {
+  host.name == entry.host
+    and host.services.get(entry.service) is some(demand)
+    and demand.cpu >= entry.sample.demand.cpu
+    and demand.memory >= entry.sample.demand.memory
+}
+
 // Returns the hosts in the file's order, each with the forecasts of its services in order of name.
-pub fn Fleet.forecast_hosts(self, samples: history.Samples, until: time.Date) -> List<Host>
-    fails Problem {
-  @check_names(samples)
-  @hosts.map(entry => {
-    var host = Host {
-      name: entry.name,
-      capacity: Resources { cpu: entry.cpu_millicores, memory: entry.memory_mb },
-      labels: Set.of(entry.labels),
+pub fn Fleet.forecast_hosts(self, measured: History, until: time.Date) -> List<Host> fails Problem {
+  claim if succeeds { @describes(result) }
+
+  // A host runs just the services that have samples on it, and each is forecast from all of those.
+  claim if succeeds {
+    every host in result { has_forecasts(host, measured.samples, until) }
+  }
+
+  // No row of the history is left out of its host's forecast.
+  claim if succeeds {
+    every entry in measured.entries {
+      any host in result { provides_for(host, entry) }
+    }
+  }
+
+  @check_names(measured.samples)
+  @hosts.map(entry => entry.forecast_host(measured.samples, until))
+}
+
+fn HostEntry.forecast_host(self, samples: history.Samples, until: time.Date) -> Host fails Problem {
+  claim if succeeds {
+    is_listed_as(result, self) and has_forecasts(result, samples, until)
+  }
+
+  var host = Host {
+    name: @name,
+    capacity: Resources { cpu: @cpu_millicores, memory: @memory_mb },
+    labels: Set.of(@labels),
+  }
+
+  services = samples.get(@name) else return host
+  names = services.keys().sorted()
+  prove every service, _ in services { names.has(service) }
+  for at, service in names {
+    invariant is_listed_as(host, self)
+    invariant every done, _ in host.services { services.has(done) }
+    invariant every done in names[..at] {
+      services.get(done) is some(seen) and is_forecast(host.services.get(done), seen, until)
     }
 
-    services = samples.get(entry.name) else return host
-    for service in services.keys().sorted() {
-      if services[service].first_where(sample => sample.date > until) is some(late) {
-        fail Problem.history_is_later(late.date)
-      }
-
-      host.services[service] = forecast.peak(services[service], until) catch _ {
-        fail Problem.forecast_too_large(entry.name, service)
-      }
+    if services[service].first_where(sample => sample.date > until) is some(late) {
+      fail Problem.history_is_later(late.date)
     }
 
-    host
-  })
+    host.services[service] = forecast.peak(services[service], until) catch _ {
+      fail Problem.forecast_too_large(@name, service)
+    }
+  }
+
+  host
 }
 
 fn Fleet.check_names(self, samples: history.Samples) fails Problem {
+  claim if succeeds {
+    every host, _ in samples {
+      any entry in @hosts { entry.name == host }
+    }
+  }
+
   listed = Set.of(@hosts.map(entry => entry.name))
   var running = Set<Text>()
   for host, services in samples {

@@ -16,7 +16,7 @@ fn hosts_of(fleet: Fleet, rows: Str) -> List<Host> {
   var reader = history.Reader.new()
   reader.add_line("date,host,service,cpu_millicores,memory_mb")
   for line in rows.lines() { reader.add_line(line) }
-  fleet.forecast_hosts(reader.finish().samples, time.Date { year: 2026, month: 1, day: 31 })
+  fleet.forecast_hosts(reader.finish(), time.Date { year: 2026, month: 1, day: 31 })
 }
 
 // Returns the hosts that db may move onto.

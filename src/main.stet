@@ -7,7 +7,7 @@ import system
 import time
 import ./fleet { Fleet }
 import ./headroom/failover { Host }
-import ./history
+import ./history { History }
 import ./report
 
 // Checks whether a cluster would survive the loss of any one host at its forecast peak.
@@ -26,10 +26,37 @@ Options is cli.Cli {
 data Cluster { fleet: Fleet, hosts: List<Host> }
 
 fn read_cluster(options: Options) -> Cluster {
+  // The hosts are the fleet file's, and every row that's read reaches its host's forecast.
+  claim if succeeds {
+    any Fleet.parse(_) returned parsed { identical(result.fleet, parsed) }
+  }
+
+  claim if succeeds { result.fleet.describes(result.hosts) }
+  claim if succeeds {
+    any read_history(_) returned measured {
+      every entry in measured.entries {
+        any host in result.hosts { fleet.provides_for(host, entry) }
+      }
+    }
+  }
+
+  claim before Fleet.forecast_hosts(_, _, until) { until == options.until }
+
   listed = Fleet.parse(io.read(options.fleet.path()))
+  measured = read_history(options.history)
+  Cluster { hosts: listed.forecast_hosts(measured, options.until), fleet: listed }
+}
+
+fn read_history(file: cli.FileOrDash) -> History {
+  // A line that's refused ends the run, so it can't be skipped.
+  claim if succeeds { history.Reader.add_line never failed }
+  claim if succeeds {
+    any history.Reader.finish(_) returned finished { identical(result, finished) }
+  }
+
   var reader = history.Reader.new()
-  io.reader_or_stdin(options.history.path()).each_line(f: line => reader.add_line(line))
-  Cluster { hosts: listed.forecast_hosts(reader.finish().samples, options.until), fleet: listed }
+  io.reader_or_stdin(file.path()).each_line(f: line => reader.add_line(line))
+  reader.finish()
 }
 
 // Prints each failure as it's worked out, and returns how many are unsafe.
