@@ -3,7 +3,7 @@
 // Hosts are named by their positions in the list that the caller passes.
 import maps
 import ./packing
-import ./resources { Demand, Resources }
+import ./resources { Demand, Kind, Resources }
 
 // How long to search for a placement, in looks at one host for one service.
 pub const default_max_steps = 2_000_000
@@ -127,6 +127,20 @@ pub fn play_out(
 
   claim if result.overloads.is_empty() { result.suggested.is_empty() }
 
+  // Capacity is suggested for survivors only, and never more than one would lack if it were given
+  // every service that the rule allows on it.
+  claim every at, added in result.suggested {
+    at < hosts.size and at != failed and not added.is_zero() and every kind: Kind {
+      added.part(kind) <= lack(hosts[at], kind, allowed_load(hosts, failed, at, kind, allows))
+    }
+  }
+
+  // A suggestion that's called the smallest is just the overloads, from a search that finished.
+  claim if result.is_smallest { result.suggested == result.overloads }
+  claim if result.is_smallest {
+    place(hosts, displace(hosts, failed, allows).movable, Map(), max_steps).is_best
+  }
+
   displaced = displace(hosts, failed, allows)
   Placement { moves, is_best } = place(hosts, displaced.movable, Map(), max_steps)
   overloads = find_overloads(hosts, failed, moves, Map())
@@ -173,6 +187,61 @@ spec fn is_excess(host: Host, at: Int, moves: Map<Text, Move>, excess: Resources
     and excess.memory == max(memory_over(host, at, moves), 0)
 }
 
+// How far the host would be above its capacity if it received `load`.
+spec fn lack(host: Host, kind: Kind, load: Int) -> Int {
+  own = if kind is :cpu {
+    maps.sum(host.services, demand => demand.cpu)
+  } else {
+    maps.sum(host.services, demand => demand.memory)
+  }
+
+  max(own + load - host.capacity.part(kind), 0)
+}
+
+// How much of the failed host's load the rule allows on the host at position `to`.
+spec fn allowed_load(
+  hosts: [Host],
+  failed: Size,
+  to: Int,
+  kind: Kind,
+  allows: readonly fn(service: Str, from: Host, to: Host) -> Bool,
+) -> Int {
+  host = hosts.get(failed) else return 0
+  host.services.entry_list()
+    .sum(entry => part_if(may_move(hosts, failed, entry.key, to, allows), entry.value, kind))
+}
+
+// The most that any placement of these items could put on the host at position `to`.
+spec fn most_load(movable: Map<Text, packing.Item>, to: Size, kind: Kind) -> Int {
+  maps.sum(movable, item => part_if(item.hosts.has(to), item.demand, kind))
+}
+
+spec fn moved_load(moves: Map<Text, Move>, to: Size, kind: Kind) -> Int {
+  if kind is :cpu {
+    maps.sum(moves, move => if move.to == to { move.demand.cpu } else { 0 })
+  } else {
+    maps.sum(moves, move => if move.to == to { move.demand.memory } else { 0 })
+  }
+}
+
+spec fn part_if(counts: Bool, demand: Demand, kind: Kind) -> Int {
+  if counts { demand.part(kind) } else { 0 }
+}
+
+// Whether each amount is for a survivor, and is no more than some placement would leave it short.
+spec fn could_need(
+  hosts: [Host],
+  failed: Size,
+  movable: Map<Text, packing.Item>,
+  amounts: ByHost,
+) -> Bool {
+  every at, amount in amounts {
+    at < hosts.size and at != failed and not amount.is_zero() and every kind: Kind {
+      amount.part(kind) <= lack(hosts[at], kind, most_load(movable, at, kind))
+    }
+  }
+}
+
 // The failed host's services, divided by whether any survivor may take them.
 data Displaced { movable: Map<Text, packing.Item>, stranded: Map<Text, Demand> }
 
@@ -201,6 +270,12 @@ fn displace(
       and every at in 0..hosts.size { not may_move(hosts, failed, service, at, allows) }
   }
 
+  claim every to in 0..hosts.size {
+    every kind: Kind {
+      most_load(result.movable, to, kind) <= allowed_load(hosts, failed, to, kind, allows)
+    }
+  }
+
   var movable = Map<Text, packing.Item>(), stranded = Map<Text, Demand>()
   entries = hosts[failed].services.entry_list()
   for at, entry in entries {
@@ -213,6 +288,13 @@ fn displace(
     invariant maps.sum(movable, item => item.demand.memory)
         + maps.sum(stranded, left => left.memory)
       == entries[..at].sum(done => done.value.memory)
+    invariant every to in 0..hosts.size {
+      every kind: Kind {
+        most_load(movable, to, kind) <= entries[..at].sum(
+          done => part_if(may_move(hosts, failed, done.key, to, allows), done.value, kind)
+        )
+      }
+    }
 
     MapEntry { key: service, value: demand } = entry
     allowed = allowed_survivors(hosts, failed, service, allows)
@@ -265,6 +347,12 @@ fn place(
     movable.get(service) is some(item) and move.demand == item.demand and item.hosts.has(move.to)
   }
 
+  claim every to in 0..hosts.size {
+    every kind: Kind {
+      moved_load(result.moves, to, kind) <= most_load(movable, to, kind)
+    }
+  }
+
   var rooms = List<Resources>()
   for at, host in hosts {
     rooms.push(host.capacity.plus(amount_for(added, at)).above(host.load()))
@@ -280,6 +368,12 @@ fn place(
       == entries[..at].sum(done => done.value.demand.cpu)
     invariant maps.sum(moves, move => move.demand.memory)
       == entries[..at].sum(done => done.value.demand.memory)
+    invariant every to in 0..hosts.size {
+      every kind: Kind {
+        moved_load(moves, to, kind)
+          <= entries[..at].sum(done => part_if(done.value.hosts.has(to), done.value.demand, kind))
+      }
+    }
 
     MapEntry { key: service, value: item } = entry
     moves[service] = Move { to: item.hosts[packed.choices[at]], demand: item.demand }
@@ -295,6 +389,11 @@ fn find_overloads(hosts: [Host], failed: Size, moves: Map<Text, Move>, added: By
     every at, host in hosts {
       at == failed or is_excess(host, at, moves, amount_for(result, at))
     }
+  }
+
+  claim every at, excess in result {
+    excess.cpu == max(cpu_over(hosts[at], at, moves) - amount_for(added, at).cpu, 0)
+      and excess.memory == max(memory_over(hosts[at], at, moves) - amount_for(added, at).memory, 0)
   }
 
   var overloads = Map<Size, Resources>()
@@ -318,19 +417,52 @@ fn suggest(
   overloads: ByHost,
   max_steps: Size,
 ) -> ByHost {
+  proved require could_need(hosts, failed, movable, overloads)
+
+  claim could_need(hosts, failed, movable, result)
   claim every at, excess in overloads {
     excess.cpu <= amount_for(result, at).cpu and excess.memory <= amount_for(result, at).memory
   }
 
   claim if overloads.is_empty() { result.is_empty() }
 
+  // It only goes above the overloads if a fresh search finds no fit with those.
+  claim result == overloads
+    or not search_again(hosts, failed, movable, overloads, max_steps).is_empty()
+
   if overloads.is_empty() { return Map() }
   var added = copy overloads
   loop {
-    missing = find_overloads(hosts, failed, place(hosts, movable, added, max_steps).moves, added)
+    invariant could_need(hosts, failed, movable, added)
+    invariant identical(added, overloads)
+      or not search_again(hosts, failed, movable, overloads, max_steps).is_empty()
+
+    missing = search_again(hosts, failed, movable, added, max_steps)
     if missing.is_empty() { return added }
-    for at, amount in missing { added[at] = amount_for(added, at).plus(amount) }
+    top_up(edit added, missing)
   }
+}
+
+// Returns the overloads that a fresh search would leave, if each host were given what's in `added`.
+fn search_again(
+  hosts: [Host],
+  failed: Size,
+  movable: Map<Text, packing.Item>,
+  added: ByHost,
+  max_steps: Size,
+) -> ByHost {
+  find_overloads(hosts, failed, place(hosts, movable, added, max_steps).moves, added)
+}
+
+fn top_up(edit added: ByHost, missing: ByHost) {
+  claim every at: Size {
+    added.has(at) == ((old added).has(at) or missing.has(at))
+      and amount_for(added, at).cpu == amount_for(old added, at).cpu + amount_for(missing, at).cpu
+      and amount_for(added, at).memory
+        == amount_for(old added, at).memory + amount_for(missing, at).memory
+  }
+
+  for at, amount in missing { added[at] = amount_for(added, at).plus(amount) }
 }
 
 fn received(moves: Map<Text, Move>, host: Size) -> Resources {

@@ -22,3 +22,14 @@ pub fn Resources.plus(self, other: Resources) -> Resources {
 pub fn Resources.above(self, limit: Resources) -> Resources {
   Resources { cpu: max(@cpu - limit.cpu, 0), memory: max(@memory - limit.memory, 0) }
 }
+
+// Lets a claim say something once for both resources.
+pub type Kind = cpu | memory
+
+pub spec fn Demand.part(self, kind: Kind) -> Int {
+  if kind is :cpu { @cpu } else { @memory }
+}
+
+pub spec fn Resources.part(self, kind: Kind) -> Int {
+  if kind is :cpu { @cpu } else { @memory }
+}
