@@ -1,6 +1,8 @@
 // Plays out the failure of a host, by moving its services onto the survivors.
 //
 // Hosts are named by their positions in the list that the caller passes.
+part proofs/failover
+
 import maps
 import ./packing
 import ./resources { Demand, Kind, Resources }
@@ -59,6 +61,7 @@ pub fn check(
   allows: readonly fn(service: Str, from: Host, to: Host) -> Bool,
   max_steps: Size = default_max_steps,
 ) -> List<Outcome> {
+  claim terminates
   claim result.size == hosts.size
   claim every failed in 0..hosts.size {
     identical(result[failed], play_out(hosts, failed, allows, max_steps))
@@ -80,6 +83,7 @@ pub fn play_out(
 
   spec services = hosts[failed].services
   claim result.failed == failed
+  claim terminates
 
   // No load is lost or invented.
   claim maps.sum(result.moves, move => move.demand.cpu)
@@ -433,13 +437,18 @@ fn suggest(
   if overloads.is_empty() { return Map() }
   var added = copy overloads
   loop {
+    // Each round adds something, and there's a limit to what any host could need.
+    decreases range_list(0, hosts.size).sum(at => left_to_add(hosts, movable, added, at))
     invariant could_need(hosts, failed, movable, added)
     invariant identical(added, overloads)
       or not search_again(hosts, failed, movable, overloads, max_steps).is_empty()
 
     missing = search_again(hosts, failed, movable, added, max_steps)
     if missing.is_empty() { return added }
+    spec before = added
     top_up(edit added, missing)
+    prove could_need(hosts, failed, movable, added)
+    proof less_is_left(hosts, movable, before, added, missing.entry_list()[0].key)
   }
 }
 

@@ -207,6 +207,9 @@ fn Best.try_all(
   // was tried for the item after those.
   var path = List<Candidate>(), previous: Rank? = none, steps = 0
   while @cost > lowest_possible {
+    // Going deeper takes steps, and going back shortens the path.
+    decreases (max_steps - steps, path.size)
+
     at = path.size
     if at == items.size {
       @choices = path.map(candidate => candidate.choice)
