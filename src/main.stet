@@ -61,6 +61,26 @@ fn read_history(file: cli.FileOrDash) -> History {
 
 // Prints each failure as it's worked out, and returns how many are unsafe.
 fn print_report(cluster: Cluster, options: Options) -> Size {
+  // Every host's failure is reported, once and in order, as `play_out` worked it out.
+  claim if succeeds { report.failure.calls.size == cluster.hosts.size }
+  claim before report.failure(hosts, outcome, _) {
+    identical(hosts, cluster.hosts) and outcome.failed == report.failure.calls.size
+  }
+
+  claim before report.failure(_, outcome, _) {
+    last failover.play_out(hosts, _, _, steps) returned played
+      and identical(hosts, cluster.hosts)
+      and steps == options.steps
+      and identical(played, outcome)
+  }
+
+  // The count is zero exactly when all of them are safe, and the summary gets the same count.
+  claim if succeeds {
+    (result == 0) == every report.failure(_, outcome, _) returned _ { outcome.is_safe() }
+  }
+
+  claim if succeeds { report.summary(cluster.hosts.size, result) called }
+
   // Each move that's reported obeys the fleet file's rules, as they apply to the receiving host,
   // and a service is only reported as stranded if they forbid every survivor.
   claim before report.failure(_, outcome, _) {
@@ -102,6 +122,12 @@ fn report_error(exit_code: u8, message: Str) -> u8 {
 }
 
 fn main() -> u8 {
+  // Once the arguments are accepted, the exit code is 0 exactly when a whole report was all safe.
+  claim cli.report called or (result == 0) == (print_report returned 0)
+  claim before print_report(cluster, _) {
+    last read_cluster returned was_read and identical(was_read, cluster)
+  }
+
   options = cli.read<Options>("headroom") catch e { return cli.report(e) }
   cluster = read_cluster(options) catch e {
     return match e {
