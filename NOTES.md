@@ -15,7 +15,7 @@
 6. A service's forecast is never below what it has already been seen to use.
 
 ## Other rules that a user would notice
-- Growth is a straight line through the medians of the first and second halves of a service's daily peaks, for CPU and memory separately. A decline isn't projected. Forecasts round up.
+- Growth is a straight line through the medians of the first and second halves of a service's daily peaks, for CPU and memory separately. Of two middle values the median is the higher, and of an odd number of days the middle one is in neither half. A decline isn't projected. Forecasts round up.
 - The line is never taken as lower than half of the later median, so that a new service's first days aren't scaled up without limit.
 - Even two days of history are extrapolated, so a short or noisy history can give a high forecast.
 - A time counts toward its day in UTC. Of several samples in a day, the highest counts. A day with no sample is skipped, and isn't a zero.

@@ -1,12 +1,19 @@
 #!/usr/bin/env python3
-"""Runs the built program on large fleets, and checks what it prints against the input."""
+"""Runs the built program on large fleets and on untidy ones, and checks what it prints against the input."""
 import copy
 import datetime
+import fractions
+import itertools
 import json
+import math
 import os
 import random
 import re
+import statistics
 import subprocess
+
+HEADER = "date,host,service,cpu_millicores,memory_mb\n"
+UNTIL = datetime.date(2027, 12, 31)
 
 
 def make_fleet(host_count, service_count, day_count, slack):
@@ -19,7 +26,7 @@ def make_fleet(host_count, service_count, day_count, slack):
     days = [datetime.date(2026, 1, 1) + datetime.timedelta(n) for n in range(day_count)]
     hosts, peaks = [], {}
     with open("history.csv", "w") as history:
-        history.write("date,host,service,cpu_millicores,memory_mb\n")
+        history.write(HEADER)
         for number in range(host_count):
             name = f"h{number}"
             peaks[name] = {}
@@ -43,6 +50,84 @@ def make_fleet(host_count, service_count, day_count, slack):
     return {"hosts": hosts, "rules": {service: rng.choice(kinds) for service in running}}, peaks
 
 
+def model_forecast(peaks):
+    """Forecasts one resource from its peak on each day, as NOTES.md says to."""
+    days = sorted(peaks)
+    half = len(days) // 2
+    if half == 0:
+        return max(peaks.values())
+
+    (early_day, early), (late_day, late) = (
+        (statistics.median_high(part), statistics.median_high(peaks[day] for day in part))
+        for part in (days[:half], days[-half:]))
+    if late <= early:
+        return max(peaks.values())
+
+    def level(day):
+        slope = fractions.Fraction(late - early, (late_day - early_day).days)
+        return max(late + slope * (day - late_day).days, fractions.Fraction(late, 2))
+
+    return max(math.ceil(peaks[day] * level(UNTIL) / level(day)) for day in days)
+
+
+def make_series(rng):
+    """Returns one resource's peak on any day. It may grow, shrink, or start from nothing."""
+    start, slope = rng.choice([0, 50, 800]), rng.choice([-2, 0, 1, 7])
+    return lambda n: max(start + slope * n + rng.randint(0, 20), 0) * rng.choice([1] * 9 + [3])
+
+
+def written_time(rng, day):
+    """Returns the day as a date, or as a time in it, whose local date may be another."""
+    if rng.random() < 0.5:
+        return str(day)
+    moment = datetime.datetime.combine(day, datetime.time(rng.randrange(24)), datetime.timezone.utc)
+    zone = datetime.timezone(datetime.timedelta(hours=rng.choice([-11, 0, 13])))
+    return moment.astimezone(zone).isoformat()
+
+
+def make_untidy_fleet(seed):
+    """Like make_fleet, for one that's small enough to try every placement.
+
+    Its history has growth, gaps, several rows for a day and rows out of order. It may have a spare
+    host, a host that's overloaded already, and rules that strand a service.
+    """
+    rng = random.Random(seed)
+    hosts, peaks, rows = [], {}, []
+    for name in rng.sample(["ash", "elm", "fir", "oak", "yew"], rng.randint(1, 5)):
+        peaks[name] = {}
+        for service in rng.sample(["api", "db", "log", "mail", "queue", "web"], rng.randint(0, 4)):
+            cpu_on, memory_on, cpus, memories = make_series(rng), make_series(rng), {}, {}
+            for n in sorted(rng.sample(range(120), rng.choice([1, 2, 3, 10, 41]))):
+                day = datetime.date(2026, 1, 1) + datetime.timedelta(n)
+                cpu, memory = cpus[day], memories[day] = cpu_on(n), 4 * memory_on(n)
+                samples = rng.choice([[(cpu, memory)], [(cpu, 0), (0, memory), (cpu // 2, 0)]])
+                rng.shuffle(samples)
+                rows += [f"{written_time(rng, day)},{name},{service},{c},{m}\n" for c, m in samples]
+            peaks[name][service] = (model_forecast(cpus), model_forecast(memories))
+
+        cpu, memory = total(peaks[name].values())
+        hosts.append({
+            "name": name,
+            "cpu_millicores": max(cpu + rng.randint(-500, 20_000), 0),
+            "memory_mb": max(memory + rng.randint(-2_000, 80_000), 0),
+            "labels": rng.sample(["gpu", "spot", "ssd"], rng.randint(0, 3)),
+            "spare": not peaks[name],
+        })
+
+    rng.choice([rng.shuffle, list.reverse, list.sort])(rows)
+    with open("history.csv", "w") as history:
+        history.write(HEADER + "".join(rows))
+
+    labels = sorted({label for host in hosts for label in host["labels"]})
+    running = sorted({service for services in peaks.values() for service in services})
+    rules = {service: {
+        "needs": rng.sample(["gpu", "ssd"], rng.choice([0, 0, 0, 1, 2])),
+        "avoids": rng.sample(labels, min(rng.choice([0, 0, 0, 1, 2]), len(labels))),
+        "one_per_host": rng.random() < 0.2,
+    } for service in running if rng.random() < 0.6}
+    return {"hosts": hosts, "rules": rules}, peaks
+
+
 def total(amounts):
     amounts = list(amounts)
     return sum(cpu for cpu, _ in amounts), sum(memory for _, memory in amounts)
@@ -54,51 +139,118 @@ def amount(text):
 
 
 def run(fleet):
-    """Returns what the report says of each failure."""
+    """Returns the rows of the report's table, and what it says of each failure."""
     with open("fleet.json", "w") as out:
         json.dump(fleet, out)
-    command = [os.environ["PROGRAM"], "fleet.json", "history.csv", "--until", "2027-12-31", "--moves"]
+    command = [os.environ["PROGRAM"], "fleet.json", "history.csv", "--until", str(UNTIL), "--moves"]
     ran = subprocess.run(command, capture_output=True, text=True)
+    assert not ran.stderr, ran.stderr
+    forecasts, details, summary = ran.stdout.split("\n\n")
+
+    title, heading, *rows = forecasts.splitlines()
+    assert title == f"Forecast peak demand up to {UNTIL}"
+    assert heading.split() == ["host", "millicores", "capacity", "MB", "capacity"]
+    table = [(name, *map(int, rest)) for name, *rest in (r.replace(",", "").split() for r in rows)]
+
     failures = {}
-    for line in ran.stdout.splitlines():
+    for line in details.splitlines():
         if match := re.fullmatch(r"If (\w+) fails: (safe|UNSAFE)", line):
-            failure = {"is_safe": match[2] == "safe", "moves": [], "over": {}, "add": {}}
-            failures[match[1]] = failure
+            assert match[1] not in failures
+            failure = failures[match[1]] = {
+                "is_safe": match[2] == "safe", "is_smallest": False,
+                "moves": [], "stranded": [], "over": {}, "add": {},
+            }
         elif match := re.fullmatch(r"  (\w+) moves to (\w+) \((.*)\)", line):
             failure["moves"].append((match[1], match[2], amount(match[3])))
+        elif match := re.fullmatch(r"  (\w+) is stranded \((.*)\): no survivor may take it", line):
+            failure["stranded"].append((match[1], amount(match[2])))
         elif match := re.fullmatch(r"  (\w+) is overloaded by (.*)", line):
             failure["over"][match[1]] = amount(match[2])
         elif match := re.fullmatch(r"    add (.*) to (\w+)", line):
             failure["add"][match[2]] = amount(match[1])
+        elif line == "  The smallest capacity that prevents the overload:":
+            failure["is_smallest"] = True
+        else:
+            assert line.startswith("  This capacity prevents the overload. The search ran"), line
 
-    assert list(failures) == [host["name"] for host in fleet["hosts"]], ran.stderr
-    assert ran.returncode == (0 if all(each["is_safe"] for each in failures.values()) else 1)
+    assert list(failures) == [host["name"] for host in fleet["hosts"]]
+    unsafe_count = sum(not each["is_safe"] for each in failures.values())
+    assert (ran.returncode, summary) == (
+        (1, f"Unsafe failures: {unsafe_count} of {len(failures)}.\n") if unsafe_count
+        else (0, "The cluster survives the loss of any one host.\n"))
+    return table, failures
+
+
+def may_take(fleet, peaks, service, host):
+    rule, labels = fleet["rules"].get(service, {}), set(host["labels"])
+    return (set(rule.get("needs", [])) <= labels
+            and not set(rule.get("avoids", [])) & labels
+            and not (rule.get("one_per_host") and service in peaks[host["name"]]))
+
+
+def overloads(survivors, loads, moves):
+    after = dict(loads)
+    for _, to, demand in moves:
+        after[to] = total([after[to], demand])
+
+    over = {}
+    for name, host in survivors.items():
+        cpu, memory = after[name]
+        excess = (max(cpu - host["cpu_millicores"], 0), max(memory - host["memory_mb"], 0))
+        if excess != (0, 0):
+            over[name] = excess
+    return over
+
+
+def survivors_of(fleet, failed):
+    return {host["name"]: host for host in fleet["hosts"] if host["name"] != failed}
+
+
+def check_report(fleet, peaks):
+    """Runs the program, checks all of its report, and returns what that says of each failure."""
+    table, failures = run(fleet)
+    loads = {name: total(services.values()) for name, services in peaks.items()}
+    for row, host in zip(table, fleet["hosts"], strict=True):
+        cpu, memory = loads[host["name"]]
+        assert row == (host["name"], cpu, host["cpu_millicores"], memory, host["memory_mb"]), row
+
+    for failed, failure in failures.items():
+        survivors = survivors_of(fleet, failed)
+        left = [(service, demand) for service, _, demand in failure["moves"]] + failure["stranded"]
+        assert sorted(left) == sorted(peaks[failed].items()), f"{failed}: load was lost or invented"
+        for service, to, _ in failure["moves"]:
+            assert may_take(fleet, peaks, service, survivors[to])
+        for service, _ in failure["stranded"]:
+            assert not any(may_take(fleet, peaks, service, host) for host in survivors.values())
+
+        over = overloads(survivors, loads, failure["moves"])
+        assert failure["over"] == over, failed
+        assert failure["is_safe"] == (not over and not failure["stranded"]), failed
+        assert set(failure["add"]) <= set(survivors) and bool(failure["add"]) == bool(over)
+        assert failure["add"] == over or not failure["is_smallest"]
+        for name, excess in over.items():
+            assert all(added >= needed for added, needed in zip(failure["add"][name], excess))
+
     return failures
 
 
-def check_report(fleet, peaks, failures):
-    hosts = {host["name"]: host for host in fleet["hosts"]}
+def weigh(amounts):
+    cpu, memory = total(amounts.values())
+    return 4 * cpu + memory
+
+
+def check_smallest(fleet, peaks, failures):
+    """Compares each suggestion with what every allowed placement would need."""
     loads = {name: total(services.values()) for name, services in peaks.items()}
     for failed, failure in failures.items():
-        moved = sorted((service, demand) for service, _, demand in failure["moves"])
-        assert moved == sorted(peaks[failed].items()), f"{failed}: load was lost or invented"
-
-        after = {name: load for name, load in loads.items() if name != failed}
-        for service, to, demand in failure["moves"]:
-            rule, labels = fleet["rules"][service], set(hosts[to]["labels"])
-            assert set(rule.get("needs", [])) <= labels and not set(rule.get("avoids", [])) & labels
-            assert not (rule.get("one_per_host") and service in peaks[to])
-            after[to] = total([after[to], demand])
-
-        over = {}
-        for name, (cpu, memory) in after.items():
-            host = hosts[name]
-            excess = (max(cpu - host["cpu_millicores"], 0), max(memory - host["memory_mb"], 0))
-            if excess != (0, 0):
-                over[name] = excess
-                assert all(added >= needed for added, needed in zip(failure["add"][name], excess))
-
-        assert failure["over"] == over and failure["is_safe"] == (not over), failed
+        survivors = survivors_of(fleet, failed)
+        choices = [
+            [(service, name, demand) for name, host in survivors.items()
+             if may_take(fleet, peaks, service, host)]
+            for service, demand in peaks[failed].items()]
+        placements = itertools.product(*filter(None, choices))
+        least = min(weigh(overloads(survivors, loads, moves)) for moves in placements)
+        assert weigh(failure["add"]) == least and failure["is_smallest"] == (least > 0), failed
 
 
 def check_suggestions(fleet, failures):
@@ -108,18 +260,34 @@ def check_suggestions(fleet, failures):
             cpu, memory = failure["add"].get(host["name"], (0, 0))
             host["cpu_millicores"] += cpu
             host["memory_mb"] += memory
-        assert run(grown)[failed]["is_safe"], f"{failed}: still unsafe with the suggested capacity"
+        _, again = run(grown)
+        assert not again[failed]["over"], f"{failed}: still overloaded with the suggested capacity"
+        assert again[failed]["is_safe"] == (not failure["stranded"])
+
+
+seen = []
+for seed in range(100):
+    fleet, peaks = make_untidy_fleet(seed)
+    try:
+        failures = check_report(fleet, peaks)
+        check_smallest(fleet, peaks, failures)
+        check_suggestions(fleet, failures)
+    except AssertionError as error:
+        raise AssertionError(f"the untidy fleet with seed {seed}") from error
+    seen += failures.values()
+
+# Each kind of outcome has to be common, or the checks above would say little about it.
+for kind in ("is_safe", "stranded", "over"):
+    assert sum(bool(failure[kind]) for failure in seen) >= 30, kind
 
 
 # This one is so full that the search runs out of steps.
 fleet, peaks = make_fleet(host_count=8, service_count=30, day_count=14, slack=1.2)
-failures = run(fleet)
+failures = check_report(fleet, peaks)
 assert any(not failure["is_safe"] for failure in failures.values())
-check_report(fleet, peaks, failures)
 check_suggestions(fleet, failures)
 
 # This one has 2.7 million rows.
 fleet, peaks = make_fleet(host_count=1000, service_count=30, day_count=90, slack=100)
-failures = run(fleet)
+failures = check_report(fleet, peaks)
 assert all(failure["is_safe"] for failure in failures.values())
-check_report(fleet, peaks, failures)

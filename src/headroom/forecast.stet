@@ -76,13 +76,13 @@ fn middle(points: [Point]) -> Point {
   Point { day: points[at].day, amount: points.map(point => point.amount).sorted()[at] }
 }
 
-// Returns the usual demand on a day, times the days between the line's two points, which keeps it
-// whole. It's never below half of the later median. Otherwise the first days of a new service, when
-// the line is near zero, would be scaled up without limit.
+// Returns the usual demand on a day, times twice the days between the line's two points, which
+// keeps it whole. It's never below half of the later median. Otherwise the first days of a new
+// service, when the line is near zero, would be scaled up without limit.
 fn Growth.scaled_level(self, day: time.DayNumber) -> Int {
   span = @late.day - @early.day
   on_line = @late.amount * span + (@late.amount - @early.amount) * (day - @late.day)
-  max(on_line, (@late.amount * span).ceil_div(2))
+  max(2 * on_line, @late.amount * span)
 }
 
 fn Growth.grow(self, point: Point, until: time.DayNumber) -> Amount fails TooLarge {

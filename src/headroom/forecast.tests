@@ -37,6 +37,11 @@ test "the noise before a launch isn't scaled up" {
   expect cpu_peak([1, 5, 1, 1, 1, 200, 200, 200, 200, 200], until: 9) == 465
 }
 
+test "half of an odd median isn't rounded, which would lower the forecast" {
+  // The line is at 7 on day 10, and is taken as 1.5 on day 0, so that day's 9 grows to 42.
+  expect cpu_peak([9, 1, 1, 3, 3, 3], until: 10) == 42
+}
+
 test "CPU and memory are forecast separately" {
   samples = [
     Sample { date: day(0), demand: Demand { cpu: 100, memory: 900 } },
