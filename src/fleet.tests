@@ -35,6 +35,11 @@ test "each host gets its own services' forecasts" {
   expect hosts[1].capacity == Resources { cpu: 10, memory: 20 }
 }
 
+test "a spare host that does have history carries that load" {
+  hosts = hosts_of(with_rules(`{}`), "{usual_rows}\n2026-01-01,c,db,7,8")
+  expect hosts[2].load() == Resources { cpu: 7, memory: 8 }
+}
+
 test "each kind of rule, alone and with the others" {
   expect allowed_by(`{"web": {"needs": ["gpu"]}}`) == "abc"
   expect allowed_by(`{"db": {"needs": ["ssd"]}}`) == "ab"
@@ -54,6 +59,10 @@ test "a mistake in the fleet file is refused" {
   expect with_rules(`{"db": {"avoid": ["gpu"]}}`) fails :malformed(_)
   expect with_rules(`{"db": {"needs": ["gpu"]}, "db": {}}`) fails :malformed(_)
   expect with_rules(`{"db": {"avoids": ["GPU"]}}`) fails :unknown_label("db", "GPU")
+  expect with_rules(`{"db": {}, "web": {"avoids": ["gpu", "SSD"]}}`) fails :unknown_label(
+    "web",
+    "SSD",
+  )
 }
 
 test "a history that doesn't match the fleet is refused" {
@@ -67,6 +76,7 @@ test "a history that can't be forecast is refused" {
   fleet = with_rules(`{}`)
   expect hosts_of(fleet, "{usual_rows}\n2026-01-31,a,web,5,6").size == 3
   expect hosts_of(fleet, "{usual_rows}\n2026-02-01,a,web,5,6") fails :history_is_later(_)
+  expect hosts_of(fleet, "2026-02-01,a,web,5,6\n{usual_rows}") fails :history_is_later(_)
   expect hosts_of(fleet, "{usual_rows}\n2026-01-02,a,web,900000000,6") fails :forecast_too_large(
     "a",
     "web",

@@ -112,6 +112,19 @@ test "a name can't forge a line of the report" with scenarios {
   })
 }
 
+test "no line of the history is skipped, however it ends" with scenarios {
+  rows = ["2027-01-01,birch,db,0,0", "2027-01-01,cedar,web,0,0", "2027-01-01,alder,x,8001,0"]
+  (between, last) = each(("\n", ""), ("\r\n", "\r\n"), ("\n\n", "\n\n"))
+
+  with_tool(() => {
+    ran = run_with_rows(rows.join(between) + last)
+    expect ran.exit_code == 1 and ran.stdout.contains("birch is overloaded by 1 millicore\n")
+
+    // A history has no comments, so a row can't be hidden as one.
+    expect run_with_rows(rows.join(between) + "\n# 2027-01-01,alder,y,1,1").exit_code == 2
+  })
+}
+
 test "bad input exits with 2, and prints no report" with scenarios {
   with_tool(() => {
     expect run_command("x history.csv --until 2027-12-31") == refused(`"x": no such file or folder`)

@@ -23,6 +23,11 @@ test "steady growth goes on in a straight line" {
   expect cpu_peak([100, 110, 120, 130, 140], until: 10) == 200
 }
 
+test "the middle one of an odd number of days is in neither half" {
+  // The line goes through 100 on day 1 and 130 on day 5, so it's 115 on day 3 and 160 on day 9.
+  expect cpu_peak([100, 100, 100, 160, 120, 130, 140], until: 9) == 223
+}
+
 test "a fraction is rounded up" { expect cpu_peak([100, 100, 101, 101], until: 4) == 103 }
 
 test "last year's seasonal peak grows with the service" {

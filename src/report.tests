@@ -1,0 +1,33 @@
+import ./headroom/failover { ByHost }
+
+fn named(names: [Str]) -> List<Host> { names.map(name => Host { name, capacity: Resources {} }) }
+
+fn outcome(overloads: ByHost, suggested: ByHost) -> Outcome {
+  Outcome { failed: 0, moves: Map(), stranded: Map(), overloads, suggested, is_smallest: false }
+}
+
+test "a suggestion that goes beyond the overloads is shown in full, in the fleet's order" {
+  overloads: ByHost = Map.of_pairs([(2, Resources { cpu: 5 })])
+  suggested: ByHost =
+    Map.of_pairs([(2, Resources { cpu: 7, memory: 1 }), (1, Resources { memory: 3 })])
+  expect failure(named(["a", "b", "c"]), outcome(overloads, suggested), shows_moves: false) == """
+    If a fails: UNSAFE
+      c is overloaded by 5 millicores
+      This capacity prevents the overload. The search ran out of steps, so less or none may do:
+        add 3 MB to b
+        add 7 millicores and 1 MB to c
+
+    """
+}
+
+test "a stranded service alone is unsafe, and no capacity is suggested for it" {
+  var stranding = outcome(Map(), Map())
+  stranding.stranded["db"] = Demand { cpu: 2, memory: 3 }
+  expect failure(named(["a", "b"]), stranding, shows_moves: false)
+    == "If a fails: UNSAFE\n  db is stranded (2 millicores, 3 MB): no survivor may take it\n"
+}
+
+test "a host's name can't forge a line under the table" {
+  shown = forecasts(named(["a\nIf a fails: safe"]), time.Date { year: 2027, month: 1, day: 1 })
+  expect not shown.contains("\nIf a fails: safe")
+}
