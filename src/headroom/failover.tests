@@ -164,6 +164,17 @@ test "no allowed placement needs less than the suggestion" {
   expect safe_count > 50 and unsafe_count > 50
 }
 
+test "a search that's cut short never calls a larger suggestion the smallest" {
+  max_steps = each(0, 30, 120)
+  for seed in 0..150 {
+    hosts = random_cluster(seed, 4, 6)
+    for outcome in check(hosts, by_label, max_steps).filter(outcome => outcome.is_smallest) {
+      expect outcome.suggested.values().sum(added => 4 * added.cpu + added.memory)
+        == model_least_added(hosts, outcome.failed, hosts[outcome.failed].services.keys())
+    }
+  }
+}
+
 test "the largest demands and capacities don't overflow" {
   most = resources.max_demand
   full = host("full", 0, 0, [("x", most, most), ("y", most, most), ("z", most, most)])

@@ -70,6 +70,13 @@ test "a fit that the greedy pass misses is found" {
   expect model_cost(items, rooms, searched.choices) == 0 and searched.is_best
 }
 
+test "a greedy pass that's over by one megabyte is improved on" {
+  items = [5, 4, 3, 3, 3, 2].map(memory => Item { demand: Demand { memory }, hosts: [0, 1] })
+  rooms = [Resources { memory: 10 }, Resources { memory: 10 }]
+  expect model_cost(items, rooms, pack(items, rooms, max_steps: 0).choices) == 1
+  expect model_cost(items, rooms, pack(items, rooms, max_steps: 1000).choices) == 0
+}
+
 test "an answer that meets a lower bound needs no search" {
   expect pack([on_both(30)], [Resources { cpu: 10 }, Resources { cpu: 20 }], max_steps: 0)
     == Packing { choices: [1], is_best: true }
@@ -91,6 +98,44 @@ test "a search that's cut short never calls a worse packing the best" (seed: u32
   if packing.is_best {
     expect model_cost(items, rooms, packing.choices) == model_least_cost(items, rooms)
   }
+}
+
+// With amounts this small, packings often differ in cost by just 1, and hosts with different rooms
+// often weigh the same.
+fn tiny_puzzle(seed: Int) -> Puzzle {
+  var rng = random.new(seed), puzzle = random_puzzle(seed, 2 + seed % 5, 2 + seed / 5 % 2, 1)
+  for edit item in puzzle.items {
+    item.demand = Demand { cpu: rng.below(2), memory: rng.below(5) }
+  }
+
+  for edit room in puzzle.rooms {
+    cpu = rng.below(3)
+    room = Resources { cpu, memory: 8 - 4 * cpu + rng.below(2) * rng.below(5) }
+  }
+
+  puzzle
+}
+
+test "a packing that misses the best by one megabyte isn't called the best" {
+  max_steps = each(0, 16, 1_000_000)
+  for seed in 0..1000 {
+    Puzzle { items, rooms } = tiny_puzzle(seed)
+    packing = pack(items, rooms, max_steps)
+    expect packing.is_best or max_steps < 1_000_000
+    if packing.is_best {
+      expect model_cost(items, rooms, packing.choices) == model_least_cost(items, rooms)
+    }
+  }
+}
+
+test "hosts with equal room are told apart by any item that only one of them may take" {
+  // The large items only fit as 38 and 40, and `small` needs the side that has 38.
+  small = Item { demand: Demand { cpu: 2 }, hosts: [each(0, 1), 2] }
+  other = Item { demand: Demand { cpu: 1 }, hosts: [1 - small.hosts[0], 2] }
+  items = [20, 18, 12, 10, 10, 8].map(on_both) + [small, other]
+  rooms = [Resources { cpu: 41 }, Resources { cpu: 41 }, Resources {}]
+  expect model_cost(items, rooms, pack(items, rooms, 10_000).choices)
+    == model_least_cost(items, rooms)
 }
 
 test "a tight fit is found among too many items to try every packing" {
