@@ -4,6 +4,8 @@
 //
 // This module only proposes. The failover module works out for itself what a proposal overloads,
 // and an answer can only name hosts from each item's own list.
+part proofs/packing
+
 import random
 import ./resources { Demand, Resources }
 
@@ -33,6 +35,16 @@ pub fn pack(items: [Item], rooms: [Resources], max_steps: Size) -> Packing {
   for sorted_at, at in order { choices[at] = best.choices[sorted_at] }
   Packing { choices, is_best }
 }
+
+// The host that `choices` gives the item at position `at`, or -1 if it gives none.
+pub spec fn chosen(items: [Item], choices: [Size], at: Int) -> Int {
+  item = items.get(at) else return -1
+  choice = choices.get(at) else return -1
+  if choice < item.hosts.size { Int(item.hosts[choice]) } else { -1 }
+}
+
+// What "smallest" counts: a millicore as 4 MB.
+pub spec fn weight(cpu: Int, memory: Int) -> Int { 4 * cpu + memory }
 
 // The one number that the search makes small.
 fn weigh(cpu: Int, memory: Int) -> Int { cpu * megabytes_per_millicore + memory }
@@ -69,23 +81,39 @@ type Board {
   pooled: Room,
 }
 
+spec fn Board.state(self) -> [Left] { state_of(@rooms) }
+
+spec fn Board.is_priced(self) -> Bool { @cost == total_cost(@state()) }
+
 fn Board.new(items: [Item], rooms: [Resources]) -> Board {
+  claim result.is_priced()
+
   cpu = items.sum(item => item.demand.cpu)
   memory = items.sum(item => item.demand.memory)
 
   // A host only counts for the room that these items could use, which keeps the pool tight.
   var usable = List.filled(rooms.size, Room { cpu: 0, memory: 0 })
   for item in items {
-    for host in item.hosts { usable[host] = usable[host].given(item.demand) }
+    invariant every room in usable { room.cpu >= 0 and room.memory >= 0 }
+
+    for host in item.hosts {
+      invariant every room in usable { room.cpu >= 0 and room.memory >= 0 }
+
+      usable[host] = usable[host].given(item.demand)
+    }
   }
 
   for host, edit room in usable {
+    invariant every each in usable { each.cpu >= 0 and each.memory >= 0 }
+
     room = Room {
       cpu: min(room.cpu, rooms[host].cpu),
       memory: min(room.memory, rooms[host].memory),
     }
   }
 
+  prove every room in usable { room.cpu >= 0 and room.memory >= 0 }
+  prove every left in state_of(usable) { left.cost() == 0 }
   pooled = Room {
     cpu: usable.sum(room => room.cpu) - cpu,
     memory: usable.sum(room => room.memory) - memory,
@@ -95,16 +123,25 @@ fn Board.new(items: [Item], rooms: [Resources]) -> Board {
 }
 
 fn Board.put(edit self, demand: Demand, host: Size) {
+  claim host < @rooms.size and @state() == with_put((old self).state(), demand, host)
+  claim if (old self).is_priced() { @is_priced() }
+
   @set_room(host, @rooms[host].without(demand))
   @pooled = @pooled.given(demand)
 }
 
 fn Board.lift(edit self, demand: Demand, host: Size) {
+  claim host < @rooms.size and @state() == with_lifted((old self).state(), demand, host)
+  claim if (old self).is_priced() { @is_priced() }
+
   @set_room(host, @rooms[host].given(demand))
   @pooled = @pooled.without(demand)
 }
 
 fn Board.set_room(edit self, host: Size, room: Room) {
+  claim host < (old @rooms).size and @state() == (old self).state().with_item_at(host, room.left())
+  claim if (old self).is_priced() { @is_priced() }
+
   before = replace(edit @rooms[host], room)
   @cost += room.cost() - before.cost()
   @pooled.cpu += max(room.cpu, 0) - max(before.cpu, 0)
@@ -113,14 +150,22 @@ fn Board.set_room(edit self, host: Size, room: Room) {
 
 // Puts each item where it overloads least, and of such hosts, where it fits most tightly.
 fn Board.fill_greedily(edit self, items: [Item]) -> List<Size> {
+  claim result.size == items.size
+  claim @state() == placed((old self).state(), items, result, items.size)
+  claim if (old self).is_priced() { @is_priced() }
+
   var choices = List<Size>()
-  for item in items {
+  for at, item in items {
+    invariant choices.size == at and @state() == placed((old self).state(), items, choices, at)
+    invariant if (old self).is_priced() { @is_priced() }
+
     choice = item.hosts.find_min_by(host => {
       room = @rooms[host]
       (room.cost_of_adding(item.demand), weigh(room.cpu, room.memory))
     }) else panic("every item has a host")
 
     @put(item.demand, item.hosts[choice])
+    proof placed_alike((old self).state(), items, choices, choices + [choice], at)
     choices.push(choice)
   }
 
@@ -184,6 +229,10 @@ type Best { choices: List<Size>, cost: Int }
 // small cases. In a large one it only gets to vary the last few items, so half of the steps are
 // kept for a search that varies them all.
 fn Best.improve(edit self, items: [Item], empty: Board, max_steps: Size) -> Bool {
+  proved require empty.is_priced() and @is_priced(empty.state(), items)
+
+  claim @is_priced(empty.state(), items)
+
   unavoidable = empty.unavoidable_costs(items)
   lowest_possible = max(unavoidable[0], empty.pooled.cost())
   if @try_all(items, empty, unavoidable, lowest_possible, max_steps / 2) { return true }
@@ -201,6 +250,11 @@ fn Best.try_all(
   lowest_possible: Int,
   max_steps: Size,
 ) -> Bool {
+  spec start = (old board).state()
+  proved require board.is_priced() and @is_priced(board.state(), items)
+
+  claim @is_priced(start, items)
+
   kinds = host_kinds(items, board.rooms.size)
 
   // `path` has the hosts of the items that are on the board, and `previous` is the last host that
@@ -209,6 +263,9 @@ fn Best.try_all(
   while @cost > lowest_possible {
     // Going deeper takes steps, and going back shortens the path.
     decreases (max_steps - steps, path.size)
+
+    invariant path.size <= items.size and @is_priced(start, items) and board.is_priced()
+    invariant board.state() == placed(start, items, choices_of(path), path.size)
 
     at = path.size
     if at == items.size {
@@ -223,13 +280,16 @@ fn Best.try_all(
       if board.next_candidate(item, kinds, previous) is some(next)
           and board.cost + next.rank.cost + unavoidable[at + 1] < @cost {
         board.put(item.demand, item.hosts[next.choice])
+        proof placed_alike(start, items, choices_of(path), choices_of(path + [next]), at)
         path.push(next)
         previous = none
         continue
       }
     }
 
+    spec longer = path
     last = path.pop() else break
+    proof placed_alike(start, items, choices_of(longer), choices_of(path), path.size)
     board.lift(items[path.size].demand, items[path.size].hosts[last.choice])
     previous = last.rank
   }
@@ -249,8 +309,17 @@ fn Best.try_changes(
   lowest_possible: Int,
   max_steps: Size,
 ) {
+  spec start = (old board).state()
+  proved require board.is_priced() and @is_priced(board.state(), items)
+
+  claim @is_priced(start, items) and @cost <= old @cost
+
   var choices = copy @choices
-  for at, item in items { board.put(item.demand, item.hosts[choices[at]]) }
+  for at, item in items {
+    invariant board.is_priced() and board.state() == placed(start, items, choices, at)
+
+    board.put(item.demand, item.hosts[choices[at]])
+  }
 
   // The seed is fixed, since a check has to give the same answer each time.
   var rng = random.new(1)
@@ -258,12 +327,18 @@ fn Best.try_changes(
   mean_weight = items.sum(item => weigh(item.demand.cpu, item.demand.memory)) / items.size
   first_tolerance = mean_weight / 60  // Of the shares that were tried, this packed full hosts best.
   for round in 0..rounds {
+    invariant @is_priced(start, items) and @cost <= old @cost and choices.size == items.size
+    invariant board.is_priced() and board.state() == placed(start, items, choices, items.size)
+
+    spec was = choices
     tolerance = Int(i128(first_tolerance) * (rounds - round) / rounds)
     at = rng.below(items.size)
     if round % 4 == 0 {
       board.try_move(items[at], edit choices[at], rng.below(items[at].hosts.size), tolerance)
+      proof placed_changed(start, items, was, at, choices[at], items.size)
+      prove choices == was.with_item_at(at, choices[at])
     } else {
-      board.try_swap(items, edit choices, at, rng.below(items.size), tolerance)
+      board.try_swap(items, edit choices, at, rng.below(items.size), tolerance, proof_only(start))
     }
 
     if board.cost < @cost { self = Best { choices, cost: board.cost } }
@@ -278,6 +353,14 @@ fn Board.move(edit self, demand: Demand, from: Size, to: Size) {
 
 // Moves an item to another of its hosts, unless that adds more than `tolerance` to the cost.
 fn Board.try_move(edit self, item: Item, edit choice: Size, other_choice: Size, tolerance: Int) {
+  claim old choice < item.hosts.size and choice < item.hosts.size
+  claim @state() == with_put(
+    with_lifted((old self).state(), item.demand, item.hosts[old choice]),
+    item.demand,
+    item.hosts[choice],
+  )
+  claim if (old self).is_priced() { @is_priced() }
+
   limit = @cost + tolerance
   @move(item.demand, item.hosts[choice], item.hosts[other_choice])
   if @cost <= limit {
@@ -295,7 +378,14 @@ fn Board.try_swap(
   a: Size,
   b: Size,
   tolerance: Int,
+  start: ProofOnly<List<Left>>,
 ) {
+  proved require choices.size == items.size
+    and @state() == placed(start, items, choices, items.size)
+
+  claim @state() == placed(start, items, choices, items.size)
+  claim if (old self).is_priced() { @is_priced() }
+
   host_a = items[a].hosts[choices[a]]
   host_b = items[b].hosts[choices[b]]
   if host_a == host_b { return }
@@ -309,11 +399,15 @@ fn Board.try_swap(
   choice_b = items[b].choice_of(host_a) else return
   @set_room(host_a, room_a)
   @set_room(host_b, room_b)
+  proof placed_changed(start, items, choices, a, choice_a, items.size)
   choices[a] = choice_a
+  proof placed_changed(start, items, choices, b, choice_b, items.size)
   choices[b] = choice_b
 }
 
 fn Item.choice_of(self, host: Size) -> Size? {
+  claim if result is some(choice) { @hosts.get(choice) == host }
+
   choice = @hosts.partition_point(other => other < host)
   if @hosts.get(choice) == host { choice } else { none }
 }

@@ -132,7 +132,7 @@ test "hosts with equal room are told apart by any item that only one of them may
   // The large items only fit as 38 and 40, and `small` needs the side that has 38.
   small = Item { demand: Demand { cpu: 2 }, hosts: [each(0, 1), 2] }
   other = Item { demand: Demand { cpu: 1 }, hosts: [1 - small.hosts[0], 2] }
-  items = [20, 18, 12, 10, 10, 8].map(on_both) + [small, other]
+  items = [38, 16, 12, 12].map(on_both) + [small, other]
   rooms = [Resources { cpu: 41 }, Resources { cpu: 41 }, Resources {}]
   expect model_cost(items, rooms, pack(items, rooms, 10_000).choices)
     == model_least_cost(items, rooms)
