@@ -86,7 +86,7 @@ spec fn Board.state(self) -> [Left] { state_of(@rooms) }
 spec fn Board.is_priced(self) -> Bool { @cost == total_cost(@state()) }
 
 fn Board.new(items: [Item], rooms: [Resources]) -> Board {
-  claim result.is_priced()
+  claim result.is_priced() and result.pooled.left() == pool(result.state(), items, 0)
 
   cpu = items.sum(item => item.demand.cpu)
   memory = items.sum(item => item.demand.memory)
@@ -175,8 +175,18 @@ fn Board.fill_greedily(edit self, items: [Item]) -> List<Size> {
 // Returns, for each position and for the end, a cost that the items from there on can't avoid. An
 // item never costs less on a fuller host, so it costs at least what it would if it were placed now.
 fn Board.unavoidable_costs(self, items: [Item]) -> List<Int> {
+  claim is_unavoidable(result, @state(), items)
+
   var costs = List.filled(items.size + 1, 0)
   for at, item in reverse items {
+    invariant costs.size == items.size + 1 and costs[items.size] == 0
+    invariant every done in at..items.size {
+      every host in items[done].hosts {
+        host < @rooms.size
+          and costs[done] <= costs[done + 1] + @state()[host].cost_of_adding(items[done].demand)
+      }
+    }
+
     alone = item.hosts.map(host => @rooms[host].cost_of_adding(item.demand)).min()
       else panic("every item has a host")
     costs[at] = costs[at + 1] + alone
@@ -230,11 +240,20 @@ type Best { choices: List<Size>, cost: Int }
 // kept for a search that varies them all.
 fn Best.improve(edit self, items: [Item], empty: Board, max_steps: Size) -> Bool {
   proved require empty.is_priced() and @is_priced(empty.state(), items)
+  proved require empty.cost == 0 and empty.pooled.left() == pool(empty.state(), items, 0)
 
   claim @is_priced(empty.state(), items)
 
   unavoidable = empty.unavoidable_costs(items)
   lowest_possible = max(unavoidable[0], empty.pooled.cost())
+  prove costs_at_least(empty.state(), items, 0, lowest_possible) by {
+    if lowest_possible == unavoidable[0] {
+      unavoidable_is_a_bound(unavoidable, empty.state(), empty.state(), items, 0, lowest_possible)
+    } else {
+      pool_is_a_bound(empty.state(), items, 0, lowest_possible)
+    }
+  }
+
   if @try_all(items, empty, unavoidable, lowest_possible, max_steps / 2) { return true }
   @try_changes(items, empty, lowest_possible, max_steps / 2)
   @cost == lowest_possible

@@ -84,3 +84,115 @@ spec fn Best.is_priced(self, start: [Left], items: [Item]) -> Bool {
 }
 
 spec fn choices_of(path: [Candidate]) -> [Size] { path.map(candidate => candidate.choice) }
+
+// Whether every way of placing the items from `at` on ends with a cost of `bound` or more.
+spec fn costs_at_least(state: [Left], items: [Item], at: Int, bound: Int) -> Bool {
+  decreases items.size - at
+
+  if at < 0 or at >= items.size { return total_cost(state) >= bound }
+  every host in items[at].hosts {
+    host >= state.size
+      or costs_at_least(with_put(state, items[at].demand, host), items, at + 1, bound)
+  }
+}
+
+// The first bound pools all the room that's free, and gives it all the items from `at` on.
+spec fn pool(state: [Left], items: [Item], at: Int) -> Left {
+  Left {
+    cpu: free(state).cpu - waiting(items, at).cpu,
+    memory: free(state).memory - waiting(items, at).memory,
+  }
+}
+
+spec fn free(state: [Left]) -> Left {
+  Left { cpu: state.sum(left => max(left.cpu, 0)), memory: state.sum(left => max(left.memory, 0)) }
+}
+
+spec fn waiting(items: [Item], at: Int) -> Left {
+  decreases items.size - at
+  claim if 0 <= at <= items.size { result.cpu == items[at..].sum(item => item.demand.cpu) }
+  claim if 0 <= at <= items.size { result.memory == items[at..].sum(item => item.demand.memory) }
+
+  item = items.get(at) else return Left { cpu: 0, memory: 0 }
+  waiting(items, at + 1).more(item.demand)
+}
+
+// What an item overloads its host by is what comes back to the pool.
+proof fn pool_step(state: [Left], items: [Item], at: Int, host: Int) {
+  require 0 <= at < items.size and 0 <= host < state.size
+
+  spec next = with_put(state, items[at].demand, host)
+  spec was = state[host]
+  spec now = was.less(items[at].demand)
+  claim pool(next, items, at + 1).cpu
+    == pool(state, items, at).cpu + max(-now.cpu, 0) - max(-was.cpu, 0)
+  claim pool(next, items, at + 1).memory
+    == pool(state, items, at).memory + max(-now.memory, 0) - max(-was.memory, 0)
+  claim total_cost(next) == total_cost(state) + now.cost() - was.cost()
+}
+
+proof fn pool_is_a_bound(state: [Left], items: [Item], at: Int, bound: Int) {
+  require 0 <= at <= items.size and bound <= total_cost(state) + pool(state, items, at).cost()
+  decreases items.size - at
+
+  claim costs_at_least(state, items, at, bound)
+
+  if at < items.size {
+    prove every host in items[at].hosts {
+      host >= state.size
+        or costs_at_least(with_put(state, items[at].demand, host), items, at + 1, bound)
+    } by {
+      if host < state.size {
+        pool_step(state, items, at, host)
+        pool_is_a_bound(with_put(state, items[at].demand, host), items, at + 1, bound)
+      }
+    }
+  }
+}
+
+spec fn Left.cost_of_adding(self, demand: Demand) -> Int { @less(demand).cost() - @cost() }
+
+// The second bound adds up what each item would cost if it were alone on the `start` board.
+spec fn is_unavoidable(costs: [Int], start: [Left], items: [Item]) -> Bool {
+  costs.size == items.size + 1 and costs[items.size] == 0 and every at, item in items {
+    every host in item.hosts {
+      host < start.size and costs[at] <= costs[at + 1] + start[host].cost_of_adding(item.demand)
+    }
+  }
+}
+
+spec fn is_fuller(state: [Left], start: [Left]) -> Bool {
+  state.size == start.size and every host, left in state {
+    left.cpu <= start[host].cpu and left.memory <= start[host].memory
+  }
+}
+
+proof fn unavoidable_is_a_bound(
+  costs: [Int],
+  start: [Left],
+  state: [Left],
+  items: [Item],
+  at: Int,
+  bound: Int,
+) {
+  require is_unavoidable(costs, start, items) and is_fuller(state, start)
+  require 0 <= at <= items.size and bound <= total_cost(state) + costs[at]
+  decreases items.size - at
+
+  claim costs_at_least(state, items, at, bound)
+
+  if at < items.size {
+    prove every host in items[at].hosts {
+      costs_at_least(with_put(state, items[at].demand, host), items, at + 1, bound)
+    } by {
+      unavoidable_is_a_bound(
+        costs,
+        start,
+        with_put(state, items[at].demand, host),
+        items,
+        at + 1,
+        bound,
+      )
+    }
+  }
+}
