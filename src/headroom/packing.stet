@@ -83,10 +83,15 @@ type Board {
 
 spec fn Board.state(self) -> [Left] { state_of(@rooms) }
 
+// The demand that the pool has been given.
+spec fn Board.owed(self) -> Left {
+  Left { cpu: free(@state()).cpu - @pooled.cpu, memory: free(@state()).memory - @pooled.memory }
+}
+
 spec fn Board.is_priced(self) -> Bool { @cost == total_cost(@state()) }
 
 fn Board.new(items: [Item], rooms: [Resources]) -> Board {
-  claim result.is_priced() and result.pooled.left() == pool(result.state(), items, 0)
+  claim result.is_priced() and result.owed() == waiting(items, 0)
 
   cpu = items.sum(item => item.demand.cpu)
   memory = items.sum(item => item.demand.memory)
@@ -124,6 +129,7 @@ fn Board.new(items: [Item], rooms: [Resources]) -> Board {
 
 fn Board.put(edit self, demand: Demand, host: Size) {
   claim host < @rooms.size and @state() == with_put((old self).state(), demand, host)
+  claim @owed() == (old self).owed().less(demand)
   claim if (old self).is_priced() { @is_priced() }
 
   @set_room(host, @rooms[host].without(demand))
@@ -132,6 +138,7 @@ fn Board.put(edit self, demand: Demand, host: Size) {
 
 fn Board.lift(edit self, demand: Demand, host: Size) {
   claim host < @rooms.size and @state() == with_lifted((old self).state(), demand, host)
+  claim @owed() == (old self).owed().more(demand)
   claim if (old self).is_priced() { @is_priced() }
 
   @set_room(host, @rooms[host].given(demand))
@@ -140,6 +147,7 @@ fn Board.lift(edit self, demand: Demand, host: Size) {
 
 fn Board.set_room(edit self, host: Size, room: Room) {
   claim host < (old @rooms).size and @state() == (old self).state().with_item_at(host, room.left())
+  claim @owed() == (old self).owed()
   claim if (old self).is_priced() { @is_priced() }
 
   before = replace(edit @rooms[host], room)
@@ -197,12 +205,43 @@ fn Board.unavoidable_costs(self, items: [Item]) -> List<Int> {
 
 // Numbers the hosts, so that two have the same kind if they may take the same items.
 fn host_kinds(items: [Item], host_count: Size) -> List<Size> {
+  claim result.size == host_count and are_kinds(result, items)
+
   var accepted = List.filled(host_count, List<Size>()), kinds = Map<List<Size>, Size>()
   for at, item in items {
-    for host in item.hosts { accepted[host].push(at) }
+    invariant accepted.size == host_count
+    invariant every each in 0..host_count {
+      every done in 0..items.size {
+        accepted[each].has(done) == (done < at and items[done].hosts.has(each))
+      }
+    }
+
+    for choice, host in item.hosts {
+      invariant accepted.size == host_count
+      invariant every each in 0..host_count {
+        every done in 0..items.size {
+          accepted[each].has(done)
+            == ((done < at and items[done].hosts.has(each))
+              or (done == at and item.hosts[..choice].has(each)))
+        }
+      }
+
+      accepted[host].push(at)
+    }
   }
 
-  accepted.map(list => kinds.get_or_insert(list, kinds.size))
+  var numbers = List<Size>()
+  for host, list in accepted {
+    invariant numbers.size == host
+    invariant every at, entry in kinds.entry_list() { entry.value == at }
+    invariant every done in 0..host {
+      numbers[done] < kinds.size and kinds.entry_list()[numbers[done]].key == accepted[done]
+    }
+
+    numbers.push(kinds.get_or_insert(list, kinds.size))
+  }
+
+  numbers
 }
 
 // The order in which an item's hosts are tried. Hosts of equal rank have the same room and the same
@@ -214,8 +253,12 @@ data Candidate { choice: Size, rank: Rank }
 
 // Returns the item's host that's next in rank after `previous`, or the first if that's none.
 fn Board.next_candidate(self, item: Item, kinds: [Size], previous: Rank?) -> Candidate? {
+  claim is_first_after(@state(), item, kinds, previous, result, item.hosts.size)
+
   var next: Candidate? = none
   for choice, host in item.hosts {
+    invariant is_first_after(@state(), item, kinds, previous, next, choice)
+
     room = @rooms[host]
     rank = Rank {
       cost: room.cost_of_adding(item.demand),
@@ -224,6 +267,7 @@ fn Board.next_candidate(self, item: Item, kinds: [Size], previous: Rank?) -> Can
       kind: kinds[host],
     }
 
+    prove rank.numbers() == rank_of(@state(), item, kinds, host)
     if previous is some(tried) and rank <= tried { continue }
     if next is some(found) and found.rank <= rank { continue }
     next = Candidate { choice, rank }
@@ -240,9 +284,10 @@ type Best { choices: List<Size>, cost: Int }
 // kept for a search that varies them all.
 fn Best.improve(edit self, items: [Item], empty: Board, max_steps: Size) -> Bool {
   proved require empty.is_priced() and @is_priced(empty.state(), items)
-  proved require empty.cost == 0 and empty.pooled.left() == pool(empty.state(), items, 0)
+  proved require empty.cost == 0 and empty.owed() == waiting(items, 0)
 
   claim @is_priced(empty.state(), items)
+  claim if result { costs_at_least(empty.state(), items, 0, @cost) }
 
   unavoidable = empty.unavoidable_costs(items)
   lowest_possible = max(unavoidable[0], empty.pooled.cost())
@@ -271,8 +316,12 @@ fn Best.try_all(
 ) -> Bool {
   spec start = (old board).state()
   proved require board.is_priced() and @is_priced(board.state(), items)
+  proved require board.owed() == waiting(items, 0)
+  proved require is_unavoidable(unavoidable, board.state(), items)
+  proved require costs_at_least(board.state(), items, 0, lowest_possible)
 
   claim @is_priced(start, items)
+  claim if result { costs_at_least(start, items, 0, @cost) }
 
   kinds = host_kinds(items, board.rooms.size)
 
@@ -284,10 +333,15 @@ fn Best.try_all(
     decreases (max_steps - steps, path.size)
 
     invariant path.size <= items.size and @is_priced(start, items) and board.is_priced()
-    invariant board.state() == placed(start, items, choices_of(path), path.size)
+    invariant board.state() == end_of(start, items, path)
+      and board.owed() == waiting(items, path.size)
+    invariant path.size < items.size or board.cost <= @cost
+    invariant is_frontier(start, items, kinds, path, @cost)
+    invariant is_tried(board.state(), items, kinds, path.size, previous, @cost)
 
     at = path.size
     if at == items.size {
+      proof lower_the_frontier(start, items, kinds, path, @cost, board.cost)
       @choices = path.map(candidate => candidate.choice)
       @cost = board.cost
     } else if board.cost + board.pooled.cost() < @cost {
@@ -296,23 +350,46 @@ fn Best.try_all(
       if steps > max_steps { return false }
 
       // Hosts come in order of cost, so if this one costs too much, the rest do too.
-      if board.next_candidate(item, kinds, previous) is some(next)
-          and board.cost + next.rank.cost + unavoidable[at + 1] < @cost {
+      candidate = board.next_candidate(item, kinds, previous)
+      if candidate is some(next) and board.cost + next.rank.cost + unavoidable[at + 1] < @cost {
+        prove is_next(board.state(), items, kinds, at, next, @cost)
+        prove is_frontier(start, items, kinds, path + [next], @cost)
+        proof one_step(start, items, path, next)
         board.put(item.demand, item.hosts[next.choice])
-        proof placed_alike(start, items, choices_of(path), choices_of(path + [next]), at)
         path.push(next)
         previous = none
         continue
       }
+
+      proof placed_is_fuller(start, items, choices_of(path), at)
+      proof rest_is_ruled_out(
+        unavoidable,
+        start,
+        board.state(),
+        items,
+        kinds,
+        at,
+        previous,
+        candidate,
+        @cost,
+      )
+    } else {
+      proof pool_is_a_bound(board.state(), items, at, @cost)
     }
 
+    // Nothing that begins with this path can beat the best, so the search goes back.
+    prove costs_at_least(board.state(), items, at, @cost)
+    prove is_frontier(start, items, kinds, path, @cost) and @is_priced(start, items)
     spec longer = path
-    last = path.pop() else break
-    proof placed_alike(start, items, choices_of(longer), choices_of(path), path.size)
+    last = path.pop() else return true
+    prove longer == path + [last]
+    proof one_step(start, items, path, last)
+    proof rank_is_tried(end_of(start, items, path), items, kinds, path.size, last, @cost)
     board.lift(items[path.size].demand, items[path.size].hosts[last.choice])
     previous = last.rank
   }
 
+  proof lower_the_bound(start, items, 0, lowest_possible, @cost)
   true
 }
 

@@ -96,6 +96,24 @@ spec fn costs_at_least(state: [Left], items: [Item], at: Int, bound: Int) -> Boo
   }
 }
 
+proof fn lower_the_bound(state: [Left], items: [Item], at: Int, bound: Int, lower: Int) {
+  require lower <= bound and costs_at_least(state, items, at, bound)
+  decreases items.size - at
+
+  claim costs_at_least(state, items, at, lower)
+
+  if 0 <= at < items.size {
+    prove every host in items[at].hosts {
+      host >= state.size
+        or costs_at_least(with_put(state, items[at].demand, host), items, at + 1, lower)
+    } by {
+      if host < state.size {
+        lower_the_bound(with_put(state, items[at].demand, host), items, at + 1, bound, lower)
+      }
+    }
+  }
+}
+
 // The first bound pools all the room that's free, and gives it all the items from `at` on.
 spec fn pool(state: [Left], items: [Item], at: Int) -> Left {
   Left {
@@ -167,6 +185,14 @@ spec fn is_fuller(state: [Left], start: [Left]) -> Bool {
   }
 }
 
+proof fn placed_is_fuller(start: [Left], items: [Item], choices: [Size], count: Int) {
+  decreases count
+
+  claim is_fuller(placed(start, items, choices, count), start)
+
+  if count > 0 { placed_is_fuller(start, items, choices, count - 1) }
+}
+
 proof fn unavoidable_is_a_bound(
   costs: [Int],
   start: [Left],
@@ -194,5 +220,256 @@ proof fn unavoidable_is_a_bound(
         bound,
       )
     }
+  }
+}
+
+// Whether the item at `at` can't go on `host` without a final cost of `bound` or more.
+spec fn is_ruled_out(state: [Left], items: [Item], at: Int, host: Int, bound: Int) -> Bool {
+  items.get(at) is some(item)
+    and costs_at_least(with_put(state, item.demand, host), items, at + 1, bound)
+}
+
+// Whether hosts of one kind may take the same items.
+spec fn are_kinds(kinds: [Size], items: [Item]) -> Bool {
+  every a in 0..kinds.size {
+    every b in 0..kinds.size { kinds[a] != kinds[b] or are_alike(items, a, b) }
+  }
+}
+
+spec fn are_alike(items: [Item], a: Size, b: Size) -> Bool {
+  every item in items { item.hosts.has(a) == item.hosts.has(b) }
+}
+
+// Two hosts that may take the same items can trade their rooms, and no cost changes.
+proof fn trade_rooms(
+  state: [Left],
+  traded: [Left],
+  items: [Item],
+  at: Int,
+  a: Size,
+  b: Size,
+  bound: Int,
+) {
+  require a < state.size and b < state.size and are_alike(items, a, b)
+  require traded == state.with_item_at(a, state[b]).with_item_at(b, state[a])
+  require costs_at_least(state, items, at, bound)
+  decreases items.size - at
+
+  claim costs_at_least(traded, items, at, bound)
+
+  if 0 <= at < items.size {
+    demand = items[at].demand
+    prove every host in items[at].hosts {
+      host >= state.size or costs_at_least(with_put(traded, demand, host), items, at + 1, bound)
+    } by {
+      if host < state.size {
+        twin = if host == a { b } else if host == b { a } else { host }
+        prove items[at].hosts.has(twin)
+        trade_rooms(
+          with_put(state, demand, twin),
+          with_put(traded, demand, host),
+          items,
+          at + 1,
+          a,
+          b,
+          bound,
+        )
+      }
+    }
+  }
+}
+
+// A Rank whose numbers have no limit.
+spec fn rank_of(state: [Left], item: Item, kinds: [Size], host: Int) -> (Int, Int, Int, Int) {
+  left = state.get(host) else return (0, 0, 0, 0)
+  (
+    left.cost_of_adding(item.demand),
+    weight(left.cpu, left.memory),
+    left.cpu,
+    Int(kinds.get(host) else 0),
+  )
+}
+
+spec fn Rank.numbers(self) -> (Int, Int, Int, Int) { (@cost, @room, @cpu_room, Int(@kind)) }
+
+spec fn is_ranked(state: [Left], item: Item, kinds: [Size], candidate: Candidate) -> Bool {
+  item.hosts.get(candidate.choice) is some(host)
+    and candidate.rank.numbers() == rank_of(state, item, kinds, host)
+}
+
+// Whether every host of the item at `at`, up to and including the rank `last`, is ruled out.
+spec fn is_tried(
+  state: [Left],
+  items: [Item],
+  kinds: [Size],
+  at: Int,
+  last: Rank?,
+  bound: Int,
+) -> Bool {
+  rank = last else return true
+  items.get(at) is some(item) and every host in item.hosts {
+    host < state.size
+      and (rank_of(state, item, kinds, host) > rank.numbers()
+        or is_ruled_out(state, items, at, host, bound))
+  }
+}
+
+// Whether `next` is a host of the item at `at`, and every host of a lower rank is ruled out.
+spec fn is_next(
+  state: [Left],
+  items: [Item],
+  kinds: [Size],
+  at: Int,
+  next: Candidate,
+  bound: Int,
+) -> Bool {
+  items.get(at) is some(item) and is_ranked(state, item, kinds, next) and every host in item.hosts {
+    host < state.size
+      and (rank_of(state, item, kinds, host) >= next.rank.numbers()
+        or is_ruled_out(state, items, at, host, bound))
+  }
+}
+
+spec fn end_of(start: [Left], items: [Item], path: [Candidate]) -> [Left] {
+  placed(start, items, choices_of(path), path.size)
+}
+
+proof fn one_step(start: [Left], items: [Item], path: [Candidate], next: Candidate) {
+  require path.size < items.size and next.choice < items[path.size].hosts.size
+
+  spec item = items[path.size]
+  claim end_of(start, items, path + [next])
+    == with_put(end_of(start, items, path), item.demand, item.hosts[next.choice])
+
+  placed_alike(start, items, choices_of(path), choices_of(path + [next]), path.size)
+}
+
+// Whether every packing that the search has passed on its way to `path` is ruled out.
+spec fn is_frontier(
+  start: [Left],
+  items: [Item],
+  kinds: [Size],
+  path: [Candidate],
+  bound: Int,
+) -> Bool {
+  last = path.last() else return true
+  before = path[..path.size - 1]
+  is_frontier(start, items, kinds, before, bound)
+    and is_next(end_of(start, items, before), items, kinds, before.size, last, bound)
+}
+
+// What was ruled out stays so when a better packing is found.
+proof fn lower_the_frontier(
+  start: [Left],
+  items: [Item],
+  kinds: [Size],
+  path: [Candidate],
+  bound: Int,
+  lower: Int,
+) {
+  require lower <= bound and is_frontier(start, items, kinds, path, bound)
+
+  claim is_frontier(start, items, kinds, path, lower)
+
+  if not path.is_empty() {
+    at = path.size - 1
+    state = end_of(start, items, path[..at])
+    lower_the_frontier(start, items, kinds, path[..at], bound, lower)
+    prove every host in items[at].hosts {
+      if is_ruled_out(state, items, at, host, bound) { is_ruled_out(state, items, at, host, lower) }
+    } by {
+      lower_the_bound(with_put(state, items[at].demand, host), items, at + 1, bound, lower)
+    }
+  }
+}
+
+// Once a host is ruled out, so are the others of its rank.
+proof fn rank_is_tried(
+  state: [Left],
+  items: [Item],
+  kinds: [Size],
+  at: Int,
+  last: Candidate,
+  bound: Int,
+) {
+  require kinds.size == state.size and are_kinds(kinds, items)
+  require is_next(state, items, kinds, at, last, bound)
+  require is_ruled_out(state, items, at, items[at].hosts[last.choice], bound)
+
+  claim is_tried(state, items, kinds, at, last.rank, bound)
+
+  item = items[at]
+  tried = item.hosts[last.choice]
+  prove every host in item.hosts {
+    if rank_of(state, item, kinds, host) == last.rank.numbers() {
+      is_ruled_out(state, items, at, host, bound)
+    }
+  } by {
+    prove state[host] == state[tried] and are_alike(items, tried, host)
+    trade_rooms(
+      with_put(state, item.demand, tried),
+      with_put(state, item.demand, host),
+      items,
+      at + 1,
+      tried,
+      host,
+      bound,
+    )
+  }
+}
+
+// Whether `next` is one of the item's hosts, and none of the first `count` has a lower rank that's
+// above `previous`. If it's none, then none of those is above `previous` at all.
+spec fn is_first_after(
+  state: [Left],
+  item: Item,
+  kinds: [Size],
+  previous: Rank?,
+  next: Candidate?,
+  count: Int,
+) -> Bool {
+  if next is some(found) and not is_ranked(state, item, kinds, found) { return false }
+  every choice, host in item.hosts {
+    rank = rank_of(state, item, kinds, host)
+    is_passed = previous is some(tried) and rank <= tried.numbers()
+    is_later = next is some(found) and found.rank.numbers() <= rank
+    choice >= count or (host < state.size and (is_passed or is_later))
+  }
+}
+
+// If the next host costs too much, or there's none, all of the item's hosts are ruled out.
+proof fn rest_is_ruled_out(
+  costs: [Int],
+  start: [Left],
+  state: [Left],
+  items: [Item],
+  kinds: [Size],
+  at: Int,
+  previous: Rank?,
+  next: Candidate?,
+  bound: Int,
+) {
+  require is_unavoidable(costs, start, items) and is_fuller(state, start) and 0 <= at < items.size
+  require is_tried(state, items, kinds, at, previous, bound)
+  require is_first_after(state, items[at], kinds, previous, next, items[at].hosts.size)
+
+  claim if next is none
+      or (next is some(found) and total_cost(state) + found.rank.cost + costs[at + 1] >= bound) {
+    costs_at_least(state, items, at, bound)
+  }
+
+  prove every host in items[at].hosts {
+    if total_cost(state) + state[host].cost_of_adding(items[at].demand) + costs[at + 1] >= bound {
+      is_ruled_out(state, items, at, host, bound)
+    }
+  } by {
+    unavoidable_is_a_bound(
+      costs,
+      start,
+      with_put(state, items[at].demand, host),
+      items,
+      at + 1,
+      bound,
+    )
   }
 }
