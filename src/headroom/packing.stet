@@ -7,7 +7,7 @@
 part proofs/packing
 
 import random
-import ./resources { Demand, Resources }
+import ./resources { Demand, Kind, Resources }
 
 // The rate at which CPU is traded against memory: a core for 4 GB, as in a general-purpose server.
 pub const megabytes_per_millicore = 4
@@ -23,6 +23,15 @@ pub data Packing {
 // Every item needs at least one host. A step is one look at one host for one item. The first,
 // greedy pass is always finished, and doesn't count toward `max_steps`.
 pub fn pack(items: [Item], rooms: [Resources], max_steps: Size) -> Packing {
+  claim result.choices.size == items.size
+
+  // If it's called the best, then no other way of giving each item one of its hosts lacks less.
+  claim every other: List<Size> {
+    if result.is_best and is_complete(items, other) {
+      shortage(items, rooms, result.choices) <= shortage(items, rooms, other)
+    }
+  }
+
   order = hardest_first(items)
   sorted = order.map(at => items[at])
   empty = Board.new(sorted, rooms)
@@ -32,7 +41,23 @@ pub fn pack(items: [Item], rooms: [Resources], max_steps: Size) -> Packing {
   is_best = best.cost == 0 or best.improve(sorted, empty, max_steps)
 
   var choices = List<Size>.filled(items.size, 0)
-  for sorted_at, at in order { choices[at] = best.choices[sorted_at] }
+  for sorted_at, at in order {
+    invariant choices.size == items.size
+    invariant every done in 0..sorted_at { choices[order[done]] == best.choices[done] }
+
+    choices[at] = best.choices[sorted_at]
+  }
+
+  proof if best.cost == 0 { pool_is_a_bound(empty.state(), sorted, 0, 0) }
+  proof cost_is_shortage(empty.state(), rooms, items, choices, order, sorted, best.choices)
+  prove every other: List<Size> {
+    if is_best and is_complete(items, other) { best.cost <= shortage(items, rooms, other) }
+  } by {
+    sorted_other = order.map(at => other[at])
+    bound_holds_for(empty.state(), sorted, sorted_other, sorted.size, best.cost)
+    cost_is_shortage(empty.state(), rooms, items, other, order, sorted, sorted_other)
+  }
+
   Packing { choices, is_best }
 }
 
@@ -43,6 +68,36 @@ pub spec fn chosen(items: [Item], choices: [Size], at: Int) -> Int {
   if choice < item.hosts.size { Int(item.hosts[choice]) } else { -1 }
 }
 
+pub spec fn is_complete(items: [Item], choices: [Size]) -> Bool {
+  choices.size == items.size and every at, item in items { choices[at] < item.hosts.size }
+}
+
+// What `choices` puts on a host, of the item at position `at` and of them all.
+pub spec fn share(items: [Item], choices: [Size], at: Int, host: Int, kind: Kind) -> Int {
+  if items.get(at) is some(item) and chosen(items, choices, at) == host {
+    item.demand.part(kind)
+  } else {
+    0
+  }
+}
+
+pub spec fn load(items: [Item], choices: [Size], host: Int, kind: Kind) -> Int {
+  range_list(0, items.size).sum(at => share(items, choices, at, host, kind))
+}
+
+// The weight of what `choices` puts over the room of one host, and of them all.
+pub spec fn shortage_on(items: [Item], rooms: [Resources], choices: [Size], host: Int) -> Int {
+  room = rooms.get(host) else return 0
+  weight(
+    max(load(items, choices, host, :cpu) - room.cpu, 0),
+    max(load(items, choices, host, :memory) - room.memory, 0),
+  )
+}
+
+pub spec fn shortage(items: [Item], rooms: [Resources], choices: [Size]) -> Int {
+  range_list(0, rooms.size).sum(host => shortage_on(items, rooms, choices, host))
+}
+
 // What "smallest" counts: a millicore as 4 MB.
 pub spec fn weight(cpu: Int, memory: Int) -> Int { 4 * cpu + memory }
 
@@ -51,6 +106,8 @@ fn weigh(cpu: Int, memory: Int) -> Int { cpu * megabytes_per_millicore + memory 
 
 // Returns the items' positions. Those with no choice come first, and then the largest.
 fn hardest_first(items: [Item]) -> List<Size> {
+  claim is_order(result, items.size)
+
   List<Size>.filled_by(items.size, at => at).sorted_by(at => {
     item = items[at]
     (item.hosts.size > 1, -weigh(item.demand.cpu, item.demand.memory))
@@ -92,24 +149,47 @@ spec fn Board.is_priced(self) -> Bool { @cost == total_cost(@state()) }
 
 fn Board.new(items: [Item], rooms: [Resources]) -> Board {
   claim result.is_priced() and result.owed() == waiting(items, 0)
+  claim is_usable_part(result.state(), rooms, items)
+  claim every item in items {
+    every host in item.hosts { host < rooms.size }
+  }
 
   cpu = items.sum(item => item.demand.cpu)
   memory = items.sum(item => item.demand.memory)
 
   // A host only counts for the room that these items could use, which keeps the pool tight.
   var usable = List.filled(rooms.size, Room { cpu: 0, memory: 0 })
-  for item in items {
-    invariant every room in usable { room.cpu >= 0 and room.memory >= 0 }
+  for at, item in items {
+    invariant usable.size == rooms.size
+    invariant every done in items[..at] {
+      every host in done.hosts { host < rooms.size }
+    }
 
-    for host in item.hosts {
-      invariant every room in usable { room.cpu >= 0 and room.memory >= 0 }
+    invariant every host, room in usable { holds_all(room.left(), items[..at], host) }
+
+    spec before = usable
+    for choice, host in item.hosts {
+      invariant usable.size == rooms.size
+      invariant every done in item.hosts[..choice] { done < rooms.size }
+      invariant every each, room in usable {
+        room.cpu
+          >= before[each].cpu + if item.hosts[..choice].has(each) { item.demand.cpu } else { 0 }
+      }
+
+      invariant every each, room in usable {
+        room.memory
+          >= before[each].memory
+            + if item.hosts[..choice].has(each) { item.demand.memory } else { 0 }
+      }
 
       usable[host] = usable[host].given(item.demand)
     }
   }
 
   for host, edit room in usable {
-    invariant every each in usable { each.cpu >= 0 and each.memory >= 0 }
+    invariant usable.size == rooms.size
+    invariant every each in 0..host { is_usable(usable[each].left(), rooms[each], items, each) }
+    invariant every each in host..usable.size { holds_all(usable[each].left(), items, each) }
 
     room = Room {
       cpu: min(room.cpu, rooms[host].cpu),

@@ -473,3 +473,125 @@ proof fn rest_is_ruled_out(
     )
   }
 }
+
+// The rest relates the search's board, with its sorted items and trimmed rooms, to what was asked.
+
+// A bound on every packing is a bound on any one of them.
+proof fn bound_holds_for(start: [Left], items: [Item], choices: [Size], count: Int, bound: Int) {
+  require costs_at_least(start, items, 0, bound) and 0 <= count <= items.size
+  require is_complete(items, choices)
+  require every item in items {
+    every host in item.hosts { host < start.size }
+  }
+
+  decreases count
+
+  claim costs_at_least(placed(start, items, choices, count), items, count, bound)
+
+  if count > 0 { bound_holds_for(start, items, choices, count - 1, bound) }
+}
+
+// The most that these items could put on a host.
+spec fn most(items: [Item], host: Size, kind: Kind) -> Int {
+  claim result >= 0
+
+  items.sum(item => if item.hosts.has(host) { item.demand.part(kind) } else { 0 })
+}
+
+spec fn holds_all(left: Left, items: [Item], host: Size) -> Bool {
+  left.cpu >= most(items, host, :cpu) and left.memory >= most(items, host, :memory)
+}
+
+// Whether `left` is the host's room, less only what these items could never use.
+spec fn is_usable(left: Left, room: Resources, items: [Item], host: Size) -> Bool {
+  min(most(items, host, :cpu), room.cpu) <= left.cpu <= room.cpu
+    and min(most(items, host, :memory), room.memory) <= left.memory <= room.memory
+}
+
+spec fn is_usable_part(start: [Left], rooms: [Resources], items: [Item]) -> Bool {
+  start.size == rooms.size
+    and every host, room in rooms { is_usable(start[host], room, items, host) }
+}
+
+proof fn placed_is_load(start: [Left], items: [Item], choices: [Size], count: Int, host: Size) {
+  require 0 <= count <= items.size and host < start.size
+  decreases count
+
+  spec left = placed(start, items, choices, count)[host]
+  spec cpu = range_list(0, count).sum(at => share(items, choices, at, host, :cpu))
+  spec memory = range_list(0, count).sum(at => share(items, choices, at, host, :memory))
+  claim left.cpu == start[host].cpu - cpu and left.memory == start[host].memory - memory
+  claim cpu <= most(items[..count], host, :cpu) and memory <= most(items[..count], host, :memory)
+
+  if count > 0 { placed_is_load(start, items, choices, count - 1, host) }
+}
+
+// Whether `order` has each position below `count` once.
+spec fn is_order(order: [Size], count: Int) -> Bool {
+  order.size == count
+    and is_permutation(order.map(at => Int(at)), range_list(0, count))
+    and every i, at in order {
+      at < count and every j in 0..i { order[j] != at }
+    }
+}
+
+spec fn is_reordering(
+  items: [Item],
+  choices: [Size],
+  order: [Size],
+  sorted: [Item],
+  sorted_choices: [Size],
+) -> Bool {
+  is_order(order, items.size)
+    and choices.size == items.size
+    and sorted.size == items.size
+    and sorted_choices.size == items.size
+    and every i, at in order { sorted[i] == items[at] and sorted_choices[i] == choices[at] }
+}
+
+proof fn load_ignores_order(
+  items: [Item],
+  choices: [Size],
+  order: [Size],
+  sorted: [Item],
+  sorted_choices: [Size],
+  host: Size,
+  kind: Kind,
+) {
+  require is_reordering(items, choices, order, sorted, sorted_choices)
+
+  claim load(sorted, sorted_choices, host, kind) == load(items, choices, host, kind)
+
+  positions = order.map(at => Int(at))
+  permutation_sum(positions, range_list(0, items.size), at => share(items, choices, at, host, kind))
+  prove every i in 0..items.size {
+    share(sorted, sorted_choices, i, host, kind) == share(items, choices, positions[i], host, kind)
+  }
+
+  prove load(sorted, sorted_choices, host, kind)
+    == positions.sum(at => share(items, choices, at, host, kind))
+}
+
+proof fn cost_is_shortage(
+  start: [Left],
+  rooms: [Resources],
+  items: [Item],
+  choices: [Size],
+  order: [Size],
+  sorted: [Item],
+  sorted_choices: [Size],
+) {
+  require is_reordering(items, choices, order, sorted, sorted_choices)
+  require is_usable_part(start, rooms, sorted)
+
+  spec state = placed(start, sorted, sorted_choices, sorted.size)
+  claim total_cost(state) == shortage(items, rooms, choices)
+
+  prove every host, _ in rooms {
+    state[host].cost() == shortage_on(items, rooms, choices, host)
+  } by {
+    placed_is_load(start, sorted, sorted_choices, sorted.size, host)
+    load_ignores_order(items, choices, order, sorted, sorted_choices, host, :cpu)
+    load_ignores_order(items, choices, order, sorted, sorted_choices, host, :memory)
+  }
+}
