@@ -139,10 +139,14 @@ pub fn play_out(
     }
   }
 
-  // A suggestion that's called the smallest is just the overloads, from a search that finished.
+  // A suggestion that's called the smallest is just the overloads, and no other allowed way to move
+  // the services would need less. `other` has a destination for each service.
   claim if result.is_smallest { result.suggested == result.overloads }
-  claim if result.is_smallest {
-    place(hosts, displace(hosts, failed, allows).movable, Map(), max_steps).is_best
+  claim every other: Map<Text, Size> {
+    if result.is_smallest and is_allowed(hosts, failed, other, allows) {
+      range_list(0, hosts.size).sum(at => weight_on(result.suggested, at))
+        <= range_list(0, hosts.size).sum(at => needed_on(hosts, failed, other, at))
+    }
   }
 
   displaced = displace(hosts, failed, allows)
@@ -151,6 +155,16 @@ pub fn play_out(
   suggested = suggest(hosts, failed, displaced.movable, overloads, max_steps)
   prove every at, _ in overloads { not fits(hosts[at], at, moves, Resources {}) }
   is_smallest = is_best and suggested == overloads
+  prove every other: Map<Text, Size> {
+    if is_smallest and is_allowed(hosts, failed, other, allows) {
+      range_list(0, hosts.size).sum(at => weight_on(suggested, at))
+        <= range_list(0, hosts.size).sum(at => needed_on(hosts, failed, other, at))
+    }
+  } by {
+    prove suits(displaced.movable, other)
+    needs_no_less(hosts, failed, displaced.movable, moves, suggested, other)
+  }
+
   Outcome { failed, moves, stranded: displaced.stranded, overloads, suggested, is_smallest }
 }
 
@@ -213,6 +227,44 @@ spec fn allowed_load(
   host = hosts.get(failed) else return 0
   host.services.entry_list()
     .sum(entry => part_if(may_move(hosts, failed, entry.key, to, allows), entry.value, kind))
+}
+
+// Whether `other` sends each service to a survivor that the rule allows, unless there's none.
+spec fn is_allowed(
+  hosts: [Host],
+  failed: Size,
+  other: Map<Text, Size>,
+  allows: readonly fn(service: Str, from: Host, to: Host) -> Bool,
+) -> Bool {
+  host = hosts.get(failed) else return false
+  every service, _ in host.services {
+    (other.get(service) is some(to) and may_move(hosts, failed, service, to, allows))
+      or every at in 0..hosts.size { not may_move(hosts, failed, service, at, allows) }
+  }
+}
+
+// How much of the host's load `other` sends to the host at position `to`.
+spec fn sent_load(host: Host, other: Map<Text, Size>, to: Size, kind: Kind) -> Int {
+  host.services.entry_list().sum(entry => part_if(other.get(entry.key) == to, entry.value, kind))
+}
+
+// The weight of the capacity that a survivor would need, if the services moved as `other` says.
+spec fn needed_on(hosts: [Host], failed: Size, other: Map<Text, Size>, at: Int) -> Int {
+  if at == failed or failed >= hosts.size or not (0 <= at < hosts.size) { return 0 }
+  lacked_weight(
+    hosts[at],
+    sent_load(hosts[failed], other, at, :cpu),
+    sent_load(hosts[failed], other, at, :memory),
+  )
+}
+
+spec fn lacked_weight(host: Host, cpu: Int, memory: Int) -> Int {
+  packing.weight(lack(host, :cpu, cpu), lack(host, :memory, memory))
+}
+
+spec fn weight_on(amounts: ByHost, at: Int) -> Int {
+  amount = amounts.get(at) else return 0
+  packing.weight(amount.cpu, amount.memory)
 }
 
 // The most that any placement of these items could put on the host at position `to`.
@@ -280,6 +332,20 @@ fn displace(
     }
   }
 
+  claim every service, item in result.movable {
+    not item.hosts.is_empty() and every at in 0..hosts.size {
+      item.hosts.has(at) or not may_move(hosts, failed, service, at, allows)
+    }
+  }
+
+  claim every other: Map<Text, Size> {
+    every to in 0..hosts.size {
+      every kind: Kind {
+        sent_items(result.movable, other, to, kind) <= sent_load(hosts[failed], other, to, kind)
+      }
+    }
+  }
+
   var movable = Map<Text, packing.Item>(), stranded = Map<Text, Demand>()
   entries = hosts[failed].services.entry_list()
   for at, entry in entries {
@@ -297,6 +363,15 @@ fn displace(
         most_load(movable, to, kind) <= entries[..at].sum(
           done => part_if(may_move(hosts, failed, done.key, to, allows), done.value, kind)
         )
+      }
+    }
+
+    invariant every other: Map<Text, Size> {
+      every to in 0..hosts.size {
+        every kind: Kind {
+          sent_items(movable, other, to, kind)
+            <= entries[..at].sum(done => part_if(other.get(done.key) == to, done.value, kind))
+        }
       }
     }
 
@@ -321,8 +396,8 @@ fn allowed_survivors(
   require failed < hosts.size
 
   claim every at in result { may_move(hosts, failed, service, at, allows) }
-  claim if result.is_empty() {
-    every at in 0..hosts.size { not may_move(hosts, failed, service, at, allows) }
+  claim every at in 0..hosts.size {
+    result.has(at) or not may_move(hosts, failed, service, at, allows)
   }
 
   var allowed = List<Size>()
@@ -357,12 +432,25 @@ fn place(
     }
   }
 
+  claim before packing.pack(_, _, steps) { steps == max_steps }
+  claim every other: Map<Text, Size> {
+    if result.is_best and added.is_empty() and suits(movable, other) {
+      is_no_worse(hosts, movable, result.moves, other)
+    }
+  }
+
   var rooms = List<Resources>()
   for at, host in hosts {
+    invariant rooms.size == at
+    invariant if added.is_empty() {
+      every done, room in rooms { is_room(hosts[done], room) }
+    }
+
     rooms.push(host.capacity.plus(amount_for(added, at)).above(host.load()))
   }
 
-  packed = packing.pack(movable.values(), rooms, max_steps)
+  items = movable.values()
+  packed = packing.pack(items, rooms, max_steps)
 
   var moves = Map<Text, Move>()
   entries = movable.entry_list()
@@ -379,8 +467,32 @@ fn place(
       }
     }
 
+    invariant every to in 0..hosts.size {
+      every kind: Kind {
+        moved_load(moves, to, kind)
+          == range_list(0, at).sum(done => packing.share(items, packed.choices, done, to, kind))
+      }
+    }
+
     MapEntry { key: service, value: item } = entry
     moves[service] = Move { to: item.hosts[packed.choices[at]], demand: item.demand }
+  }
+
+  prove every other: Map<Text, Size> {
+    if packed.is_best and added.is_empty() and suits(movable, other) {
+      is_no_worse(hosts, movable, moves, other)
+    }
+  } by {
+    rival = choices_for(movable, other)
+    choices_send_alike(movable, items, other)
+    prove packing.shortage(items, rooms, packed.choices) <= packing.shortage(items, rooms, rival)
+    prove every at in 0..hosts.size {
+      moved_cost_on(hosts, moves, at) == packing.shortage_on(items, rooms, packed.choices, at)
+    }
+
+    prove every at in 0..hosts.size {
+      sent_cost_on(hosts, movable, other, at) == packing.shortage_on(items, rooms, rival, at)
+    }
   }
 
   Placement { moves, is_best: packed.is_best }

@@ -1,4 +1,4 @@
-// Why the loop in `suggest` ends.
+// Why the loop in `suggest` ends, and why the best packing gives the smallest suggestion.
 part of failover
 
 // How much more a host could be given, before it had room for every service that it may take.
@@ -39,4 +39,134 @@ proof fn less_is_left(
     at => left_to_add(hosts, movable, after, at),
     at => left_to_add(hosts, movable, before, at),
   )
+}
+
+spec fn is_room(host: Host, room: Resources) -> Bool {
+  room.cpu == max(host.capacity.cpu - maps.sum(host.services, demand => demand.cpu), 0)
+    and room.memory
+      == max(host.capacity.memory - maps.sum(host.services, demand => demand.memory), 0)
+}
+
+// Whether `other` gives each item one of its hosts.
+spec fn suits(movable: Map<Text, packing.Item>, other: Map<Text, Size>) -> Bool {
+  every service, item in movable { other.get(service) is some(to) and item.hosts.has(to) }
+}
+
+spec fn sent_items(
+  movable: Map<Text, packing.Item>,
+  other: Map<Text, Size>,
+  to: Size,
+  kind: Kind,
+) -> Int {
+  movable.entry_list().sum(entry => part_if(other.get(entry.key) == to, entry.value.demand, kind))
+}
+
+// The search only counts what the moves add to the overload that a host has already.
+spec fn moved_cost_on(hosts: [Host], moves: Map<Text, Move>, at: Int) -> Int {
+  host = hosts.get(at) else return 0
+  lacked_weight(host, moved_load(moves, at, :cpu), moved_load(moves, at, :memory))
+    - lacked_weight(host, 0, 0)
+}
+
+spec fn sent_cost_on(
+  hosts: [Host],
+  movable: Map<Text, packing.Item>,
+  other: Map<Text, Size>,
+  at: Int,
+) -> Int {
+  host = hosts.get(at) else return 0
+  lacked_weight(host, sent_items(movable, other, at, :cpu), sent_items(movable, other, at, :memory))
+    - lacked_weight(host, 0, 0)
+}
+
+spec fn is_no_worse(
+  hosts: [Host],
+  movable: Map<Text, packing.Item>,
+  moves: Map<Text, Move>,
+  other: Map<Text, Size>,
+) -> Bool {
+  range_list(0, hosts.size).sum(at => moved_cost_on(hosts, moves, at))
+    <= range_list(0, hosts.size).sum(at => sent_cost_on(hosts, movable, other, at))
+}
+
+// The same destinations, in the form that the packing module's claim takes.
+spec fn choices_for(movable: Map<Text, packing.Item>, other: Map<Text, Size>) -> [Size] {
+  movable.entry_list()
+    .map(entry => Size(entry.value.hosts.find(other.get(entry.key) else 0) else 0))
+}
+
+proof fn choices_send_alike(
+  movable: Map<Text, packing.Item>,
+  items: [packing.Item],
+  other: Map<Text, Size>,
+) {
+  require suits(movable, other) and items.size == movable.size
+  require every at, entry in movable.entry_list() { items[at] == entry.value }
+
+  spec choices = choices_for(movable, other)
+  claim packing.is_complete(items, choices)
+  claim every to: Size {
+    every kind: Kind {
+      packing.load(items, choices, to, kind) == sent_items(movable, other, to, kind)
+    }
+  }
+
+  prove every at, entry in movable.entry_list() {
+    other.get(entry.key) is some(to) and packing.chosen(items, choices, at) == to
+  }
+}
+
+proof fn needs_no_less(
+  hosts: [Host],
+  failed: Size,
+  movable: Map<Text, packing.Item>,
+  moves: Map<Text, Move>,
+  overloads: ByHost,
+  other: Map<Text, Size>,
+) {
+  require failed < hosts.size and not overloads.has(failed)
+  require suits(movable, other) and every _, item in movable { not item.hosts.has(failed) }
+  require every at, host in hosts {
+    at == failed or is_excess(host, at, moves, amount_for(overloads, at))
+  }
+
+  require every to in 0..hosts.size {
+    every kind: Kind {
+      sent_items(movable, other, to, kind) <= sent_load(hosts[failed], other, to, kind)
+    }
+  }
+
+  require is_no_worse(hosts, movable, moves, other)
+
+  claim range_list(0, hosts.size).sum(at => weight_on(overloads, at))
+    <= range_list(0, hosts.size).sum(at => needed_on(hosts, failed, other, at))
+
+  prove sent_items(movable, other, failed, :cpu) == 0
+    and sent_items(movable, other, failed, :memory) == 0
+  prove every at in 0..hosts.size {
+    weight_on(overloads, at) + sent_cost_on(hosts, movable, other, at)
+      <= needed_on(hosts, failed, other, at) + moved_cost_on(hosts, moves, at)
+  }
+
+  sums_compare(
+    range_list(0, hosts.size),
+    at => weight_on(overloads, at),
+    at => sent_cost_on(hosts, movable, other, at),
+    at => needed_on(hosts, failed, other, at),
+    at => moved_cost_on(hosts, moves, at),
+  )
+}
+
+proof fn sums_compare(
+  xs: [Int],
+  a: fn(Int) -> Int,
+  b: fn(Int) -> Int,
+  c: fn(Int) -> Int,
+  d: fn(Int) -> Int,
+) {
+  require every x in xs { a(x) + b(x) <= c(x) + d(x) }
+
+  claim xs.sum(a) + xs.sum(b) <= xs.sum(c) + xs.sum(d)
+
+  if not xs.is_empty() { sums_compare(xs[..xs.size - 1], a, b, c, d) }
 }
