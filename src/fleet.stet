@@ -161,7 +161,6 @@ fn HostEntry.forecast_host(self, samples: history.Samples, until: time.Date) -> 
   names = services.keys().sorted()
   prove every service, _ in services { names.has(service) }
   for at, service in names {
-    invariant is_listed_as(host, self)
     invariant every done, _ in host.services { services.has(done) }
     invariant every done in names[..at] {
       services.get(done) is some(seen) and is_forecast(host.services.get(done), seen, until)

@@ -3,7 +3,8 @@
 // That's bin packing, so the search may have to stop before it's sure of its answer.
 //
 // This module only proposes. The failover module works out for itself what a proposal overloads,
-// and an answer can only name hosts from each item's own list.
+// and an answer can only name hosts from each item's own list. It does rely on `is_best`, which is
+// proved in proofs/packing.stet.
 part proofs/packing
 
 import random
@@ -245,7 +246,6 @@ fn Board.fill_greedily(edit self, items: [Item]) -> List<Size> {
   var choices = List<Size>()
   for at, item in items {
     invariant choices.size == at and @state() == placed((old self).state(), items, choices, at)
-    invariant if (old self).is_priced() { @is_priced() }
 
     choice = item.hosts.find_min_by(host => {
       room = @rooms[host]
@@ -253,7 +253,6 @@ fn Board.fill_greedily(edit self, items: [Item]) -> List<Size> {
     }) else panic("every item has a host")
 
     @put(item.demand, item.hosts[choice])
-    proof placed_alike((old self).state(), items, choices, choices + [choice], at)
     choices.push(choice)
   }
 
@@ -267,7 +266,6 @@ fn Board.unavoidable_costs(self, items: [Item]) -> List<Int> {
 
   var costs = List.filled(items.size + 1, 0)
   for at, item in reverse items {
-    invariant costs.size == items.size + 1 and costs[items.size] == 0
     invariant every done in at..items.size {
       every host in items[done].hosts {
         host < @rooms.size
@@ -289,15 +287,7 @@ fn host_kinds(items: [Item], host_count: Size) -> List<Size> {
 
   var accepted = List.filled(host_count, List<Size>()), kinds = Map<List<Size>, Size>()
   for at, item in items {
-    invariant accepted.size == host_count
-    invariant every each in 0..host_count {
-      every done in 0..items.size {
-        accepted[each].has(done) == (done < at and items[done].hosts.has(each))
-      }
-    }
-
     for choice, host in item.hosts {
-      invariant accepted.size == host_count
       invariant every each in 0..host_count {
         every done in 0..items.size {
           accepted[each].has(done)
@@ -337,8 +327,6 @@ fn Board.next_candidate(self, item: Item, kinds: [Size], previous: Rank?) -> Can
 
   var next: Candidate? = none
   for choice, host in item.hosts {
-    invariant is_first_after(@state(), item, kinds, previous, next, choice)
-
     room = @rooms[host]
     rank = Rank {
       cost: room.cost_of_adding(item.demand),
@@ -347,7 +335,6 @@ fn Board.next_candidate(self, item: Item, kinds: [Size], previous: Rank?) -> Can
       kind: kinds[host],
     }
 
-    prove rank.numbers() == rank_of(@state(), item, kinds, host)
     if previous is some(tried) and rank <= tried { continue }
     if next is some(found) and found.rank <= rank { continue }
     next = Candidate { choice, rank }
@@ -503,7 +490,6 @@ fn Best.try_changes(
   mean_weight = items.sum(item => weigh(item.demand.cpu, item.demand.memory)) / items.size
   first_tolerance = mean_weight / 60  // Of the shares that were tried, this packed full hosts best.
   for round in 0..rounds {
-    invariant @is_priced(start, items) and @cost <= old @cost and choices.size == items.size
     invariant board.is_priced() and board.state() == placed(start, items, choices, items.size)
 
     spec was = choices
@@ -512,7 +498,6 @@ fn Best.try_changes(
     if round % 4 == 0 {
       board.try_move(items[at], edit choices[at], rng.below(items[at].hosts.size), tolerance)
       proof placed_changed(start, items, was, at, choices[at], items.size)
-      prove choices == was.with_item_at(at, choices[at])
     } else {
       board.try_swap(items, edit choices, at, rng.below(items.size), tolerance, proof_only(start))
     }

@@ -31,14 +31,7 @@ proof fn less_is_left(
     <= range_list(0, hosts.size).sum(at => left_to_add(hosts, movable, after, at))
     < range_list(0, hosts.size).sum(at => left_to_add(hosts, movable, before, at))
 
-  others = range_list(0, hosts.size).without(raised)
   sum_without(range_list(0, hosts.size), raised, at => left_to_add(hosts, movable, after, at))
-  sum_without(range_list(0, hosts.size), raised, at => left_to_add(hosts, movable, before, at))
-  sum_le(
-    others,
-    at => left_to_add(hosts, movable, after, at),
-    at => left_to_add(hosts, movable, before, at),
-  )
 }
 
 spec fn is_room(host: Host, room: Resources) -> Bool {
@@ -143,6 +136,8 @@ proof fn needs_no_less(
 
   prove sent_items(movable, other, failed, :cpu) == 0
     and sent_items(movable, other, failed, :memory) == 0
+
+  // Each survivor's own overload is in both totals, so it cancels out.
   prove every at in 0..hosts.size {
     weight_on(overloads, at) + sent_cost_on(hosts, movable, other, at)
       <= needed_on(hosts, failed, other, at) + moved_cost_on(hosts, moves, at)

@@ -42,17 +42,6 @@ spec fn placed(start: [Left], items: [Item], choices: [Size], count: Int) -> [Le
   )
 }
 
-// Only the first `count` choices matter.
-proof fn placed_alike(start: [Left], items: [Item], a: [Size], b: [Size], count: Int) {
-  require count <= a.size and count <= b.size
-  require every at in 0..count { a[at] == b[at] }
-  decreases count
-
-  claim placed(start, items, a, count) == placed(start, items, b, count)
-
-  if count > 0 { placed_alike(start, items, a, b, count - 1) }
-}
-
 // To change one choice is to move that item.
 proof fn placed_changed(
   start: [Left],
@@ -71,11 +60,7 @@ proof fn placed_changed(
   claim placed(start, items, changed, count)
     == with_put(lifted, items[at].demand, chosen(items, changed, at))
 
-  if count > at + 1 {
-    placed_changed(start, items, choices, at, choice, count - 1)
-  } else {
-    placed_alike(start, items, choices, changed, at)
-  }
+  if count > at + 1 { placed_changed(start, items, choices, at, choice, count - 1) }
 }
 
 // Whether the packing costs what it says.
@@ -161,6 +146,7 @@ proof fn pool_is_a_bound(state: [Left], items: [Item], at: Int, bound: Int) {
         or costs_at_least(with_put(state, items[at].demand, host), items, at + 1, bound)
     } by {
       if host < state.size {
+        // Placing an item never lowers the sum of the two costs.
         pool_step(state, items, at, host)
         pool_is_a_bound(with_put(state, items[at].demand, host), items, at + 1, bound)
       }
@@ -264,7 +250,6 @@ proof fn trade_rooms(
     } by {
       if host < state.size {
         twin = if host == a { b } else if host == b { a } else { host }
-        prove items[at].hosts.has(twin)
         trade_rooms(
           with_put(state, demand, twin),
           with_put(traded, demand, host),
@@ -340,8 +325,6 @@ proof fn one_step(start: [Left], items: [Item], path: [Candidate], next: Candida
   spec item = items[path.size]
   claim end_of(start, items, path + [next])
     == with_put(end_of(start, items, path), item.demand, item.hosts[next.choice])
-
-  placed_alike(start, items, choices_of(path), choices_of(path + [next]), path.size)
 }
 
 // Whether every packing that the search has passed on its way to `path` is ruled out.
@@ -405,7 +388,6 @@ proof fn rank_is_tried(
       is_ruled_out(state, items, at, host, bound)
     }
   } by {
-    prove state[host] == state[tried] and are_alike(items, tried, host)
     trade_rooms(
       with_put(state, item.demand, tried),
       with_put(state, item.demand, host),
