@@ -138,12 +138,16 @@ def amount(text):
     return tuple(int(match[1].replace(",", "")) if match else 0 for match in found)
 
 
-def run(fleet):
-    """Returns the rows of the report's table, and what it says of each failure."""
+def run_program(fleet):
     with open("fleet.json", "w") as out:
         json.dump(fleet, out)
     command = [os.environ["PROGRAM"], "fleet.json", "history.csv", "--until", str(UNTIL), "--moves"]
-    ran = subprocess.run(command, capture_output=True, text=True)
+    return subprocess.run(command, capture_output=True, text=True)
+
+
+def run(fleet):
+    """Returns the rows of the report's table, and what it says of each failure."""
+    ran = run_program(fleet)
     assert not ran.stderr, ran.stderr
     forecasts, details, summary = ran.stdout.split("\n\n")
 
@@ -265,29 +269,34 @@ def check_suggestions(fleet, failures):
         assert again[failed]["is_safe"] == (not failure["stranded"])
 
 
-seen = []
-for seed in range(100):
-    fleet, peaks = make_untidy_fleet(seed)
-    try:
-        failures = check_report(fleet, peaks)
-        check_smallest(fleet, peaks, failures)
-        check_suggestions(fleet, failures)
-    except AssertionError as error:
-        raise AssertionError(f"the untidy fleet with seed {seed}") from error
-    seen += failures.values()
+def main():
+    seen = []
+    for seed in range(100):
+        fleet, peaks = make_untidy_fleet(seed)
+        try:
+            failures = check_report(fleet, peaks)
+            check_smallest(fleet, peaks, failures)
+            check_suggestions(fleet, failures)
+        except AssertionError as error:
+            raise AssertionError(f"the untidy fleet with seed {seed}") from error
+        seen += failures.values()
 
-# Each kind of outcome has to be common, or the checks above would say little about it.
-for kind in ("is_safe", "stranded", "over"):
-    assert sum(bool(failure[kind]) for failure in seen) >= 30, kind
+    # Each kind of outcome has to be common, or the checks above would say little about it.
+    for kind in ("is_safe", "stranded", "over"):
+        assert sum(bool(failure[kind]) for failure in seen) >= 30, kind
 
 
-# This one is so full that the search runs out of steps.
-fleet, peaks = make_fleet(host_count=8, service_count=30, day_count=14, slack=1.2)
-failures = check_report(fleet, peaks)
-assert any(not failure["is_safe"] for failure in failures.values())
-check_suggestions(fleet, failures)
+    # This one is so full that the search runs out of steps.
+    fleet, peaks = make_fleet(host_count=8, service_count=30, day_count=14, slack=1.2)
+    failures = check_report(fleet, peaks)
+    assert any(not failure["is_safe"] for failure in failures.values())
+    check_suggestions(fleet, failures)
 
-# This one has 2.7 million rows.
-fleet, peaks = make_fleet(host_count=1000, service_count=30, day_count=90, slack=100)
-failures = check_report(fleet, peaks)
-assert all(failure["is_safe"] for failure in failures.values())
+    # This one has 2.7 million rows.
+    fleet, peaks = make_fleet(host_count=1000, service_count=30, day_count=90, slack=100)
+    failures = check_report(fleet, peaks)
+    assert all(failure["is_safe"] for failure in failures.values())
+
+
+if __name__ == "__main__":
+    main()
