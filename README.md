@@ -38,9 +38,17 @@ Unsafe failures: 1 of 3.
 
 **The forecast** supposes that any day of the history may come again, larger by as much as the service will have grown by `--until`. So include last year's seasonal peak, since one that isn't in the history can't be foreseen. A host's forecast is the sum of its services' peaks.
 
-**Placing services is bin packing,** so in a large and nearly full cluster the search may run out of steps. The report then says so. Its suggestion is still enough, but less may do, or even none. A verdict of safe is always backed by a placement that fits.
+**Placing services is bin packing,** so in a large and nearly full cluster the search may run out of steps. The report then says so. Its suggestion is still enough, but less may do, or even none. It can also be more than the overloads that are shown, and nearly twice as much has been seen. A verdict of safe is always backed by a placement that fits.
 
-A year of daily history for 1,000 hosts with 30 services each takes about 3 seconds and 650 MB, or some 10 seconds more if every failure needs the whole search.
+For 1,000 hosts with 30 services each, these were the times on two machines. slow/timings.py measures them on yours.
+
+| Case | Seconds | Memory |
+|-|-|-|
+| A year of daily history, a service at a time, with room to spare | 3 to 5 | 650 MB |
+| The same, with the rows in order of date | 6 to 9 | 650 MB |
+| One day's history, with placement rules, so full that every search runs out of steps | 18 to 33 | 20 MB |
+
+A long history of a full fleet takes the sum of both times. A failure that overloads a host is searched at least twice, since its suggestion is tried too. The time grows with `--steps`, and with the square of the number of hosts.
 
 ## The library
 
@@ -71,16 +79,32 @@ fn main() {
 
 ## What's proved
 
-These hold for every outcome that the library returns, for any hosts and however short the search:
+`stet prove --list-claims` lists the claims behind these.
+
+**The library,** for any hosts and however short the search:
 - Each service of the failed host moves whole to one survivor, or is reported as stranded. Together they add up to exactly that host's load, in millicores and in megabytes.
 - No service moves to a host that the placement rule forbids, and one is only stranded if the rule forbids every survivor.
 - A failure is called safe exactly when nothing is stranded, and the moves leave every survivor's forecast plus received load at or below its capacity.
 - The reported overloads are exactly what those moves would cause, and with the suggested capacity added, the same moves overload nobody.
+- A suggestion that's called the smallest is just the overloads, and no allowed way of moving the services needs less, counting a millicore as 4 MB. So then no placement fits, unless the suggestion is to add nothing.
+- Every suggestion is for survivors only. It never gives one more than it would lack if it took every service that it may, which is a loose limit. It only goes above the overloads if a fresh search finds no fit with those.
+- The search and the suggestion always end. That doesn't say how soon.
 - A service's forecast is never below any of the samples that it was made from.
 
-The proofs cover the placement rule that the command passes. A program that copies the library has them proved again for its own rule.
+These cover the placement rule that the command passes. A program that copies the library has them proved again for its own rule, which has to end too.
 
-These are only tested:
-- A suggestion that's called the smallest is so, and a search that finishes never misses a placement that fits. Both are compared with trying every placement, on small clusters.
-- Checking again with the suggested capacity finds no overload. The library runs that second search itself, before it suggests anything.
-- The forecast's growth, the reading of both files, what the three kinds of rule mean, and the printed report.
+**The command:**
+- Each row that the CSV reader finds is either refused, which ends the run, or counted: its host's forecast for its service is at least as high, in both resources.
+- A host runs just the services that have rows for it. Each is forecast from all of its samples, and each amount in a sample is a row's, from the same day.
+- The hosts are the fleet file's, each once, with its names, capacities and labels.
+- `needs`, `avoids` and `one_per_host` mean what the table above says, and nothing else keeps a service off a host. The moves and stranded services in the report follow them.
+- Every host's failure is played out and passed to the report, once and in order. Apart from `--help` and the like, the exit code is 0 exactly when the whole report was written and every failure was safe.
+
+**Where the proofs stop.** They begin with what the JSON and CSV readers return, and end with the outcomes that are passed to src/report.stet. They're about runs that don't panic. An overflow or an index that's out of range is checked at run time, and stops the program with exit code 101.
+
+**Only tested:**
+- That every line of the history gets to the CSV reader, how both files and their dates are parsed, and that good input is accepted and each kind of bad input refused.
+- The forecast's growth, and that the order of the rows doesn't matter. test/fleets.py compares the built program with a plain model, on histories with growth, gaps and rows out of order.
+- That the search finishes on small clusters, and finds tight fits in larger ones. The proofs would allow one that always ran out of steps.
+- That checking again with the suggested capacity finds no overload. The library runs that second search itself, before it suggests anything.
+- The printed report. test/fleets.py reads all of it back, for fleets of up to 1,000 hosts.
