@@ -86,7 +86,7 @@ fn main() {
 - No service moves to a host that the placement rule forbids, and one is only stranded if the rule forbids every survivor.
 - A failure is called safe exactly when nothing is stranded, and the moves leave every survivor's forecast plus received load at or below its capacity.
 - The reported overloads are exactly what those moves would cause, and with the suggested capacity added, the same moves overload nobody.
-- A suggestion that's called the smallest is just the overloads, and no allowed way of moving the services needs less, counting a millicore as 4 MB. So then no placement fits, unless the suggestion is to add nothing.
+- A suggestion that's called the smallest is just the overloads, and no allowed way of moving the services needs less, counting a millicore as 4 MB.
 - Every suggestion is for survivors only. It never gives one more than it would lack if it took every service that it may, which is a loose limit. It only goes above the overloads if a fresh search finds no fit with those.
 - The search and the suggestion always end. That doesn't say how soon.
 - A service's forecast is never below any of the samples that it was made from.
@@ -98,7 +98,7 @@ These cover the placement rule that the command passes. A program that copies th
 - A host runs just the services that have rows for it. Each is forecast from all of its samples, and each amount in a sample is a row's, from the same day.
 - The hosts are the fleet file's, each once, with its names, capacities and labels.
 - `needs`, `avoids` and `one_per_host` mean what the table above says, and nothing else keeps a service off a host. The moves and stranded services in the report follow them.
-- Every host's failure is played out and passed to the report, once and in order. Apart from `--help` and the like, the exit code is 0 exactly when the whole report was written and every failure was safe.
+- Every host's failure is played out and passed to the report, once and in order. Apart from `--help` and the like, the exit code is 0 only if every failure was safe, and no write of the report failed.
 
 **Where the proofs stop.** They begin with what the JSON and CSV readers return, and end with the outcomes that are passed to src/report.stet. They're about runs that don't panic. An overflow or an index that's out of range is checked at run time, and stops the program with exit code 101.
 

@@ -81,6 +81,8 @@ fn print_report(cluster: Cluster, options: Options) -> Size {
 
   claim if succeeds { report.summary(cluster.hosts.size, result) called }
 
+  claim if succeeds { io.write_stdout never failed }
+
   // Each move that's reported obeys the fleet file's rules, as they apply to the receiving host,
   // and a service is only reported as stranded if they forbid every survivor.
   claim before report.failure(_, outcome, _) {
