@@ -101,6 +101,29 @@ test "a search that ran out of steps doesn't call its suggestion the smallest" w
   })
 }
 
+test "the smallest capacity is still given when a second check needs more" with scenarios {
+  // The survivors lack 12,000 millicores in all, so no placement can need less.
+  rows = ["alder,x,7000,12000", "alder,y,5000,0", "alder,z,8000,0"]
+    .map(row => "2027-01-01,{row}\n")
+    .join("")
+
+  expected = """
+    If alder fails: UNSAFE
+      birch is overloaded by 8,000 millicores
+      cedar is overloaded by 4,000 millicores
+      Those amounts are the smallest capacity that prevents the overload.
+      With just those, a second check would miss the moves that fit. It finds a fit with this:
+        add 9,000 millicores to birch
+        add 4,000 millicores to cedar
+    If birch
+    """
+
+  with_tool(() => {
+    survivors = "2027-01-01,birch,db,4000,0\n2027-01-01,cedar,web,4000,0\n"
+    expect run_with_rows(rows + survivors, "--steps 0").stdout.contains(expected)
+  })
+}
+
 test "a name can't forge a line of the report" with scenarios {
   rows = ["alder,\"x\nIf alder fails: safe\"", "birch,db", "cedar,web"]
     .map(row => "2027-01-01,{row},9000,0\n")
