@@ -161,7 +161,7 @@ def run(fleet):
         if match := re.fullmatch(r"If (\w+) fails: (safe|UNSAFE)", line):
             assert match[1] not in failures
             failure = failures[match[1]] = {
-                "is_safe": match[2] == "safe", "is_smallest": False,
+                "is_safe": match[2] == "safe", "is_smallest": False, "offers_overloads": False,
                 "moves": [], "stranded": [], "over": {}, "add": {},
             }
         elif match := re.fullmatch(r"  (\w+) moves to (\w+) \((.*)\)", line):
@@ -174,6 +174,12 @@ def run(fleet):
             failure["add"][match[2]] = amount(match[1])
         elif line == "  The smallest capacity that prevents the overload:":
             failure["is_smallest"] = True
+        elif line == "  Those amounts are the smallest capacity that prevents the overload.":
+            failure["is_smallest"] = failure["offers_overloads"] = True
+        elif line.startswith("  Those amounts prevent the overload. The search ran"):
+            failure["offers_overloads"] = True
+        elif line.startswith("  With just those, a second check would miss"):
+            assert failure["offers_overloads"]
         else:
             assert line.startswith("  This capacity prevents the overload. The search ran"), line
 
@@ -206,6 +212,14 @@ def overloads(survivors, loads, moves):
     return over
 
 
+def pooled_shortage(survivors, loads, moves):
+    """Returns the overloads that there would be if the survivors were all one host."""
+    hosts = survivors.values()
+    pool = {key: sum(host[key] for host in hosts) for key in ("cpu_millicores", "memory_mb")}
+    load = total([loads[name] for name in survivors] + [demand for _, _, demand in moves])
+    return overloads({"pool": pool}, {"pool": load}, [])
+
+
 def survivors_of(fleet, failed):
     return {host["name"]: host for host in fleet["hosts"] if host["name"] != failed}
 
@@ -231,9 +245,14 @@ def check_report(fleet, peaks):
         assert failure["over"] == over, failed
         assert failure["is_safe"] == (not over and not failure["stranded"]), failed
         assert set(failure["add"]) <= set(survivors) and bool(failure["add"]) == bool(over)
-        assert failure["add"] == over or not failure["is_smallest"]
         for name, excess in over.items():
             assert all(added >= needed for added, needed in zip(failure["add"][name], excess))
+
+        # The least that's on offer is what the report's own moves need. If the survivors lack that
+        # much in all, no placement could need less, and the report has to say so.
+        assert failure["offers_overloads"] == (failure["add"] != over), f"{failed}: less would do"
+        if over and weigh(over) == weigh(pooled_shortage(survivors, loads, failure["moves"])):
+            assert failure["is_smallest"], f"{failed}: the smallest isn't called so"
 
     return failures
 
@@ -285,6 +304,14 @@ def main():
     for kind in ("is_safe", "stranded", "over"):
         assert sum(bool(failure[kind]) for failure in seen) >= 30, kind
 
+    # These are short of room, and have too many services for an exact fit to be found again.
+    seen = []
+    for host_count, service_count, slack in itertools.product([3, 4, 5], [30, 50], [0.5, 0.9]):
+        fleet, peaks = make_fleet(host_count, service_count, day_count=1, slack=slack)
+        failures = check_report(fleet, peaks)
+        check_suggestions(fleet, failures)
+        seen += [failure for failure in failures.values() if failure["offers_overloads"]]
+    assert {failure["is_smallest"] for failure in seen} == {True, False}
 
     # This one is so full that the search runs out of steps.
     fleet, peaks = make_fleet(host_count=8, service_count=30, day_count=14, slack=1.2)
