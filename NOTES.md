@@ -11,7 +11,7 @@
 2. No survivor receives a service that a placement rule forbids for it.
 3. If I'm told that a failure is safe, every service has somewhere to go, and every survivor's forecast plus what it receives is at or below its capacity.
 4. If I add the capacity that's suggested for a failure, every overload that was reported for it is gone.
-5. If I'm told that a suggestion is the smallest, no placement needs less.
+5. If I'm told that a capacity is the smallest, no placement needs less. If a smaller one than the suggestion is known to be enough, I'm told that too.
 6. A service's forecast is never below what it has already been seen to use. Every row of the history counts, or else the run is refused.
 7. Capacity is only suggested for survivors, and never more than one would lack if it took every service that it may.
 8. The check always ends, and only exits with 0 if every host's failure is safe.
@@ -25,7 +25,7 @@
 - A placement rule sees the hosts as they were before the failure, without the other services that are moving.
 - Without `one_per_host`, a service may move to a host that already runs it, and the two demands add up.
 - Each suggestion is for one failure alone. It leaves out stranded services.
-- If the search runs out of steps, the suggestion may be more than the overloads, so that a second check finds a fit. That supposes the same `--steps`, and a rule that doesn't look at capacity.
+- That a second check finds a fit with the suggestion supposes exactly that capacity, the same `--steps`, and a rule that doesn't look at capacity.
 - The same input always gives the same report.
 - A sample or a forecast above 1,000,000,000 millicores or megabytes is refused, so that sums can't overflow.
 - These are refused, since each could hide a load or a rule: an unknown field in the fleet file, a host that's listed twice, history for a host that isn't listed, a rule for a service with no history, and `avoids` with a label that no host has.

@@ -38,7 +38,9 @@ Unsafe failures: 1 of 3.
 
 **The forecast** supposes that any day of the history may come again, larger by as much as the service will have grown by `--until`. So include last year's seasonal peak, since one that isn't in the history can't be foreseen. A host's forecast is the sum of its services' peaks.
 
-**Placing services is bin packing,** so in a large and nearly full cluster the search may run out of steps. The report then says so. Its suggestion is still enough, but less may do, or even none. It can also be more than the overloads that are shown, and nearly twice as much has been seen. A verdict of safe is always backed by a placement that fits.
+**Placing services is bin packing,** so in a large and nearly full cluster the search may run out of steps. The report then says so. Its suggestion is still enough, but less may do, or even none. A verdict of safe is always backed by a placement that fits.
+
+**The suggestion can be more than the overloads.** Adding just the overloads is always enough for the moves that were found, but it leaves an exact fit, which a second check may not find again. The report then says so, and suggests an amount with which a second check does find a fit. For a very small overload, that has been over 100 times as much.
 
 For 1,000 hosts with 30 services each, these were the times on two machines. slow/timings.py measures them on yours.
 
@@ -86,7 +88,7 @@ fn main() {
 - No service moves to a host that the placement rule forbids, and one is only stranded if the rule forbids every survivor.
 - A failure is called safe exactly when nothing is stranded, and the moves leave every survivor's forecast plus received load at or below its capacity.
 - The reported overloads are exactly what those moves would cause, and with the suggested capacity added, the same moves overload nobody.
-- A suggestion that's called the smallest is just the overloads, and no allowed way of moving the services needs less, counting a millicore as 4 MB.
+- If the moves are called the best (`is_best`), no allowed way of moving the services needs less than their overloads, counting a millicore as 4 MB. A suggestion that's called the smallest (`is_smallest()`) is just those overloads.
 - Every suggestion is for survivors only. It never gives one more than it would lack if it took every service that it may, which is a loose limit. It only goes above the overloads if a fresh search finds no fit with those.
 - The search and the suggestion always end. That doesn't say how soon.
 - A service's forecast is never below any of the samples that it was made from.

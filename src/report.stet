@@ -46,13 +46,25 @@ pub fn summary(host_count: Size, unsafe_count: Size) -> Text {
 }
 
 fn suggestion(hosts: [Host], outcome: Outcome) -> List<Text> {
-  var lines: List<Text> = [
-    if outcome.is_smallest {
-      "  The smallest capacity that prevents the overload:"
-    } else {
-      "  This capacity prevents the overload. The search ran out of steps, so less or none may do:"
-    },
-  ]
+  caveat = "The search ran out of steps, so less or none may do"
+  var lines = List<Text>()
+  if outcome.is_smallest() {
+    lines.push("  The smallest capacity that prevents the overload:")
+  } else if outcome.suggested == outcome.overloads {
+    lines.push("  This capacity prevents the overload. {caveat}:")
+  } else {
+    lines.push(
+      if outcome.is_best {
+        "  Those amounts are the smallest capacity that prevents the overload."
+      } else {
+        "  Those amounts prevent the overload. {caveat}."
+      }
+    )
+
+    lines.push(
+      "  With just those, a second check would miss the moves that fit. It finds a fit with this:"
+    )
+  }
 
   for at in outcome.suggested.keys().sorted() {
     lines.push("    add {amount_text(outcome.suggested[at])} to {hosts[at].name}")

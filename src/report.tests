@@ -3,7 +3,7 @@ import ./headroom/failover { ByHost }
 fn named(names: [Str]) -> List<Host> { names.map(name => Host { name, capacity: Resources {} }) }
 
 fn outcome(overloads: ByHost, suggested: ByHost) -> Outcome {
-  Outcome { failed: 0, moves: Map(), stranded: Map(), overloads, suggested, is_smallest: false }
+  Outcome { failed: 0, moves: Map(), stranded: Map(), overloads, suggested, is_best: false }
 }
 
 test "a suggestion that goes beyond the overloads is shown in full, in the fleet's order" {
@@ -13,7 +13,8 @@ test "a suggestion that goes beyond the overloads is shown in full, in the fleet
   expect failure(named(["a", "b", "c"]), outcome(overloads, suggested), shows_moves: false) == """
     If a fails: UNSAFE
       c is overloaded by 5 millicores
-      This capacity prevents the overload. The search ran out of steps, so less or none may do:
+      Those amounts prevent the overload. The search ran out of steps, so less or none may do.
+      With just those, a second check would miss the moves that fit. It finds a fit with this:
         add 3 MB to b
         add 7 millicores and 1 MB to c
 

@@ -305,8 +305,10 @@ def main():
         assert sum(bool(failure[kind]) for failure in seen) >= 30, kind
 
     # These are short of room, and have too many services for an exact fit to be found again.
+    # In the last, the first search runs out of steps too.
     seen = []
-    for host_count, service_count, slack in itertools.product([3, 4, 5], [30, 50], [0.5, 0.9]):
+    shapes = [*itertools.product([3, 4, 5], [30, 50], [0.5, 0.9]), (8, 30, 1.0)]
+    for host_count, service_count, slack in shapes:
         fleet, peaks = make_fleet(host_count, service_count, day_count=1, slack=slack)
         failures = check_report(fleet, peaks)
         check_suggestions(fleet, failures)

@@ -42,17 +42,21 @@ pub fn amount_for(amounts: ByHost, host: Size) -> Resources {
   amounts.get(host) else Resources {}
 }
 
-// What happens when one host fails.
+// What happens when one host fails. Adding `overloads` is enough for these moves. `suggested` is
+// more than that if a second check would need more to find a fit.
 pub data Outcome {
   failed: Size,
   moves: Map<Text, Move>,       // by service
   stranded: Map<Text, Demand>,  // the services that no survivor is allowed to take
   overloads: ByHost,            // how far the moves leave survivors above their capacities
   suggested: ByHost,            // the capacity to add, so that there's no overload
-  is_smallest: Bool,            // false if the search ran out of steps, so that less may be enough
+  is_best: Bool,                // false if the search ran out of steps, so that less may be enough
 }
 
 pub fn Outcome.is_safe(self) -> Bool { @stranded.is_empty() and @overloads.is_empty() }
+
+// Whether no placement needs less than `suggested`.
+pub fn Outcome.is_smallest(self) -> Bool { @is_best and @suggested == @overloads }
 
 // Plays out the failure of each host in turn. `allows` is the placement rule, which says whether a
 // service may move from one host to another. It sees both as they were before the failure.
@@ -139,11 +143,18 @@ pub fn play_out(
     }
   }
 
-  // A suggestion that's called the smallest is just the overloads, and no other allowed way to move
-  // the services would need less. `other` has a destination for each service.
-  claim if result.is_smallest { result.suggested == result.overloads }
+  // If the moves are called the best, no other allowed way to move the services would need less
+  // than their overloads. `other` has a destination for each service.
   claim every other: Map<Text, Size> {
-    if result.is_smallest and is_allowed(hosts, failed, other, allows) {
+    if result.is_best and is_allowed(hosts, failed, other, allows) {
+      range_list(0, hosts.size).sum(at => weight_on(result.overloads, at))
+        <= range_list(0, hosts.size).sum(at => needed_on(hosts, failed, other, at))
+    }
+  }
+
+  // The same goes for a suggestion that's called the smallest.
+  claim every other: Map<Text, Size> {
+    if result.is_smallest() and is_allowed(hosts, failed, other, allows) {
       range_list(0, hosts.size).sum(at => weight_on(result.suggested, at))
         <= range_list(0, hosts.size).sum(at => needed_on(hosts, failed, other, at))
     }
@@ -154,18 +165,17 @@ pub fn play_out(
   overloads = find_overloads(hosts, failed, moves, Map())
   suggested = suggest(hosts, failed, displaced.movable, overloads, max_steps)
   prove every at, _ in overloads { not fits(hosts[at], at, moves, Resources {}) }
-  is_smallest = is_best and suggested == overloads
   prove every other: Map<Text, Size> {
-    if is_smallest and is_allowed(hosts, failed, other, allows) {
-      range_list(0, hosts.size).sum(at => weight_on(suggested, at))
+    if is_best and is_allowed(hosts, failed, other, allows) {
+      range_list(0, hosts.size).sum(at => weight_on(overloads, at))
         <= range_list(0, hosts.size).sum(at => needed_on(hosts, failed, other, at))
     }
   } by {
     prove suits(displaced.movable, other)
-    needs_no_less(hosts, failed, displaced.movable, moves, suggested, other)
+    needs_no_less(hosts, failed, displaced.movable, moves, overloads, other)
   }
 
-  Outcome { failed, moves, stranded: displaced.stranded, overloads, suggested, is_smallest }
+  Outcome { failed, moves, stranded: displaced.stranded, overloads, suggested, is_best }
 }
 
 // Whether `to` is a survivor that the rule allows for a service of the failed host.

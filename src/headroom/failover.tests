@@ -65,7 +65,7 @@ test "the suggestion trades a millicore for four megabytes" {
   a = host("a", 99, 99, [("web", 50, 50)])
   short_of_cpu = host("b", 40, 99)
   cpu_wins = play_out([a, short_of_cpu, host("c", 99, 9)], 0, anywhere)
-  expect cpu_wins.suggested == Map.of_pairs([(1, Resources { cpu: 10 })]) and cpu_wins.is_smallest
+  expect cpu_wins.suggested == Map.of_pairs([(1, Resources { cpu: 10 })]) and cpu_wins.is_smallest()
 
   memory_wins = play_out([a, short_of_cpu, host("c", 99, 11)], 0, anywhere)
   expect memory_wins.suggested == Map.of_pairs([(2, Resources { memory: 39 })])
@@ -110,7 +110,7 @@ test "checking again with the suggested capacity finds no overload, however shor
       again = play_out(with_added(hosts, outcome.suggested), outcome.failed, by_label, max_steps)
       expect again.overloads.is_empty() and again.suggested.is_empty()
       if outcome.suggested != outcome.overloads {
-        expect not outcome.is_smallest
+        expect not outcome.is_smallest()
         topped_up += 1
       }
     }
@@ -154,7 +154,7 @@ test "no allowed placement needs less than the suggestion" {
     hosts = random_cluster(seed, 1 + seed % 4, 5)
     for outcome in check(hosts, by_label) {
       least = model_least_added(hosts, outcome.failed, hosts[outcome.failed].services.keys())
-      expect outcome.is_smallest
+      expect outcome.is_smallest()
       expect outcome.suggested.values().sum(added => 4 * added.cpu + added.memory) == least
       expect outcome.overloads.is_empty() == (least == 0)
       if outcome.is_safe() { safe_count += 1 } else { unsafe_count += 1 }
@@ -164,12 +164,12 @@ test "no allowed placement needs less than the suggestion" {
   expect safe_count > 50 and unsafe_count > 50
 }
 
-test "a search that's cut short never calls a larger suggestion the smallest" {
+test "a search that's cut short never calls worse moves the best" {
   max_steps = each(0, 30, 120)
   for seed in 0..150 {
     hosts = random_cluster(seed, 4, 6)
-    for outcome in check(hosts, by_label, max_steps).filter(outcome => outcome.is_smallest) {
-      expect outcome.suggested.values().sum(added => 4 * added.cpu + added.memory)
+    for outcome in check(hosts, by_label, max_steps).filter(outcome => outcome.is_best) {
+      expect outcome.overloads.values().sum(added => 4 * added.cpu + added.memory)
         == model_least_added(hosts, outcome.failed, hosts[outcome.failed].services.keys())
     }
   }
