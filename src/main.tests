@@ -135,6 +135,16 @@ test "a name can't forge a line of the report" with scenarios {
   })
 }
 
+test "a stray space doesn't free a service from its rule" with scenarios {
+  // db needs an SSD. Of the survivors that have one, birch is full.
+  rows = "2027-01-01,alder, db, 1000, 0\n2027-01-01,birch,db,7500,0\n2027-01-01,cedar,web,0,0\n"
+
+  with_tool(() => {
+    expect run_with_rows(rows, "--moves")
+      == refused("the history is invalid: service: can't begin or end with a space, on line 2")
+  })
+}
+
 test "no line of the history is skipped, however it ends" with scenarios {
   rows = ["2027-01-01,birch,db,0,0", "2027-01-01,cedar,web,0,0", "2027-01-01,alder,x,8001,0"]
   (between, last) = each(("\n", ""), ("\r\n", "\r\n"), ("\n\n", "\n\n"))
