@@ -82,3 +82,38 @@ test "a history that can't be forecast is refused" {
     "web",
   )
 }
+
+// Returns the moves that the rules allow, as positions, or none if the input is refused. `files`
+// has the fleet and then the rows, on lines of their own.
+fn allowed_moves(files: Str) -> List<(Size, Size)>? {
+  (source, rows) = files.cut('\n')
+  fleet = Fleet.parse(source) catch _ { return none }
+  hosts = hosts_of(fleet, rows else "") catch _ { return none }
+  var moves = List<(Size, Size)>()
+  for from, failed in hosts {
+    for to, host in hosts {
+      if failed.services.any((service, _) => fleet.allows(service, host)) { moves.push((from, to)) }
+    }
+  }
+
+  moves
+}
+
+test "space around any one name never lets a service past its rule" {
+  rule = each(`"needs": ["<ssd>"]`, `"avoids": ["<spot>"]`, `"one_per_host": true`)
+  hosts = [("a", "ssd"), ("b", "spot"), ("c", "spot")].map(((name, label)) => {
+    "\{\"name\": \"<{name}>\", \"labels\": [\"<{label}>\"], \"cpu_millicores\": 1, \"memory_mb\": 1}"
+  })
+
+  rows = ["a", "b", "c"].map(host => "2026-01-01,<{host}>,<db>,1,1").join("\n")
+  marked = "\{\"hosts\": [{hosts.join(", ")}], \"rules\": \{\"<db>\": \{{rule}}}}\n{rows}"
+  usual = allowed_moves(marked.replace("<", "").replace(">", "")) else panic("it's accepted")
+
+  // Each mark is at one end of a name, and takes its turn to be a space.
+  space = each(" ", "\u{a0}", "\u{3000}")
+  for at, byte in marked.bytes {
+    if byte is not '<' | '>' { continue }
+    padded = "{marked[..at]}{space}{marked[at + 1..]}".replace("<", "").replace(">", "")
+    if allowed_moves(padded) is some(moves) { expect moves.all(move => usual.has(move)) }
+  }
+}
