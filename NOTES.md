@@ -28,5 +28,5 @@
 - That a second check finds a fit with the suggestion supposes exactly that capacity, the same `--steps`, and a rule that doesn't look at capacity.
 - The same input always gives the same report.
 - A sample or a forecast above 1,000,000,000 millicores or megabytes is refused, so that sums can't overflow.
-- These are refused, since each could hide a load or a rule: an unknown field in the fleet file, a host that's listed twice, history for a host that isn't listed, a rule for a service with no history, and `avoids` with a label that no host has.
+- These are refused, since each could hide a load or a rule: an unknown field in the fleet file, a host that's listed twice, history for a host that isn't listed, a rule for a service with no history, `avoids` with a label that no host has, and a host's name or label, or a service's name, that begins or ends with a space.
 - A fleet with no hosts is refused, and so is a sample that's later than `--until`.

@@ -8,19 +8,18 @@ import ./headroom/failover { Host }
 import ./headroom/forecast
 import ./headroom/resources { Demand, Resources }
 import ./history { History }
+import ./names { Name, Trimmed }
 
 pub type Fleet { hosts: List<HostEntry>, rules: Map<Text, Rule> = Map() }
   where not hosts.is_empty(), "needs at least one host"
 
 Fleet is Json
 
-type Name = Text where not it.is_empty(), "can't be empty"
-
 data HostEntry {
   name: Name,
   cpu_millicores: Size,
   memory_mb: Size,
-  labels: List<Text> = [],
+  labels: List<Trimmed> = [],
   spare: Bool = false,  // it's expected to have no history
 }
 
@@ -105,7 +104,8 @@ spec fn is_listed_as(host: Host, entry: HostEntry) -> Bool {
   host.name == entry.name
     and host.capacity.cpu == entry.cpu_millicores
     and host.capacity.memory == entry.memory_mb
-    and every label: Text { host.labels.has(label) == entry.labels.has(label) }
+    and (every label in entry.labels { host.labels.has(label) })
+    and every label in host.labels { entry.labels.any(listed => listed == label) }
 }
 
 spec fn has_forecasts(host: Host, samples: history.Samples, until: time.Date) -> Bool {

@@ -55,6 +55,7 @@ test "a mistake in the fleet file is refused" {
   entry = `{"name": "a", "cpu_millicores": 1, "memory_mb": 1}`
   expect Fleet.parse("\{\"hosts\": [{entry}, {entry}]}") fails :repeated_host("a")
   expect Fleet.parse("\{\"hosts\": [{entry.replace("1", "-1")}]}") fails :malformed(_)
+  expect Fleet.parse("\{{three_hosts.replace("gpu", " gpu")}}") fails :malformed(_)
   expect Fleet.parse(`{"hosts": []}`) fails :malformed(_)
   expect with_rules(`{"db": {"avoid": ["gpu"]}}`) fails :malformed(_)
   expect with_rules(`{"db": {"needs": ["gpu"]}, "db": {}}`) fails :malformed(_)

@@ -3,13 +3,12 @@ import csv
 import time
 import ./headroom/forecast { Sample }
 import ./headroom/resources { Amount, Demand }
+import ./names { Name }
 
 // A service's samples, by host and then by service.
 pub type Samples = Map<Text, Map<Text, List<Sample>>>
 
 pub data Invalid { message: Text }
-
-type Name = Text where not it.is_empty(), "can't be empty"
 
 data Row { date: Text, host: Name, service: Name, cpu_millicores: Amount, memory_mb: Amount }
 Row is csv.Csv

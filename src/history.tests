@@ -29,6 +29,10 @@ test "columns are found by name, and others are ignored" {
     == ["a/w,b 2026-01-01 1 2"]
 }
 
+test "a name may have a space inside it" {
+  expect read_all("{header}2026-01-01,rack 1,my db,1,2") == ["rack 1/my db 2026-01-01 1 2"]
+}
+
 test "times count toward their day in UTC, which keeps each resource's peak" {
   expect read_all("{header}2026-01-01T08:00:00Z,a,web,9,1\n2026-01-02T01:00:00+02:00,a,web,2,7\n")
     == ["a/web 2026-01-01 9 7"]
