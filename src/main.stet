@@ -40,7 +40,14 @@ fn read_cluster(options: Options) -> Cluster {
     }
   }
 
-  claim before Fleet.forecast_hosts(_, _, until) { until == options.until }
+  // Nothing is added to the forecasts afterward, and they're made from the history that was read.
+  claim if succeeds {
+    any Fleet.forecast_hosts(_, _, _) returned hosts { identical(result.hosts, hosts) }
+  }
+
+  claim before Fleet.forecast_hosts(_, measured, until) {
+    last read_history returned was_read and identical(was_read, measured) and until == options.until
+  }
 
   listed = Fleet.parse(io.read(options.fleet.path()))
   measured = read_history(options.history)

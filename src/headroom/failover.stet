@@ -552,7 +552,8 @@ fn suggest(
 
   claim if overloads.is_empty() { result.is_empty() }
 
-  // It only goes above the overloads if a fresh search finds no fit with those.
+  // A fresh search finds a fit with it. It's only above the overloads if none is found with those.
+  claim overloads.is_empty() or search_again(hosts, failed, movable, result, max_steps).is_empty()
   claim result == overloads
     or not search_again(hosts, failed, movable, overloads, max_steps).is_empty()
 
