@@ -42,15 +42,16 @@ Unsafe failures: 1 of 3.
 
 **The suggestion can be more than the overloads.** Adding just the overloads is always enough for the moves that were found, but it leaves an exact fit, which a second check may not find again. The report then says so, and suggests an amount with which a second check does find a fit. For a very small overload, that has been over 100 times as much.
 
-For 1,000 hosts with 30 services each, these were the times on two machines. slow/timings.py measures them on yours.
+For 1,000 hosts with 30 services each, unless a row says otherwise, these were the times on a few machines. slow/timings.py measures them on yours.
 
 | Case | Seconds | Memory |
 |-|-|-|
 | A year of daily history, a service at a time, with room to spare | 3 to 5 | 650 MB |
-| The same, with the rows in order of date | 6 to 9 | 650 MB |
+| The same, with the rows in order of date | 5 to 9 | 650 MB |
 | One day's history, with placement rules, so full that every search runs out of steps | 18 to 33 | 20 MB |
+| The same, for 100 hosts with 250 services each | 70 to 80 | 15 MB |
 
-A long history of a full fleet takes the sum of both times. A failure that overloads a host is searched at least twice, since its suggestion is tried too. The time grows with `--steps`, and with the square of the number of hosts.
+A long history of a full fleet takes the sum of both times. A failure that overloads a host is searched again for each suggestion that's tried. That can be dozens of times, if the host had 100 services or more. The time grows with `--steps`, and with the square of the number of hosts.
 
 ## The library
 

@@ -37,3 +37,5 @@ with tempfile.TemporaryDirectory() as folder:
     measure("a year, in order of date", *roomy)
     full = fleets.make_fleet(host_count=1000, service_count=30, day_count=1, slack=1.2)
     measure("one day, nearly full", *full)
+    crowded = fleets.make_fleet(host_count=100, service_count=250, day_count=1, slack=1.0)
+    measure("one day, nearly full, with 250 services a host", *crowded)
