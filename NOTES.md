@@ -1,10 +1,23 @@
 # Notes
 
 ## Open questions
+These can call a failure safe when it isn't:
+- **Should a fast-growing service's seasonal peak be scaled in full?** We limit the scaling, so that a new service's first days don't blow up. For a year that rises from 100 millicores by 5 a day, with three times the usual on day 30, that day a year on would be 6,225, but the forecast is 2,114. The alternative is to scale each day by the demand that was usual around it.
+- **Should growth in the peaks alone, or in the last few months, be projected?** We only follow the median day of each half of the history. A weekly job that went from 4,000 to 8,000 in a year stays at 8,000, and a service that doubled in the last 80 days stays at double.
+- **Are two rows for the same service, host and time two replicas?** We take them as two readings, and keep the higher. They could be added up or refused, but then overlapping exports would be too.
+- **Are `DB` and `db` the same service or label?** We match names exactly, so a rule for one doesn't apply to the other. Such a pair could be refused.
+- **Should a library's placement rule see the other services that are moving?** It doesn't, so "at most two services on a host" can be broken by two moves that are each allowed. If it did, the search would have to ask it about every placement.
+
+These can ask for too much:
+- **Should the suggestion be the least that's known to work, or what a second check needs?** They differ where the search can't find an exact fit again. We report both, and suggest the second, which costs most of the time on crowded hosts. Even so, with every failure's suggestion added at once, 5 of 27 nearly full fleets were still reported unsafe. The alternative is to save the moves, and have a second check start from them.
+- **Is a failure unsafe if the search ran out of steps?** We say so, with a warning and exit code 1, though a fit may exist. It could have a verdict of its own.
+- **Should a short history, or an almost idle service, be extrapolated?** We do. Two days of 1,000 and 1,100 become 73,900 in two years. A weekly job of 8,000 whose idle days go from 0 to 1 becomes 55,782. Growth could need a minimum of days and of demand.
+- **Is a service still on a host if its history there stopped long ago?** We count it, since a gap in monitoring looks the same, so one that moved counts on both hosts. To retire one, remove its rows.
+
+And these are about what the spec means:
 - **What is "smallest", when capacity is both CPU and memory?** The spec doesn't say. We take the smallest total over all survivors, counting a millicore as 4 MB (a core as 4 GB).
 - **Can a service be split?** We take it that it can't: what a service runs on the failed host moves whole, to one survivor.
 - **What if the rules forbid every survivor?** Then not all of the load can be redistributed, and no capacity would help. The service is reported as stranded, and the failure as unsafe.
-- **Is a service still on a host if its history there stopped long ago?** We count it, since a gap in monitoring looks the same. To retire one, remove its rows.
 
 ## Rules that must always hold
 1. No load is lost or invented. What moves off a failed host, with anything that is stranded, is exactly that host's load, in whole millicores and megabytes.
@@ -19,13 +32,12 @@
 ## Other rules that a user would notice
 - Growth is a straight line through the medians of the first and second halves of a service's daily peaks, for CPU and memory separately. Of two middle values the median is the higher, and of an odd number of days the middle one is in neither half. A decline isn't projected. Forecasts round up.
 - The line is never taken as lower than half of the later median, so that a new service's first days aren't scaled up without limit.
-- Even two days of history are extrapolated, so a short or noisy history can give a high forecast.
 - A time counts toward its day in UTC. Of several samples in a day, the highest counts. A day with no sample is skipped, and isn't a zero.
 - A survivor whose own forecast is above its capacity is an overload in every other host's failure.
-- A placement rule sees the hosts as they were before the failure, without the other services that are moving.
+- A placement rule sees the hosts as they were before the failure.
 - Without `one_per_host`, a service may move to a host that already runs it, and the two demands add up.
 - Each suggestion is for one failure alone. It leaves out stranded services.
-- That a second check finds a fit with the suggestion supposes exactly that capacity, the same `--steps`, and a rule that doesn't look at capacity.
+- That a second check finds a fit with the suggestion supposes the same `--steps`, and a rule that doesn't look at capacity.
 - The same input always gives the same report.
 - A sample or a forecast above 1,000,000,000 millicores or megabytes is refused, so that sums can't overflow.
 - These are refused, since each could hide a load or a rule: an unknown field in the fleet file, a host that's listed twice, history for a host that isn't listed, a rule for a service with no history, `avoids` with a label that no host has, and a host's name or label, or a service's name, that begins or ends with a space.

@@ -34,13 +34,13 @@ Unsafe failures: 1 of 3.
 | `"avoids": ["spot"]` | has none of these labels |
 | `"one_per_host": true` | doesn't already run it |
 
-**The history** ([example](example/history.csv)) is CSV with the columns `date`, `host`, `service`, `cpu_millicores` and `memory_mb`, or `-` for standard input. A date is `2026-11-27` or an RFC 3339 time, and rows may be in any order.
+**The history** ([example](example/history.csv)) is CSV with the columns `date`, `host`, `service`, `cpu_millicores` and `memory_mb`, or `-` for standard input. A date is `2026-11-27` or an RFC 3339 time, and rows may be in any order. A row is the service's whole demand on that host, so add up its replicas first: of several rows for a day, only the highest counts.
 
-**The forecast** supposes that any day of the history may come again, larger by as much as the service will have grown by `--until`. So include last year's seasonal peak, since one that isn't in the history can't be foreseen. A host's forecast is the sum of its services' peaks.
+**The forecast** supposes that any day of the history may come again, larger by as much as the service will have grown by `--until`. So include last year's seasonal peak, since one that isn't in the history can't be foreseen. A host's forecast is the sum of its services' peaks. Growth is measured on a service's usual days, so the forecast can be far too low for one that more than doubled during its history, only lately began to grow, or is idle on most days. NOTES.md has examples.
 
-**Placing services is bin packing,** so in a large and nearly full cluster the search may run out of steps. The report then says so. Its suggestion is still enough, but less may do, or even none. A verdict of safe is always backed by a placement that fits.
+**Placing services is bin packing,** so in a nearly full cluster the search may run out of steps. That can happen with five hosts of 15 services each, or with fewer if the services are alike. The report then says so. Its suggestion is still enough, but less may do, or even none. A verdict of safe is always backed by a placement that fits.
 
-**The suggestion can be more than the overloads.** Adding just the overloads is always enough for the moves that were found, but it leaves an exact fit, which a second check may not find again. The report then says so, and suggests an amount with which a second check does find a fit. For a very small overload, that has been over 100 times as much.
+**The suggestion can be more than the overloads.** Adding just the overloads is always enough for the moves that were found, but it leaves an exact fit, which a second check may not find again. The report then says so, and suggests an amount with which a second check does find a fit. For a very small overload, that has been over 100 times as much. It holds for exactly that amount: with more added, as for several failures at once, the search may miss the fit and report an overload, though the earlier moves still work. More `--steps` may find them.
 
 For 1,000 hosts with 30 services each, unless a row says otherwise, these were the times on a few machines. slow/timings.py measures them on yours.
 
@@ -55,7 +55,7 @@ A long history of a full fleet takes the sum of both times. A failure that overl
 
 ## The library
 
-Copy src/headroom/ into your program. A placement rule is any function that only reads.
+Copy src/headroom/ into your program. A placement rule is any function that only reads. It judges each move alone, so it can't limit how many services a host receives.
 
 ```stet
 import time
@@ -91,6 +91,7 @@ fn main() {
 - The reported overloads are exactly what those moves would cause, and with the suggested capacity added, the same moves overload nobody.
 - If the moves are called the best (`is_best`), no allowed way of moving the services needs less than their overloads, counting a millicore as 4 MB. A suggestion that's called the smallest (`is_smallest()`) is just those overloads.
 - Every suggestion is for survivors only. It never gives one more than it would lack if it took every service that it may, which is a loose limit. It only goes above the overloads if a fresh search finds no fit with those.
+- A fresh search finds a fit with the suggestion. That's checked on every call, by running it.
 - The search and the suggestion always end. That doesn't say how soon.
 - A service's forecast is never below any of the samples that it was made from.
 
@@ -108,6 +109,6 @@ These cover the placement rule that the command passes. A program that copies th
 **Only tested:**
 - That every line of the history gets to the CSV reader, how both files and their dates are parsed, and that good input is accepted and each kind of bad input refused.
 - The forecast's growth, and that the order of the rows doesn't matter. test/fleets.py compares the built program with a plain model, on histories with growth, gaps and rows out of order.
-- That the search finishes on small clusters, and finds tight fits in larger ones. The proofs would allow one that always ran out of steps.
-- That checking again with the suggested capacity finds no overload. The library runs that second search itself, before it suggests anything.
+- That the search finishes for a handful of hosts and services, and finds some tight fits among more. The proofs would allow one that always ran out of steps.
+- That checking again, with the suggested capacity added to the hosts, gives the same answer as the library's own fresh search.
 - The printed report. test/fleets.py reads all of it back, for fleets of up to 1,000 hosts.
