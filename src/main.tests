@@ -19,6 +19,24 @@ fn run_with_rows(rows: Str, options: Str = "") -> CommandResult {
   run_command("fleet.json - --until 2027-01-31 {options}".trim(), input: "{header}{rows}")
 }
 
+// Checks a fleet of the test's own. Each of `hosts` is a JSON object.
+fn run_fleet(hosts: [Text], rows: Str, options: Str, rules: Str = `{}`) -> CommandResult {
+  scenarios.write_file("fleet.json", "\{\"hosts\": [{hosts.join(", ")}], \"rules\": {rules}}")
+  run_command("fleet.json - {options}", input: "{header}{rows}")
+}
+
+// A host with 4,096 MB, which needn't have any history.
+fn host(name: Str, cpu: Int, labels: Str = "[]") -> Text {
+  capacity = "\"cpu_millicores\": {cpu}, \"memory_mb\": 4096"
+  "\{\"name\": \"{name}\", {capacity}, \"labels\": {labels}, \"spare\": true}"
+}
+
+// A row for a day that's counted from 2026-01-01, which is day 0.
+fn row_on(day: Int, host_and_service: Str, cpu: Int, memory: Int) -> Text {
+  date = time.Date.from_day_number(time.Date { year: 2026, month: 1, day: 1 }.day_number() + day)
+  "{date},{host_and_service},{cpu},{memory}\n"
+}
+
 fn refused(message: Str) -> CommandResult {
   CommandResult { exit_code: 2, stderr: "headroom: {message}\n" }
 }
@@ -58,6 +76,36 @@ test "the example passes with the suggested memory, and not with a megabyte less
     scenarios.write_file("fleet.json", example_fleet.replace("24576", "26047"))
     short = run_command("fleet.json history.csv --until 2027-12-31")
     expect short.exit_code == 1 and short.stdout.contains("add 1 MB to birch\n")
+  })
+}
+
+test "a fast-growing service keeps its seasonal peak" with scenarios {
+  var amounts = List.filled_by(365, day => 100 + 5 * day)
+  amounts[30] *= 3
+  rows = List.filled_by(365, day => row_on(day, "alder,shop", amounts[day], 512)).join("")
+
+  expected = """
+    Forecast peak demand up to 2027-01-31
+    host   millicores  capacity   MB  capacity
+    alder       6,054     4,000  512     4,096
+    birch           0     4,000    0     4,096
+
+    If alder fails: UNSAFE
+      birch is overloaded by 2,054 millicores
+      The smallest capacity that prevents the overload:
+        add 2,054 millicores to birch
+    If birch fails: UNSAFE
+      alder is overloaded by 2,054 millicores
+      The smallest capacity that prevents the overload:
+        add 2,054 millicores to alder
+
+    Unsafe failures: 2 of 2.
+
+    """
+
+  with_tool(() => {
+    expect run_fleet([host("alder", 4000), host("birch", 4000)], rows, "--until 2027-01-31")
+      == CommandResult { exit_code: 1, stdout: expected }
   })
 }
 
