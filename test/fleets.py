@@ -63,11 +63,18 @@ def model_forecast(peaks):
     if late <= early:
         return max(peaks.values())
 
-    def level(day):
-        slope = fractions.Fraction(late - early, (late_day - early_day).days)
-        return max(late + slope * (day - late_day).days, fractions.Fraction(late, 2))
+    tenth_of_late, half_of_late = fractions.Fraction(late, 10), fractions.Fraction(late, 2)
 
-    return max(math.ceil(peaks[day] * level(UNTIL) / level(day)) for day in days)
+    def line(day):
+        slope = fractions.Fraction(late - early, (late_day - early_day).days)
+        return late + slope * (day - late_day).days
+
+    def usual(day):
+        nearby = statistics.median_high(peaks[near] for near in days if abs((near - day).days) <= 28)
+        return max(line(day), nearby if tenth_of_late <= nearby <= half_of_late else half_of_late)
+
+    at_end = max(line(UNTIL), half_of_late)
+    return max(math.ceil(peaks[day] * at_end / usual(day)) for day in days)
 
 
 def make_series(rng):
@@ -126,6 +133,32 @@ def make_untidy_fleet(seed):
         "one_per_host": rng.random() < 0.2,
     } for service in running if rng.random() < 0.6}
     return {"hosts": hosts, "rules": rules}, peaks
+
+
+def make_borderline_fleet():
+    """Like make_fleet, with days and amounts that are often on a limit of the forecast, or beside it."""
+    rng = random.Random(1)
+    amounts = [0, 1, 99, 100, 101, 300, 499, 500, 501, 999, 1000, 1001, 100_000, 100_001]
+
+    def make_peaks(days):
+        series = rng.choices(amounts, k=len(days))
+        if rng.random() < 0.7:
+            series.sort()
+            series[rng.randrange(len(days))] = rng.choice(amounts)
+        return dict(zip(days, series))
+
+    peaks = {"busy": {}, "spare": {}}
+    with open("history.csv", "w") as history:
+        history.write(HEADER)
+        for number in range(3000):
+            gaps = rng.choices([1, 1, 1, 13, 14, 27, 28, 29], k=rng.choice([1, 2, 3, 6, 9, 20]))
+            days = [UNTIL - datetime.timedelta(n) for n in itertools.accumulate(gaps)][::-1]
+            cpus, memories = make_peaks(days), make_peaks(days)
+            history.writelines(f"{day},busy,s{number},{cpus[day]},{memories[day]}\n" for day in days)
+            peaks["busy"][f"s{number}"] = (model_forecast(cpus), model_forecast(memories))
+
+    host = {"cpu_millicores": 10**12, "memory_mb": 10**12, "labels": [], "spare": True}
+    return {"hosts": [{"name": name, **host} for name in peaks], "rules": {}}, peaks
 
 
 def total(amounts):
@@ -289,6 +322,8 @@ def check_suggestions(fleet, failures):
 
 
 def main():
+    check_report(*make_borderline_fleet())
+
     seen = []
     for seed in range(100):
         fleet, peaks = make_untidy_fleet(seed)

@@ -37,6 +37,24 @@ test "last year's seasonal peak grows with the service" {
   expect 3 * (365 + 425) - 10 <= cpu_peak(amounts, until: 425) <= 3 * (365 + 425)
 }
 
+// A day of a year that has four weeks of history on each side.
+type InnerDay = Int where 28 <= it <= 336
+type Factor = Int where 2 <= it <= 10
+
+test "however fast the steady growth, a peak on any day stays the same multiple of the usual" (
+  start: u16,
+  slope: u8,
+  busiest: InnerDay,
+  factor: Factor,
+) {
+  var amounts = List.filled_by(365, i => start + slope * i)
+  amounts[busiest] *= factor
+  needed = factor * (start + slope * (busiest + 365))
+
+  // The peak can shift a median by a day's growth, which is at most a 28th of the usual demand.
+  expect 95 * needed <= 100 * cpu_peak(amounts, until: busiest + 365) <= 105 * needed
+}
+
 test "the noise before a launch isn't scaled up" {
   // The line is at 120.4 on day 5 and 279.6 on day 9, and day 5 decides. Day 1 only grows to 14.
   expect cpu_peak([1, 5, 1, 1, 1, 200, 200, 200, 200, 200], until: 9) == 465
