@@ -2,7 +2,6 @@
 
 ## Open questions
 These can call a failure safe when it isn't:
-- **Should a fast-growing service's seasonal peak be scaled in full?** We limit the scaling, so that a new service's first days don't blow up. For a year that rises from 100 millicores by 5 a day, with three times the usual on day 30, that day a year on would be 6,225, but the forecast is 2,114. The alternative is to scale each day by the demand that was usual around it.
 - **Should growth in the peaks alone, or in the last few months, be projected?** We only follow the median day of each half of the history. A weekly job that went from 4,000 to 8,000 in a year stays at 8,000, and a service that doubled in the last 80 days stays at double.
 - **Are two rows for the same service, host and time two replicas?** We take them as two readings, and keep the higher. They could be added up or refused, but then overlapping exports would be too.
 - **Are `DB` and `db` the same service or label?** We match names exactly, so a rule for one doesn't apply to the other. Such a pair could be refused.
@@ -31,7 +30,8 @@ And these are about what the spec means:
 
 ## Other rules that a user would notice
 - Growth is a straight line through the medians of the first and second halves of a service's daily peaks, for CPU and memory separately. Of two middle values the median is the higher, and of an odd number of days the middle one is in neither half. A decline isn't projected. Forecasts round up.
-- The line is never taken as lower than half of the later median, so that a new service's first days aren't scaled up without limit.
+- Each day's peak is scaled from the usual demand on that day to the usual demand at `--until`, and the forecast is the highest of those. The usual demand is the line's value, but no lower than a floor.
+- A day's floor is the median of the daily peaks that are at most 28 calendar days from it, its own included, if that's from a tenth to a half of the later median, ends included. Otherwise it's half of the later median, so that a load test before a launch doesn't blow up. The floor at `--until` is always that half.
 - A time counts toward its day in UTC. Of several samples in a day, the highest counts. A day with no sample is skipped, and isn't a zero.
 - A survivor whose own forecast is above its capacity is an overload in every other host's failure.
 - A placement rule sees the hosts as they were before the failure.

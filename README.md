@@ -36,7 +36,7 @@ Unsafe failures: 1 of 3.
 
 **The history** ([example](example/history.csv)) is CSV with the columns `date`, `host`, `service`, `cpu_millicores` and `memory_mb`, or `-` for standard input. A date is `2026-11-27` or an RFC 3339 time, and rows may be in any order. A row is the service's whole demand on that host, so add up its replicas first: of several rows for a day, only the highest counts.
 
-**The forecast** supposes that any day of the history may come again, larger by as much as the service will have grown by `--until`. So include last year's seasonal peak, since one that isn't in the history can't be foreseen. A host's forecast is the sum of its services' peaks. Growth is measured on a service's usual days, so the forecast can be far too low for one that more than doubled during its history, only lately began to grow, or is idle on most days. NOTES.md has examples.
+**The forecast** supposes that any day of the history may come again, larger by as much as the service will have grown by `--until`. So include last year's seasonal peak, since one that isn't in the history can't be foreseen. A host's forecast is the sum of its services' peaks. Growth is measured on a service's usual days, so the forecast can be far too low for one that has grown more than tenfold since its peak, only lately began to grow, or is idle on most days.
 
 **Placing services is bin packing,** so in a nearly full cluster the search may run out of steps. That can happen with five hosts of 15 services each, or with fewer if the services are alike. The report then says so. Its suggestion is still enough, but less may do, or even none. A verdict of safe is always backed by a placement that fits.
 

@@ -109,6 +109,37 @@ test "a fast-growing service keeps its seasonal peak" with scenarios {
   })
 }
 
+test "a day's own floor reaches 28 days, and down to a tenth of the later median" with scenarios {
+  var rows = ""
+  cases = [("at-a-tenth", 200, 28), ("below-a-tenth", 199, 28), ("too-far", 200, 29)]
+  for (service, usual, gap) in cases {
+    days = [(0, usual), (gap, 900), (2 * gap, usual), (290, 2000), (300, 2000), (310, 2000)]
+    for (day, cpu) in days { rows.add(row_on(day, "alder,{service}", cpu, 64)) }
+  }
+
+  expected = """
+    Forecast peak demand up to 2027-01-04
+    host   millicores  capacity   MB  capacity
+    alder      16,096    30,000  192     4,096
+    birch           0    30,000    0     4,096
+
+    If alder fails: safe
+      at-a-tenth moves to birch (11,025 millicores, 64 MB)
+      below-a-tenth moves to birch (2,535 millicores, 64 MB)
+      too-far moves to birch (2,536 millicores, 64 MB)
+    If birch fails: safe
+
+    The cluster survives the loss of any one host.
+
+    """
+
+  with_tool(() => {
+    hosts = [host("alder", 30_000), host("birch", 30_000)]
+    expect run_fleet(hosts, rows, "--until 2027-01-04 --moves")
+      == CommandResult { exit_code: 0, stdout: expected }
+  })
+}
+
 test "moves, a stranded service and an overload of both resources are all shown" with scenarios {
   expected = """
     If a fails: UNSAFE

@@ -6,6 +6,9 @@
 import time
 import ./resources { Amount, Demand }
 
+// How far to look on each side of a day, for the demand that was usual then.
+const nearby_days = 28
+
 pub data Sample { date: time.Date, demand: Demand }
 
 // The forecast would be above `resources.max_demand`.
@@ -36,16 +39,13 @@ fn highest_grown(points: [Point], until: time.DayNumber) -> Amount fails TooLarg
     every point in points { point.amount <= result }
   }
 
-  growth = find_growth(daily_peaks(points))
+  // A point that's later than `until` would shrink, but it still counts as it was measured.
   var highest: Amount = 0
-  for point in points {
-    grown = if growth is some(line) { line.grow(point, until) } else { point.amount }
+  for point in points { highest = max(highest, point.amount) }
 
-    // A point that's later than `until` would shrink, but it still counts as it was measured.
-    highest = max(highest, max(point.amount, grown))
-  }
-
-  highest
+  peaks = daily_peaks(points)
+  growth = find_growth(peaks) else return highest
+  max(highest, growth.highest_by(until, peaks))
 }
 
 // Returns the highest point of each day, in order of day.
@@ -76,17 +76,59 @@ fn middle(points: [Point]) -> Point {
   Point { day: points[at].day, amount: points.map(point => point.amount).sorted()[at] }
 }
 
-// Returns the usual demand on a day, times twice the days between the line's two points, which
-// keeps it whole. It's never below half of the later median. Otherwise the first days of a new
-// service, when the line is near zero, would be scaled up without limit.
-fn Growth.scaled_level(self, day: time.DayNumber) -> Int {
-  span = @late.day - @early.day
-  on_line = @late.amount * span + (@late.amount - @early.amount) * (day - @late.day)
-  max(2 * on_line, @late.amount * span)
+// The days between the line's two points. A level is an amount times twice this, which keeps the
+// line and half of a median whole.
+fn Growth.span(self) -> Int { @late.day - @early.day }
+
+fn Growth.line_level(self, day: time.DayNumber) -> Int {
+  2 * (@late.amount * @span() + (@late.amount - @early.amount) * (day - @late.day))
 }
 
-fn Growth.grow(self, point: Point, until: time.DayNumber) -> Amount fails TooLarge {
-  grown = point.amount.mul_div(@scaled_level(until), @scaled_level(point.day), :up)
-    else fail TooLarge {}
-  Amount.of(grown) else fail TooLarge {}
+// The level of half of the later median, which is the highest that a floor can be.
+fn Growth.half_level(self) -> Int { @late.amount * @span() }
+
+// The least that a day's usual demand is taken to be, since the line may be near zero there.
+// `nearby` is the median around that day. If that's very low, the service had barely started, and
+// to divide by it would scale up a load test without limit.
+fn Growth.floor_level(self, nearby: Amount) -> Int {
+  is_own_floor = 10 * nearby >= @late.amount and 2 * nearby <= @late.amount
+  if is_own_floor { 2 * nearby * @span() } else { @half_level() }
 }
+
+// Scales each day's peak from the usual demand then to that at `until`, and returns the highest.
+fn Growth.highest_by(self, until: time.DayNumber, peaks: [Point]) -> Amount fails TooLarge {
+  at_end = max(@line_level(until), @half_level())
+  var highest: Amount = 0, window = Window {}
+  for point in peaks {
+    var usual = @line_level(point.day)
+    if usual < @half_level() {
+      usual = max(usual, @floor_level(window.median_around(point.day, peaks)))
+    }
+
+    grown = point.amount.mul_div(at_end, usual, :up) else fail TooLarge {}
+    highest = max(highest, Amount.of(grown) else fail TooLarge {})
+  }
+
+  highest
+}
+
+// The amounts of `peaks[first..end]`, in rising order. It slides along the history, since sorting
+// them afresh for each day would double the time for a fleet that's growing.
+type Window { first: Size = 0, end: Size = 0, amounts: List<Amount> = [] }
+
+// Each call has to be given the same peaks, and the day of a later one.
+fn Window.median_around(edit self, day: time.DayNumber, peaks: [Point]) -> Amount {
+  while peaks.get(@end) is some(next) and next.day <= day + nearby_days {
+    @amounts.insert(@place_of(next.amount), next.amount)
+    @end += 1
+  }
+
+  while peaks[@first].day < day - nearby_days {
+    @amounts.remove(@place_of(peaks[@first].amount))
+    @first += 1
+  }
+
+  @amounts[@amounts.size / 2]
+}
+
+fn Window.place_of(self, amount: Amount) -> Int { @amounts.partition_point(each => each < amount) }
