@@ -65,6 +65,13 @@ test "half of an odd median isn't rounded, which would lower the forecast" {
   expect cpu_peak([9, 1, 1, 3, 3, 3], until: 10) == 42
 }
 
+test "two days aren't taken for growth" { expect cpu_peak([1000, 1100], until: 329) == 1100 }
+
+test "a weekly job whose idle days go from 0 to 1 isn't taken for growth" {
+  amounts = List.filled_by(365, i => if i % 7 == 0 { 8000 } else if i < 182 { 0 } else { 1 })
+  expect cpu_peak(amounts, until: 698) == 8000
+}
+
 test "CPU and memory are forecast separately" {
   samples = [
     Sample { date: day(0), demand: Demand { cpu: 100, memory: 900 } },
