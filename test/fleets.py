@@ -60,7 +60,9 @@ def model_forecast(peaks):
     (early_day, early), (late_day, late) = (
         (statistics.median_high(part), statistics.median_high(peaks[day] for day in part))
         for part in (days[:half], days[-half:]))
-    if late <= early:
+    is_short = (days[-1] - days[0]).days < 28
+    is_mostly_idle = late < fractions.Fraction(max(peaks.values()), 100)
+    if late <= early or is_short or is_mostly_idle:
         return max(peaks.values())
 
     tenth_of_late, half_of_late = fractions.Fraction(late, 10), fractions.Fraction(late, 2)

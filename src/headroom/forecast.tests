@@ -72,6 +72,25 @@ test "a weekly job whose idle days go from 0 to 1 isn't taken for growth" {
   expect cpu_peak(amounts, until: 698) == 8000
 }
 
+type EarlyDay = Int where 0 <= it < 28
+
+test "any history of under four weeks is forecast at its highest sample" (
+  first: (EarlyDay, Demand),
+  others: List<(EarlyDay, Demand)>,
+  until: time.Date,
+) {
+  samples = ([first] + others).map(((at, demand)) => Sample { date: day(at), demand })
+  expect peak(samples, until).cpu == samples.map(sample => sample.demand.cpu).max()
+  expect peak(samples, until).memory == samples.map(sample => sample.demand.memory).max()
+}
+
+test "whatever a job uses while it's idle, it's forecast at its busiest" (idle: List<u8>, at: u8) {
+  // It's busy on one day, at over a hundred times what it uses on any other.
+  var amounts = idle.flat_map(amount => List.filled(30, Int(amount)))
+  amounts.insert(at % (amounts.size + 1), 25_501)
+  expect cpu_peak(amounts, until: amounts.size + 365) == 25_501
+}
+
 test "CPU and memory are forecast separately" {
   samples = [
     Sample { date: day(0), demand: Demand { cpu: 100, memory: 900 } },
