@@ -10,7 +10,6 @@ These can call a failure safe when it isn't:
 These can ask for too much:
 - **Should the suggestion be the least that's known to work, or what a second check needs?** They differ where the search can't find an exact fit again. We report both, and suggest the second, which costs most of the time on crowded hosts. Even so, with every failure's suggestion added at once, 5 of 27 nearly full fleets were still reported unsafe. The alternative is to save the moves, and have a second check start from them.
 - **Is a failure unsafe if the search ran out of steps?** We say so, with a warning and exit code 1, though a fit may exist. It could have a verdict of its own.
-- **Should a short history, or an almost idle service, be extrapolated?** We do. Two days of 1,000 and 1,100 become 73,900 in two years. A weekly job of 8,000 whose idle days go from 0 to 1 becomes 55,782. Growth could need a minimum of days and of demand.
 - **Is a service still on a host if its history there stopped long ago?** We count it, since a gap in monitoring looks the same, so one that moved counts on both hosts. To retire one, remove its rows.
 
 And these are about what the spec means:
@@ -32,6 +31,7 @@ And these are about what the spec means:
 - Growth is a straight line through the medians of the first and second halves of a service's daily peaks, for CPU and memory separately. Of two middle values the median is the higher, and of an odd number of days the middle one is in neither half. A decline isn't projected. Forecasts round up.
 - Each day's peak is scaled from the usual demand on that day to the usual demand at `--until`, and the forecast is the highest of those. The usual demand is the line's value, but no lower than a floor.
 - A day's floor is the median of the daily peaks that are at most 28 calendar days from it, its own included, if that's from a tenth to a half of the later median, ends included. Otherwise it's half of the later median, so that a load test before a launch doesn't blow up. The floor at `--until` is always that half.
+- No growth is projected, for a service on a host and for CPU and memory separately, if its first and last days are fewer than 28 days apart, or if the later median is below a hundredth of its highest sample. The forecast is then its highest sample.
 - A time counts toward its day in UTC. Of several samples in a day, the highest counts. A day with no sample is skipped, and isn't a zero.
 - A survivor whose own forecast is above its capacity is an overload in every other host's failure.
 - A placement rule sees the hosts as they were before the failure.

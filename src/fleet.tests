@@ -78,7 +78,7 @@ test "a history that can't be forecast is refused" {
   expect hosts_of(fleet, "{usual_rows}\n2026-01-31,a,web,5,6").size == 3
   expect hosts_of(fleet, "{usual_rows}\n2026-02-01,a,web,5,6") fails :history_is_later(_)
   expect hosts_of(fleet, "2026-02-01,a,web,5,6\n{usual_rows}") fails :history_is_later(_)
-  expect hosts_of(fleet, "{usual_rows}\n2026-01-02,a,web,900000000,6") fails :forecast_too_large(
+  expect hosts_of(fleet, "{usual_rows}\n2026-01-29,a,web,990000000,6") fails :forecast_too_large(
     "a",
     "web",
   )

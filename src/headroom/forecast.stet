@@ -9,6 +9,9 @@ import ./resources { Amount, Demand }
 // How far to look on each side of a day, for the demand that was usual then.
 const nearby_days = 28
 
+// Growth is only projected from a history whose first and last days are at least this far apart.
+const min_history_days = 28
+
 pub data Sample { date: time.Date, demand: Demand }
 
 // The forecast would be above `resources.max_demand`.
@@ -45,7 +48,15 @@ fn highest_grown(points: [Point], until: time.DayNumber) -> Amount fails TooLarg
 
   peaks = daily_peaks(points)
   growth = find_growth(peaks) else return highest
+  if is_short(peaks) or growth.is_mostly_idle(highest) { return highest }
   max(highest, growth.highest_by(until, peaks))
+}
+
+// `peaks` are in order of day.
+fn is_short(peaks: [Point]) -> Bool {
+  require not peaks.is_empty()
+
+  peaks[peaks.size - 1].day - peaks[0].day < min_history_days
 }
 
 // Returns the highest point of each day, in order of day.
@@ -75,6 +86,9 @@ fn middle(points: [Point]) -> Point {
   at = points.size / 2
   Point { day: points[at].day, amount: points.map(point => point.amount).sorted()[at] }
 }
+
+// A rise in the medians of such a service is a rise in what it uses while idle.
+fn Growth.is_mostly_idle(self, highest: Amount) -> Bool { 100 * @late.amount < highest }
 
 // The days between the line's two points. A level is an amount times twice this, which keeps the
 // line and half of a median whole.

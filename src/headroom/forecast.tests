@@ -2,33 +2,37 @@ import ./resources { max_demand }
 
 fn day(number: Int) -> time.Date { time.Date.from_day_number(20_000 + number) }
 
-// Forecasts from one CPU sample a day, starting on day 0.
-fn cpu_peak(amounts: [Int], until: Int) -> Int {
-  samples =
-    List.filled_by(amounts.size, i => Sample { date: day(i), demand: Demand { cpu: amounts[i] } })
+// Forecasts from one CPU sample a day, starting on day 0, or else from one every `step` days.
+fn cpu_peak(amounts: [Int], until: Int, step: Int = 1) -> Int {
+  samples = List.filled_by(amounts.size, i => {
+    Sample { date: day(i * step), demand: Demand { cpu: amounts[i] } }
+  })
 
-  peak(samples, day(until)).cpu
+  peak(samples, day(until * step)).cpu
 }
+
+// The same by months of 28 days, so that two samples are enough history for growth.
+fn monthly_peak(amounts: [Int], until: Int) -> Int { cpu_peak(amounts, until, step: 28) }
 
 test "with no growth, the forecast is the highest sample" {
-  expect cpu_peak([], until: 90) == 0
-  expect cpu_peak([70], until: 90) == 70
-  expect cpu_peak([50, 50, 300, 50, 50, 50], until: 90) == 300
+  expect monthly_peak([], until: 90) == 0
+  expect monthly_peak([70], until: 90) == 70
+  expect monthly_peak([50, 50, 300, 50, 50, 50], until: 90) == 300
 }
 
-test "a decline isn't projected" { expect cpu_peak([90, 80, 70, 60], until: 90) == 90 }
+test "a decline isn't projected" { expect monthly_peak([90, 80, 70, 60], until: 90) == 90 }
 
 test "steady growth goes on in a straight line" {
-  expect cpu_peak([100, 110], until: 10) == 200
-  expect cpu_peak([100, 110, 120, 130, 140], until: 10) == 200
+  expect monthly_peak([100, 110], until: 10) == 200
+  expect monthly_peak([100, 110, 120, 130, 140], until: 10) == 200
 }
 
 test "the middle one of an odd number of days is in neither half" {
-  // The line goes through 100 on day 1 and 130 on day 5, so it's 115 on day 3 and 160 on day 9.
-  expect cpu_peak([100, 100, 100, 160, 120, 130, 140], until: 9) == 223
+  // The line is at 100 in month 1 and 130 in month 5, so it's 115 in month 3 and 160 in month 9.
+  expect monthly_peak([100, 100, 100, 160, 120, 130, 140], until: 9) == 223
 }
 
-test "a fraction is rounded up" { expect cpu_peak([100, 100, 101, 101], until: 4) == 103 }
+test "a fraction is rounded up" { expect monthly_peak([100, 100, 101, 101], until: 4) == 103 }
 
 test "last year's seasonal peak grows with the service" {
   // The usual demand doubles in a year, and on day 60 it's three times the usual.
@@ -56,13 +60,13 @@ test "however fast the steady growth, a peak on any day stays the same multiple 
 }
 
 test "the noise before a launch isn't scaled up" {
-  // The line is at 120.4 on day 5 and 279.6 on day 9, and day 5 decides. Day 1 only grows to 14.
-  expect cpu_peak([1, 5, 1, 1, 1, 200, 200, 200, 200, 200], until: 9) == 465
+  // The line is at 120.4 in month 5, which decides, and 279.6 in month 9. Month 1 only grows to 14.
+  expect monthly_peak([1, 5, 1, 1, 1, 200, 200, 200, 200, 200], until: 9) == 465
 }
 
 test "half of an odd median isn't rounded, which would lower the forecast" {
-  // The line is at 7 on day 10, and is taken as 1.5 on day 0, so that day's 9 grows to 42.
-  expect cpu_peak([9, 1, 1, 3, 3, 3], until: 10) == 42
+  // The line is at 7 in month 10, and is taken as 1.5 in month 0, whose 9 grows to 42.
+  expect monthly_peak([9, 1, 1, 3, 3, 3], until: 10) == 42
 }
 
 test "two days aren't taken for growth" { expect cpu_peak([1000, 1100], until: 329) == 1100 }
@@ -94,34 +98,32 @@ test "whatever a job uses while it's idle, it's forecast at its busiest" (idle: 
 test "CPU and memory are forecast separately" {
   samples = [
     Sample { date: day(0), demand: Demand { cpu: 100, memory: 900 } },
-    Sample { date: day(1), demand: Demand { cpu: 110, memory: 800 } },
+    Sample { date: day(28), demand: Demand { cpu: 110, memory: 800 } },
   ]
 
-  expect peak(samples, day(2)) == Demand { cpu: 120, memory: 900 }
+  expect peak(samples, day(56)) == Demand { cpu: 120, memory: 900 }
 }
 
 test "a date inside the history doesn't lower the forecast" {
-  expect cpu_peak([100, 110, 120, 130], until: 0) == 130
+  expect monthly_peak([100, 110, 120, 130], until: 0) == 130
 }
 
 test "a forecast that's out of range fails" {
-  expect cpu_peak([max_demand - 1, max_demand], until: 1) == max_demand
-  expect cpu_peak([max_demand - 1, max_demand], until: 2) fails TooLarge {}
+  expect monthly_peak([max_demand - 1, max_demand], until: 1) == max_demand
+  expect monthly_peak([max_demand - 1, max_demand], until: 2) fails TooLarge {}
 }
 
-type NearDay = Int where 0 <= it <= 9
+type Week = Int where 0 <= it <= 9
 
-test "only the highest sample of each day matters, and order doesn't" (
-  points: List<(NearDay, u16)>,
-) {
-  samples = points.map(((at, cpu)) => Sample { date: day(at), demand: Demand { cpu } })
-  halved = points.map(((at, cpu)) => Sample { date: day(at), demand: Demand { cpu: cpu / 2 } })
-  expect peak(halved + samples.reversed(), day(30)) == peak(samples, day(30))
+test "only the highest sample of each day matters, and order doesn't" (points: List<(Week, u16)>) {
+  samples = points.map(((at, cpu)) => Sample { date: day(7 * at), demand: Demand { cpu } })
+  halved = points.map(((at, cpu)) => Sample { date: day(7 * at), demand: Demand { cpu: cpu / 2 } })
+  expect peak(halved + samples.reversed(), day(210)) == peak(samples, day(210))
 }
 
 test "a later date never lowers the forecast" (amounts: List<u16>, until: u8, more: u8) {
   wide = amounts.map(Int)
-  expect cpu_peak(wide, until) <= cpu_peak(wide, Int(until) + more)
+  expect monthly_peak(wide, until) <= monthly_peak(wide, Int(until) + more)
 }
 
 test "any dates and amounts give a forecast or fail cleanly" (
