@@ -55,7 +55,9 @@ A long history of a full fleet takes the sum of both times. A failure that overl
 
 ## The library
 
-Copy src/headroom/ into your program. A placement rule is any function that only reads. It judges each move alone, so it can't limit how many services a host receives.
+Copy src/headroom/ into your program. `forecast.peak` gives a service's forecast. `forecast.predict` gives the same `peak`, along with `omits_rise`, which says whether a rise was left out for a short or mostly idle history.
+
+A placement rule is any function that only reads. It judges each move alone, so it can't limit how many services a host receives.
 
 ```stet
 import time

@@ -17,29 +17,59 @@ pub data Sample { date: time.Date, demand: Demand }
 // The forecast would be above `resources.max_demand`.
 pub data TooLarge {}
 
-// Returns the highest demand to expect up to `until`. The samples may be in any order, and there
-// may be several for one day. With none, the forecast is zero.
-pub fn peak(samples: [Sample], until: time.Date) -> Demand fails TooLarge {
+pub data Forecast {
+  peak: Demand,      // the highest demand to expect
+  omits_rise: Bool,  // CPU or memory rose, but its history is too short or idle to project that
+}
+
+// Forecasts up to `until`. The samples may be in any order, and there may be several for one day.
+// With none, the peak is zero.
+pub fn predict(samples: [Sample], until: time.Date) -> Forecast fails TooLarge {
+  claim if succeeds { covers(result.peak, samples) }
   claim if succeeds {
-    every sample in samples {
-      sample.demand.cpu <= result.cpu and sample.demand.memory <= result.memory
-    }
+    result.omits_rise == any estimate(_, _) returned part { part.omits_rise }
   }
 
-  cpu = samples.map(sample => Point { day: sample.date.day_number(), amount: sample.demand.cpu })
-  memory =
+  cpu_points =
+    samples.map(sample => Point { day: sample.date.day_number(), amount: sample.demand.cpu })
+  memory_points =
     samples.map(sample => Point { day: sample.date.day_number(), amount: sample.demand.memory })
 
-  last_day = until.day_number()
-  Demand { cpu: highest_grown(cpu, last_day), memory: highest_grown(memory, last_day) }
+  cpu = estimate(cpu_points, until.day_number())
+  memory = estimate(memory_points, until.day_number())
+  Forecast {
+    peak: Demand { cpu: cpu.amount, memory: memory.amount },
+    omits_rise: cpu.omits_rise or memory.omits_rise,
+  }
+}
+
+// Returns just the peak that `predict` gives.
+pub fn peak(samples: [Sample], until: time.Date) -> Demand fails TooLarge {
+  claim if succeeds { covers(result, samples) }
+
+  predict(samples, until).peak
+}
+
+spec fn covers(demand: Demand, samples: [Sample]) -> Bool {
+  every sample in samples {
+    sample.demand.cpu <= demand.cpu and sample.demand.memory <= demand.memory
+  }
 }
 
 // One resource's demand on one day.
 data Point { day: time.DayNumber, amount: Amount }
 
-fn highest_grown(points: [Point], until: time.DayNumber) -> Amount fails TooLarge {
+// One resource's part of a Forecast.
+data Estimate { amount: Amount, omits_rise: Bool = false }
+
+fn estimate(points: [Point], until: time.DayNumber) -> Estimate fails TooLarge {
   claim if succeeds {
-    every point in points { point.amount <= result }
+    every point in points { point.amount <= result.amount }
+  }
+
+  // The caller is told exactly when a rise is found, and then isn't projected.
+  claim if succeeds {
+    result.omits_rise == (find_growth returned some(_) and Growth.highest_by never called)
   }
 
   // A point that's later than `until` would shrink, but it still counts as it was measured.
@@ -47,9 +77,12 @@ fn highest_grown(points: [Point], until: time.DayNumber) -> Amount fails TooLarg
   for point in points { highest = max(highest, point.amount) }
 
   peaks = daily_peaks(points)
-  growth = find_growth(peaks) else return highest
-  if is_short(peaks) or growth.is_mostly_idle(highest) { return highest }
-  max(highest, growth.highest_by(until, peaks))
+  growth = find_growth(peaks) else return Estimate { amount: highest }
+  if is_short(peaks) or growth.is_mostly_idle(highest) {
+    return Estimate { amount: highest, omits_rise: true }
+  }
+
+  Estimate { amount: max(highest, growth.highest_by(until, peaks)) }
 }
 
 // `peaks` are in order of day.

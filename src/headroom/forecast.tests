@@ -95,6 +95,41 @@ test "whatever a job uses while it's idle, it's forecast at its busiest" (idle: 
   expect cpu_peak(amounts, until: amounts.size + 365) == 25_501
 }
 
+// Whether a rise is left out of two samples that are `days` apart, with either resource's amounts.
+fn omits_rise(days: Int, first: Amount, last: Amount, kind: resources.Kind) -> Bool {
+  samples = [(0, first), (days, last)].map(((at, amount)) => Sample {
+    date: day(at),
+    demand: if kind is :cpu { Demand { cpu: amount } } else { Demand { memory: amount } },
+  })
+
+  predict(samples, day(99)).omits_rise
+}
+
+test "a caller learns of a rise that's left out, and of nothing else" {
+  kind = each(resources.Kind.all)
+  expect omits_rise(27, 100, 101, kind)
+  expect not omits_rise(28, 100, 101, kind)
+  expect not omits_rise(27, 100, 100, kind)
+  expect not omits_rise(27, 101, 100, kind)
+  expect not omits_rise(0, 100, 101, kind)
+}
+
+test "demand that rises every time is either projected or flagged" (
+  start: u16,
+  rises: List<(u8, u8)>,
+) {
+  var samples: List<Sample> = [Sample { date: day(0), demand: Demand { cpu: start } }]
+  var at = 0, cpu = Int(start)
+  for (days, amount) in rises {
+    at += Int(days) + 1
+    cpu += Int(amount) + 1
+    samples.push(Sample { date: day(at), demand: Demand { cpu } })
+  }
+
+  forecast = predict(samples, day(at + 1))
+  if not rises.is_empty() { expect forecast.omits_rise != (forecast.peak.cpu > cpu) }
+}
+
 test "CPU and memory are forecast separately" {
   samples = [
     Sample { date: day(0), demand: Demand { cpu: 100, memory: 900 } },
