@@ -24,8 +24,9 @@ And these are about what the spec means:
 4. If I add the capacity that's suggested for a failure, every overload that was reported for it is gone.
 5. If I'm told that a capacity is the smallest, no placement needs less. If a smaller one than the suggestion is known to be enough, I'm told that too.
 6. A service's forecast is never below what it has already been seen to use. Every row of the history counts, or else the run is refused.
-7. Capacity is only suggested for survivors, and never more than one would lack if it took every service that it may.
-8. The check always ends, and only exits with 0 if every host's failure is safe.
+7. If a rise is left out of a forecast for a short or mostly idle history, I'm told. A rise means that the later median is above the earlier one.
+8. Capacity is only suggested for survivors, and never more than one would lack if it took every service that it may.
+9. The check always ends, and only exits with 0 if every host's failure is safe.
 
 ## Other rules that a user would notice
 - Growth is a straight line through the medians of the first and second halves of a service's daily peaks, for CPU and memory separately. Of two middle values the median is the higher, and of an odd number of days the middle one is in neither half. A decline isn't projected. Forecasts round up.

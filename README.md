@@ -38,6 +38,10 @@ Unsafe failures: 1 of 3.
 
 **The forecast** supposes that any day of the history may come again, larger by as much as the service will have grown by `--until`. So include last year's seasonal peak, since one that isn't in the history can't be foreseen. A host's forecast is the sum of its services' peaks. Growth is measured on a service's usual days, so the forecast can be far too low for one that has grown more than tenfold since its peak, only lately began to grow, or is idle on most days.
 
+**Growth isn't projected from a short or mostly idle history.** That's one whose first and last days are fewer than 28 days apart, or whose later median is below a hundredth of its highest sample. The forecast for that resource is then its highest sample. If that leaves out a rise, a line under the table names the host's services, and the exit code doesn't change:
+
+    Growth isn't projected on alder (short or mostly idle history): api, new
+
 **Placing services is bin packing,** so in a nearly full cluster the search may run out of steps. That can happen with five hosts of 15 services each, or with fewer if the services are alike. The report then says so. Its suggestion is still enough, but less may do, or even none. A verdict of safe is always backed by a placement that fits.
 
 **The suggestion can be more than the overloads.** Adding just the overloads is always enough for the moves that were found, but it leaves an exact fit, which a second check may not find again. The report then says so, and suggests an amount with which a second check does find a fit. For a very small overload, that has been over 100 times as much. It holds for exactly that amount: with more added, as for several failures at once, the search may miss the fit and report an overload, though the earlier moves still work. More `--steps` may find them.

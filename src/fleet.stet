@@ -6,7 +6,7 @@ import json { Json }
 import time
 import ./headroom/failover { Host }
 import ./headroom/forecast
-import ./headroom/resources { Demand, Resources }
+import ./headroom/resources { Resources }
 import ./history { History }
 import ./names { Name, Trimmed }
 
@@ -109,13 +109,17 @@ spec fn is_listed_as(host: Host, entry: HostEntry) -> Bool {
 }
 
 spec fn has_forecasts(host: Host, samples: history.Samples, until: time.Date) -> Bool {
-  services = samples.get(host.name) else return host.services.is_empty()
+  services =
+    samples.get(host.name) else return host.services.is_empty() and host.unprojected.is_empty()
   (every service, _ in host.services { services.has(service) })
-    and every service, seen in services { is_forecast(host.services.get(service), seen, until) }
+    and (every service in host.unprojected { services.has(service) })
+    and every service, seen in services { has_forecast(host, service, seen, until) }
 }
 
-spec fn is_forecast(demand: Demand?, samples: [forecast.Sample], until: time.Date) -> Bool {
-  forecast.peak(samples, until) returns peak and demand == peak
+spec fn has_forecast(host: Host, service: Str, seen: [forecast.Sample], until: time.Date) -> Bool {
+  forecast.predict(seen, until) returns predicted
+    and host.services.get(service) == predicted.peak
+    and host.unprojected.has(service) == predicted.omits_rise
 }
 
 // Whether this is the row's host, with a forecast for the row's service that's at least as high.
@@ -131,6 +135,7 @@ pub fn Fleet.forecast_hosts(self, measured: History, until: time.Date) -> List<H
   claim if succeeds { @describes(result) }
 
   // A host runs just the services that have samples on it, and each is forecast from all of those.
+  // It's listed as unprojected exactly if that forecast leaves out a rise.
   claim if succeeds {
     every host in result { has_forecasts(host, measured.samples, until) }
   }
@@ -162,17 +167,21 @@ fn HostEntry.forecast_host(self, samples: history.Samples, until: time.Date) -> 
   prove every service, _ in services { names.has(service) }
   for at, service in names {
     invariant every done, _ in host.services { services.has(done) }
+    invariant every done in host.unprojected { names[..at].has(done) }
     invariant every done in names[..at] {
-      services.get(done) is some(seen) and is_forecast(host.services.get(done), seen, until)
+      services.get(done) is some(seen) and has_forecast(host, done, seen, until)
     }
 
     if services[service].first_where(sample => sample.date > until) is some(late) {
       fail Problem.history_is_later(late.date)
     }
 
-    host.services[service] = forecast.peak(services[service], until) catch _ {
+    predicted = forecast.predict(services[service], until) catch _ {
       fail Problem.forecast_too_large(@name, service)
     }
+
+    host.services[service] = predicted.peak
+    if predicted.omits_rise { host.unprojected.add(service) }
   }
 
   host

@@ -68,6 +68,11 @@ fn read_history(file: cli.FileOrDash) -> History {
 
 // Prints each failure as it's worked out, and returns how many are unsafe.
 fn print_report(cluster: Cluster, options: Options) -> Size {
+  // The forecasts are reported as they were made, with any rise that they leave out.
+  claim if succeeds {
+    any report.forecasts(hosts, _) returned _ { identical(hosts, cluster.hosts) }
+  }
+
   // Every host's failure is reported, once and in order, as `play_out` worked it out.
   claim if succeeds { report.failure.calls.size == cluster.hosts.size }
   claim before report.failure(hosts, outcome, _) {

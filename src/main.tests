@@ -140,6 +140,86 @@ test "a day's own floor reaches 28 days, and down to a tenth of the later median
   })
 }
 
+test "a short history's rise is left out, and the report says where" with scenarios {
+  rows = """
+    2027-01-05,birch,web,1000,512
+    2027-01-06,birch,web,1100,512
+    2026-01-01,alder,new,100,200
+    2026-01-28,alder,new,100,300
+    2026-01-01,alder,month,100,64
+    2026-01-29,alder,month,128,64
+    2026-01-01,alder,falling,300,64
+    2026-01-06,alder,falling,200,64
+    2026-01-01,alder,api,10,64
+    2026-01-02,alder,api,20,64
+    """
+
+  expected = """
+    Forecast peak demand up to 2027-11-30
+    host   millicores  capacity   MB  capacity
+    birch       1,100     4,000  512     4,096
+    alder       1,218     4,000  492     4,096
+
+    Growth isn't projected on birch (short or mostly idle history): web
+    Growth isn't projected on alder (short or mostly idle history): api, new
+
+    If birch fails: safe
+      web moves to alder (1,100 millicores, 512 MB)
+    If alder fails: safe
+      api moves to birch (20 millicores, 64 MB)
+      falling moves to birch (300 millicores, 64 MB)
+      month moves to birch (798 millicores, 64 MB)
+      new moves to birch (100 millicores, 300 MB)
+
+    The cluster survives the loss of any one host.
+
+    """
+
+  with_tool(() => {
+    expect run_fleet([host("birch", 4000), host("alder", 4000)], rows, "--until 2027-11-30 --moves")
+      == CommandResult { exit_code: 0, stdout: expected }
+  })
+}
+
+test "a resource is mostly idle below a hundredth, and the other one still grows" with scenarios {
+  var rows = ""
+  for (service, busiest, memory) in [("batch", 8000, 100), ("report", 8001, 200)] {
+    for day in [0, 50, 100] { rows.add(row_on(day, "alder,{service}", 40, 100)) }
+    for (day, cpu) in [(200, 80), (250, busiest), (300, 80)] {
+      rows.add(row_on(day, "alder,{service}", cpu, memory))
+    }
+  }
+
+  expected = """
+    Forecast peak demand up to 2027-03-27
+    host   millicores  capacity   MB  capacity
+    alder      20,001    20,000  443     4,096
+    birch           0    20,000    0     4,096
+
+    Growth isn't projected on alder (short or mostly idle history): report
+
+    If alder fails: UNSAFE
+      batch moves to birch (12,000 millicores, 100 MB)
+      report moves to birch (8,001 millicores, 343 MB)
+      birch is overloaded by 1 millicore
+      The smallest capacity that prevents the overload:
+        add 1 millicore to birch
+    If birch fails: UNSAFE
+      alder is overloaded by 1 millicore
+      The smallest capacity that prevents the overload:
+        add 1 millicore to alder
+
+    Unsafe failures: 2 of 2.
+
+    """
+
+  with_tool(() => {
+    hosts = [host("alder", 20_000), host("birch", 20_000)]
+    expect run_fleet(hosts, rows, "--until 2027-03-27 --moves")
+      == CommandResult { exit_code: 1, stdout: expected }
+  })
+}
+
 test "moves, a stranded service and an overload of both resources are all shown" with scenarios {
   expected = """
     If a fails: UNSAFE

@@ -14,7 +14,19 @@ pub fn forecasts(hosts: [Host], until: time.Date) -> Text {
   }
 
   aligned = unicode.format_table(rows, [:left, :right, :right, :right, :right])
-  "Forecast peak demand up to {until}\n{aligned}\n"
+  "Forecast peak demand up to {until}\n{aligned}\n{unprojected(hosts)}"
+}
+
+// Names the services whose forecasts leave out a rise, and is empty if there are none.
+fn unprojected(hosts: [Host]) -> Text {
+  var lines = List<Text>()
+  for host in hosts {
+    if host.unprojected.is_empty() { continue }
+    services = host.unprojected.keys().sorted().join(", ")
+    lines.push("Growth isn't projected on {host.name} (short or mostly idle history): {services}")
+  }
+
+  if lines.is_empty() { "" } else { "{printable(lines)}\n" }
 }
 
 pub fn failure(hosts: [Host], outcome: Outcome, shows_moves: Bool) -> Text {
@@ -35,8 +47,11 @@ pub fn failure(hosts: [Host], outcome: Outcome, shows_moves: Bool) -> Text {
   }
 
   if not outcome.overloads.is_empty() { lines.append(suggestion(hosts, outcome)) }
+  printable(lines)
+}
 
-  // Names come from the input files, and mustn't be able to forge a line or control the terminal.
+// Names come from the input files, and mustn't be able to forge a line or control the terminal.
+fn printable(lines: [Text]) -> Text {
   lines.map(line => "{printf.replace_control_chars(line)}\n").join("")
 }
 

@@ -32,3 +32,10 @@ test "a host's name can't forge a line under the table" {
   shown = forecasts(named(["a\nIf a fails: safe"]), time.Date { year: 2027, month: 1, day: 1 })
   expect not shown.contains("\nIf a fails: safe")
 }
+
+test "nor can a name in a line about growth" {
+  var hosts = named(["a\nIf a fails: safe"])
+  hosts[0].unprojected.add("db\nIf a fails: safe")
+  shown = forecasts(hosts, time.Date { year: 2027, month: 1, day: 1 })
+  expect shown.contains("Growth isn't projected") and not shown.contains("\nIf a fails: safe")
+}

@@ -51,11 +51,14 @@ def make_fleet(host_count, service_count, day_count, slack):
 
 
 def model_forecast(peaks):
-    """Forecasts one resource from its peak on each day, as NOTES.md says to."""
+    """Forecasts one resource from its peak on each day, as NOTES.md says to.
+
+    Returns the forecast, and whether it leaves out a rise.
+    """
     days = sorted(peaks)
     half = len(days) // 2
     if half == 0:
-        return max(peaks.values())
+        return max(peaks.values()), False
 
     (early_day, early), (late_day, late) = (
         (statistics.median_high(part), statistics.median_high(peaks[day] for day in part))
@@ -63,7 +66,7 @@ def model_forecast(peaks):
     is_short = (days[-1] - days[0]).days < 28
     is_mostly_idle = late < fractions.Fraction(max(peaks.values()), 100)
     if late <= early or is_short or is_mostly_idle:
-        return max(peaks.values())
+        return max(peaks.values()), late > early
 
     tenth_of_late, half_of_late = fractions.Fraction(late, 10), fractions.Fraction(late, 2)
 
@@ -76,7 +79,13 @@ def model_forecast(peaks):
         return max(line(day), nearby if tenth_of_late <= nearby <= half_of_late else half_of_late)
 
     at_end = max(line(UNTIL), half_of_late)
-    return max(math.ceil(peaks[day] * at_end / usual(day)) for day in days)
+    return max(math.ceil(peaks[day] * at_end / usual(day)) for day in days), False
+
+
+def model_service(cpus, memories):
+    """Returns a service's forecast for both resources, and whether either leaves out a rise."""
+    demand, omissions = zip(model_forecast(cpus), model_forecast(memories))
+    return demand, any(omissions)
 
 
 def make_series(rng):
@@ -98,10 +107,11 @@ def make_untidy_fleet(seed):
     """Like make_fleet, for one that's small enough to try every placement.
 
     Its history has growth, gaps, several rows for a day and rows out of order. It may have a spare
-    host, a host that's overloaded already, and rules that strand a service.
+    host, a host that's overloaded already, and rules that strand a service. It also returns each
+    host and service whose forecast leaves out a rise.
     """
     rng = random.Random(seed)
-    hosts, peaks, rows = [], {}, []
+    hosts, peaks, unprojected, rows = [], {}, set(), []
     for name in rng.sample(["ash", "elm", "fir", "oak", "yew"], rng.randint(1, 5)):
         peaks[name] = {}
         for service in rng.sample(["api", "db", "log", "mail", "queue", "web"], rng.randint(0, 4)):
@@ -112,7 +122,9 @@ def make_untidy_fleet(seed):
                 samples = rng.choice([[(cpu, memory)], [(cpu, 0), (0, memory), (cpu // 2, 0)]])
                 rng.shuffle(samples)
                 rows += [f"{written_time(rng, day)},{name},{service},{c},{m}\n" for c, m in samples]
-            peaks[name][service] = (model_forecast(cpus), model_forecast(memories))
+            peaks[name][service], omits_rise = model_service(cpus, memories)
+            if omits_rise:
+                unprojected.add((name, service))
 
         cpu, memory = total(peaks[name].values())
         hosts.append({
@@ -134,11 +146,11 @@ def make_untidy_fleet(seed):
         "avoids": rng.sample(labels, min(rng.choice([0, 0, 0, 1, 2]), len(labels))),
         "one_per_host": rng.random() < 0.2,
     } for service in running if rng.random() < 0.6}
-    return {"hosts": hosts, "rules": rules}, peaks
+    return {"hosts": hosts, "rules": rules}, peaks, unprojected
 
 
 def make_borderline_fleet():
-    """Like make_fleet, with days and amounts that are often on a limit of the forecast, or beside it."""
+    """Like make_untidy_fleet, with days and amounts that are on the forecast's limits, or beside them."""
     rng = random.Random(1)
     amounts = [0, 1, 99, 100, 101, 300, 499, 500, 501, 999, 1000, 1001, 100_000, 100_001]
 
@@ -149,7 +161,7 @@ def make_borderline_fleet():
             series[rng.randrange(len(days))] = rng.choice(amounts)
         return dict(zip(days, series))
 
-    peaks = {"busy": {}, "spare": {}}
+    peaks, unprojected = {"busy": {}, "spare": {}}, set()
     with open("history.csv", "w") as history:
         history.write(HEADER)
         for number in range(3000):
@@ -157,10 +169,12 @@ def make_borderline_fleet():
             days = [UNTIL - datetime.timedelta(n) for n in itertools.accumulate(gaps)][::-1]
             cpus, memories = make_peaks(days), make_peaks(days)
             history.writelines(f"{day},busy,s{number},{cpus[day]},{memories[day]}\n" for day in days)
-            peaks["busy"][f"s{number}"] = (model_forecast(cpus), model_forecast(memories))
+            peaks["busy"][f"s{number}"], omits_rise = model_service(cpus, memories)
+            if omits_rise:
+                unprojected.add(("busy", f"s{number}"))
 
     host = {"cpu_millicores": 10**12, "memory_mb": 10**12, "labels": [], "spare": True}
-    return {"hosts": [{"name": name, **host} for name in peaks], "rules": {}}, peaks
+    return {"hosts": [{"name": name, **host} for name in peaks], "rules": {}}, peaks, unprojected
 
 
 def total(amounts):
@@ -181,10 +195,10 @@ def run_program(fleet):
 
 
 def run(fleet):
-    """Returns the rows of the report's table, and what it says of each failure."""
+    """Returns the rows of the report's table, its lines about growth, and what it says of each failure."""
     ran = run_program(fleet)
     assert not ran.stderr, ran.stderr
-    forecasts, details, summary = ran.stdout.split("\n\n")
+    forecasts, *growth, details, summary = ran.stdout.split("\n\n")
 
     title, heading, *rows = forecasts.splitlines()
     assert title == f"Forecast peak demand up to {UNTIL}"
@@ -223,7 +237,7 @@ def run(fleet):
     assert (ran.returncode, summary) == (
         (1, f"Unsafe failures: {unsafe_count} of {len(failures)}.\n") if unsafe_count
         else (0, "The cluster survives the loss of any one host.\n"))
-    return table, failures
+    return table, growth, failures
 
 
 def may_take(fleet, peaks, service, host):
@@ -259,13 +273,19 @@ def survivors_of(fleet, failed):
     return {host["name"]: host for host in fleet["hosts"] if host["name"] != failed}
 
 
-def check_report(fleet, peaks):
+def check_report(fleet, peaks, unprojected=()):
     """Runs the program, checks all of its report, and returns what that says of each failure."""
-    table, failures = run(fleet)
+    table, growth, failures = run(fleet)
     loads = {name: total(services.values()) for name, services in peaks.items()}
     for row, host in zip(table, fleet["hosts"], strict=True):
         cpu, memory = loads[host["name"]]
         assert row == (host["name"], cpu, host["cpu_millicores"], memory, host["memory_mb"]), row
+
+    lines = [
+        f"Growth isn't projected on {host['name']} (short or mostly idle history): {', '.join(services)}"
+        for host in fleet["hosts"]
+        if (services := sorted(service for name, service in unprojected if name == host["name"]))]
+    assert growth == (["\n".join(lines)] if lines else []), growth
 
     for failed, failure in failures.items():
         survivors = survivors_of(fleet, failed)
@@ -318,7 +338,7 @@ def check_suggestions(fleet, failures):
             cpu, memory = failure["add"].get(host["name"], (0, 0))
             host["cpu_millicores"] += cpu
             host["memory_mb"] += memory
-        _, again = run(grown)
+        _, _, again = run(grown)
         assert not again[failed]["over"], f"{failed}: still overloaded with the suggested capacity"
         assert again[failed]["is_safe"] == (not failure["stranded"])
 
@@ -328,9 +348,9 @@ def main():
 
     seen = []
     for seed in range(100):
-        fleet, peaks = make_untidy_fleet(seed)
+        fleet, peaks, unprojected = make_untidy_fleet(seed)
         try:
-            failures = check_report(fleet, peaks)
+            failures = check_report(fleet, peaks, unprojected)
             check_smallest(fleet, peaks, failures)
             check_suggestions(fleet, failures)
         except AssertionError as error:
