@@ -304,6 +304,31 @@ test "a stray space doesn't free a service from its rule" with scenarios {
   })
 }
 
+test "a capital letter in a label doesn't free a service from its rule" with scenarios {
+  hosts = [
+    host("alder", 8000, `["ssd"]`),
+    host("birch", 8000, `["Spot"]`),
+    host("cedar", 100, `["spot"]`),
+  ]
+  rows = "2026-01-01,alder,db,1000,512\n2026-01-01,birch,web,1000,512\n"
+
+  with_tool(() => {
+    expect run_fleet(hosts, rows, "--until 2027-11-30", `{"db": {"avoids": ["spot"]}}`) == refused(
+      "the rule for db has the label spot, and a host has Spot, which differs only in case"
+    )
+  })
+}
+
+test "nor does one in a service's name" with scenarios {
+  hosts = [host("alder", 8000), host("birch", 8000)]
+  rows = "2026-01-01,alder,db,1000,512\n2026-01-01,birch,DB,1000,512\n"
+
+  with_tool(() => {
+    expect run_fleet(hosts, rows, "--until 2027-11-30", `{"db": {"one_per_host": true}}`)
+      == refused("there's a rule for db, and the history has DB, which differs only in case")
+  })
+}
+
 test "no line of the history is skipped, however it ends" with scenarios {
   rows = ["2027-01-01,birch,db,0,0", "2027-01-01,cedar,web,0,0", "2027-01-01,alder,x,8001,0"]
   (between, last) = each(("\n", ""), ("\r\n", "\r\n"), ("\n\n", "\n\n"))
