@@ -8,7 +8,7 @@ import ./headroom/failover { Host }
 import ./headroom/forecast
 import ./headroom/resources { Resources }
 import ./history { History }
-import ./names { Name, Trimmed }
+import ./names { Name, Trimmed, differ_in_case }
 
 pub type Fleet { hosts: List<HostEntry>, rules: Map<Text, Rule> = Map() }
   where not hosts.is_empty(), "needs at least one host"
@@ -58,6 +58,18 @@ pub fn Fleet.parse(source: [u8]) -> Fleet fails Problem {
 
   // A host that was listed twice would count as its own survivor.
   claim if succeeds { result.hosts.all_distinct(host => host.name) }
+
+  // No rule misses a host's label because of a capital letter.
+  claim if succeeds {
+    every _, rule in result.rules {
+      every host in result.hosts {
+        every had in host.labels {
+          (every label in rule.needs { not differ_in_case(label, had) })
+            and every label in rule.avoids { not differ_in_case(label, had) }
+        }
+      }
+    }
+  }
 
   fleet = json.decode_strict<Fleet>(source) catch e { fail Problem.malformed("{e}") }
 
@@ -144,6 +156,15 @@ pub fn Fleet.forecast_hosts(self, measured: History, until: time.Date) -> List<H
   claim if succeeds {
     every entry in measured.entries {
       any host in result { provides_for(host, entry) }
+    }
+  }
+
+  // No rule misses a service because of a capital letter.
+  claim if succeeds {
+    every ruled, _ in @rules {
+      every host in result {
+        every service, _ in host.services { not differ_in_case(ruled, service) }
+      }
     }
   }
 

@@ -100,21 +100,45 @@ fn allowed_moves(files: Str) -> List<(Size, Size)>? {
   moves
 }
 
-test "space around any one name never lets a service past its rule" {
-  rule = each(`"needs": ["<ssd>"]`, `"avoids": ["<spot>"]`, `"one_per_host": true`)
+// Returns files for `allowed_moves` with each kind of rule, in which every name is between < and >.
+fn marked_files() -> List<Text> {
   hosts = [("a", "ssd"), ("b", "spot"), ("c", "spot")].map(((name, label)) => {
     "\{\"name\": \"<{name}>\", \"labels\": [\"<{label}>\"], \"cpu_millicores\": 1, \"memory_mb\": 1}"
   })
 
   rows = ["a", "b", "c"].map(host => "2026-01-01,<{host}>,<db>,1,1").join("\n")
-  marked = "\{\"hosts\": [{hosts.join(", ")}], \"rules\": \{\"<db>\": \{{rule}}}}\n{rows}"
-  usual = allowed_moves(marked.replace("<", "").replace(">", "")) else panic("it's accepted")
+  [`"needs": ["<ssd>"]`, `"avoids": ["<spot>"]`, `"one_per_host": true`].map(rule => {
+    "\{\"hosts\": [{hosts.join(", ")}], \"rules\": \{\"<db>\": \{{rule}}}}\n{rows}"
+  })
+}
+
+fn unmarked(marked: Str) -> Text { marked.replace("<", "").replace(">", "") }
+
+test "space around any one name never lets a service past its rule" {
+  marked = each(marked_files())
+  usual = allowed_moves(unmarked(marked)) else panic("it's accepted")
 
   // Each mark is at one end of a name, and takes its turn to be a space.
   space = each(" ", "\u{a0}", "\u{3000}")
   for at, byte in marked.bytes {
     if byte is not '<' | '>' { continue }
-    padded = "{marked[..at]}{space}{marked[at + 1..]}".replace("<", "").replace(">", "")
+    padded = unmarked("{marked[..at]}{space}{marked[at + 1..]}")
     if allowed_moves(padded) is some(moves) { expect moves.all(move => usual.has(move)) }
+  }
+}
+
+test "a capital in any one name is refused, or changes nothing about where a service may go" {
+  marked = each(marked_files())
+  usual = allowed_moves(unmarked(marked)) else panic("it's accepted")
+
+  // Each letter of each name takes its turn to be a capital.
+  var is_in_name = false
+  for at, byte in marked.bytes {
+    if byte is '<' | '>' {
+      is_in_name = byte == '<'
+    } else if is_in_name {
+      changed = unmarked("{marked[..at]}{marked[at..at + 1].upper_ascii()}{marked[at + 1..]}")
+      if allowed_moves(changed) is some(moves) { expect moves == usual }
+    }
   }
 }

@@ -5,3 +5,6 @@ import unicode
 pub type Trimmed = Text where unicode.trim(it).size == it.size, "can't begin or end with a space"
 
 pub type Name = Trimmed where not it.is_empty(), "can't be empty"
+
+// Whether these are two names that differ only in the case of A to Z.
+pub spec fn differ_in_case(a: Str, b: Str) -> Bool { a != b and a.lower_ascii() == b.lower_ascii() }
