@@ -4,7 +4,6 @@
 These can call a failure safe when it isn't:
 - **Should growth in the peaks alone, or in the last few months, be projected?** We only follow the median day of each half of the history. A weekly job that went from 4,000 to 8,000 in a year stays at 8,000, and a service that doubled in the last 80 days stays at double.
 - **Are two rows for the same service, host and time two replicas?** We take them as two readings, and keep the higher. They could be added up or refused, but then overlapping exports would be too.
-- **Are `DB` and `db` the same service or label?** We match names exactly, so a rule for one doesn't apply to the other. Such a pair could be refused.
 - **Should a library's placement rule see the other services that are moving?** It doesn't, so "at most two services on a host" can be broken by two moves that are each allowed. If it did, the search would have to ask it about every placement.
 
 These can ask for too much:
@@ -42,4 +41,5 @@ And these are about what the spec means:
 - The same input always gives the same report.
 - A sample or a forecast above 1,000,000,000 millicores or megabytes is refused, so that sums can't overflow.
 - These are refused, since each could hide a load or a rule: an unknown field in the fleet file, a host that's listed twice, history for a host that isn't listed, a rule for a service with no history, `avoids` with a label that no host has, and a host's name or label, or a service's name, that begins or ends with a space.
+- A run is refused, with both spellings, if a service that has a rule differs only in the case of A to Z from a service in the history, or a label in `needs` or `avoids` differs only so from a host's label. An empty rule counts too. Spellings that no rule names are separate services or labels.
 - A fleet with no hosts is refused, and so is a sample that's later than `--until`.

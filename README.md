@@ -34,6 +34,8 @@ Unsafe failures: 1 of 3.
 | `"avoids": ["spot"]` | has none of these labels |
 | `"one_per_host": true` | doesn't already run it |
 
+Names are matched exactly. So that a capital letter can't free a service from its rule, the run is refused if a rule names `db` and the history has `DB`, or a rule names `spot` and a host has `Spot`.
+
 **The history** ([example](example/history.csv)) is CSV with the columns `date`, `host`, `service`, `cpu_millicores` and `memory_mb`, or `-` for standard input. A date is `2026-11-27` or an RFC 3339 time, and rows may be in any order. A row is the service's whole demand on that host, so add up its replicas first: of several rows for a day, only the highest counts.
 
 **The forecast** supposes that any day of the history may come again, larger by as much as the service will have grown by `--until`. So include last year's seasonal peak, since one that isn't in the history can't be foreseen. A host's forecast is the sum of its services' peaks. Growth is measured on a service's usual days, so the forecast can be far too low for one that has grown more than tenfold since its peak, only lately began to grow, or is idle on most days.

@@ -8,7 +8,7 @@ import ./headroom/failover { Host }
 import ./headroom/forecast
 import ./headroom/resources { Resources }
 import ./history { History }
-import ./names { Name, Trimmed, differ_in_case }
+import ./names { Name, Spellings, Trimmed, differ_in_case }
 
 pub type Fleet { hosts: List<HostEntry>, rules: Map<Text, Rule> = Map() }
   where not hosts.is_empty(), "needs at least one host"
@@ -29,8 +29,10 @@ pub type Problem =
   | malformed(Text)
   | repeated_host(Text)
   | unknown_label(service: Text, label: Text)
+  | label_case(service: Text, label: Text, other: Text)
   | unknown_host(Text)
   | unknown_service(Text)
+  | service_case(service: Text, other: Text)
   | no_history(Text)
   | history_is_later(time.Date)
   | forecast_too_large(host: Text, service: Text)
@@ -41,8 +43,11 @@ pub Problem is Shown {
       :malformed(reason) => "the fleet file is invalid: {reason}"
       :repeated_host(host) => "the fleet lists host {host} twice"
       :unknown_label(service, label) => "{service} avoids the label {label}, which no host has"
+      :label_case(service, label, other) => "the rule for {service} has the label {label}, and a host has {other}, which differs only in case"
       :unknown_host(host) => "the history has host {host}, which isn't in the fleet"
       :unknown_service(service) => "there's a rule for {service}, which isn't in the history"
+      :service_case(service, other) =>
+        "there's a rule for {service}, and the history has {other}, which differs only in case"
       :no_history(host) => "host {host} has no history. If it runs nothing, give it \"spare\": true"
       :history_is_later(date) => "the history has a sample from {date}, which is after --until"
       :forecast_too_large(host, service) =>
@@ -80,7 +85,14 @@ pub fn Fleet.parse(source: [u8]) -> Fleet fails Problem {
     labels.extend(host.labels)
   }
 
+  spellings = Spellings.of(labels)
   for service, rule in fleet.rules {
+    for label in rule.needs + rule.avoids {
+      if spellings.other_than(label) is some(other) {
+        fail Problem.label_case(service, label, other)
+      }
+    }
+
     if rule.avoids.first_where(label => not labels.has(label)) is some(label) {
       fail Problem.unknown_label(service, label)
     }
@@ -226,7 +238,9 @@ fn Fleet.check_names(self, samples: history.Samples) fails Problem {
     if not entry.spare and not samples.has(entry.name) { fail Problem.no_history(entry.name) }
   }
 
+  spellings = Spellings.of(running)
   for service, _ in @rules {
+    if spellings.other_than(service) is some(other) { fail Problem.service_case(service, other) }
     if not running.has(service) { fail Problem.unknown_service(service) }
   }
 }

@@ -59,11 +59,33 @@ test "a mistake in the fleet file is refused" {
   expect Fleet.parse(`{"hosts": []}`) fails :malformed(_)
   expect with_rules(`{"db": {"avoid": ["gpu"]}}`) fails :malformed(_)
   expect with_rules(`{"db": {"needs": ["gpu"]}, "db": {}}`) fails :malformed(_)
-  expect with_rules(`{"db": {"avoids": ["GPU"]}}`) fails :unknown_label("db", "GPU")
-  expect with_rules(`{"db": {}, "web": {"avoids": ["gpu", "SSD"]}}`) fails :unknown_label(
+  expect with_rules(`{"db": {"avoids": ["tpu"]}}`) fails :unknown_label("db", "tpu")
+  expect with_rules(`{"db": {}, "web": {"avoids": ["gpu", "hdd"]}}`) fails :unknown_label(
+    "web",
+    "hdd",
+  )
+}
+
+test "both spellings are given, even if only the rule has its own" {
+  expect with_rules(`{"db": {"avoids": ["GPU"]}}`) fails :label_case("db", "GPU", "gpu")
+  expect with_rules(`{"db": {"needs": ["gpu", "SSD"]}}`) fails :label_case("db", "SSD", "ssd")
+  expect with_rules(`{"db": {}, "web": {"avoids": ["gpu", "SSD"]}}`) fails :label_case(
     "web",
     "SSD",
+    "ssd",
   )
+  expect hosts_of(with_rules(`{"DB": {}}`), usual_rows) fails :service_case("DB", "db")
+}
+
+test "two spellings are refused even if each has a rule" {
+  fleet = with_rules(`{"db": {}, "Db": {}}`)
+  expect hosts_of(fleet, "{usual_rows}\n2026-01-01,a,Db,1,1") fails :service_case("db", "Db")
+}
+
+test "only the case of A to Z counts" {
+  rows = "{usual_rows}\n2026-01-01,a,café,1,1\n2026-01-01,a,cafÉ,1,1"
+  expect hosts_of(with_rules(`{"café": {}}`), rows)[0].services.size == 3
+  expect hosts_of(with_rules(`{"Café": {}}`), rows) fails :service_case("Café", "café")
 }
 
 test "a history that doesn't match the fleet is refused" {

@@ -329,6 +329,31 @@ test "nor does one in a service's name" with scenarios {
   })
 }
 
+test "spellings that no rule names stay separate" with scenarios {
+  hosts = [host("alder", 8000, `["ssd", "Rack"]`), host("birch", 8000, `["ssd", "rack"]`)]
+  rows = ["alder,db,1000,512", "alder,Web,300,128", "birch,web,500,256"]
+    .map(row => "2026-01-01,{row}\n")
+    .join("")
+
+  expected = """
+    Forecast peak demand up to 2027-11-30
+    host   millicores  capacity   MB  capacity
+    alder       1,300     8,000  640     4,096
+    birch         500     8,000  256     4,096
+
+    If alder fails: safe
+    If birch fails: safe
+
+    The cluster survives the loss of any one host.
+
+    """
+
+  with_tool(() => {
+    expect run_fleet(hosts, rows, "--until 2027-11-30", `{"db": {"needs": ["ssd"]}}`)
+      == CommandResult { exit_code: 0, stdout: expected }
+  })
+}
+
 test "no line of the history is skipped, however it ends" with scenarios {
   rows = ["2027-01-01,birch,db,0,0", "2027-01-01,cedar,web,0,0", "2027-01-01,alder,x,8001,0"]
   (between, last) = each(("\n", ""), ("\r\n", "\r\n"), ("\n\n", "\n\n"))
