@@ -260,6 +260,42 @@ test "a search that ran out of steps doesn't call its suggestion the smallest" w
   })
 }
 
+test "I'm not told that none may do when the totals are short" with scenarios {
+  // Without birch, 4,000 millicores have to fit in 4,000. Without cedar, it's in 3,900.
+  hosts = [host("alder", 1900), host("birch", 2000), host("cedar", 2100)]
+  services = [
+    "alder,a1,200", "alder,a2,200", "alder,a3,500", "birch,b1,900", "birch,b2,600", "cedar,c1,700",
+    "cedar,c2,900",
+  ]
+  rows = services.map(row => "2026-11-27,{row},100\n").join("")
+
+  expected = """
+    Forecast peak demand up to 2027-11-30
+    host   millicores  capacity   MB  capacity
+    alder         900     1,900  300     4,096
+    birch       1,500     2,000  200     4,096
+    cedar       1,600     2,100  200     4,096
+
+    If alder fails: safe
+    If birch fails: UNSAFE
+      cedar is overloaded by 100 millicores
+      This capacity prevents the overload. The search ran out of steps, so less or none may do:
+        add 100 millicores to cedar
+    If cedar fails: UNSAFE
+      birch is overloaded by 200 millicores
+      This capacity prevents the overload. The search ran out of steps, so less may do:
+        add 200 millicores to birch
+
+    Unsafe failures: 2 of 3.
+
+    """
+
+  with_tool(() => {
+    expect run_fleet(hosts, rows, "--until 2027-11-30 --steps 0")
+      == CommandResult { exit_code: 1, stdout: expected }
+  })
+}
+
 test "the smallest capacity is still given when a second check needs more" with scenarios {
   // The survivors lack 12,000 millicores in all, so no placement can need less.
   rows = ["alder,x,7000,12000", "alder,y,5000,0", "alder,z,8000,0"]
