@@ -1,3 +1,4 @@
+import random
 import ./headroom/failover { ByHost }
 
 fn named(names: [Str]) -> List<Host> { names.map(name => Host { name, capacity: Resources {} }) }
@@ -38,4 +39,51 @@ test "nor can a name in a line about growth" {
   hosts[0].unprojected.add("db\nIf a fails: safe")
   shown = forecasts(hosts, time.Date { year: 2027, month: 1, day: 1 })
   expect shown.contains("Growth isn't projected") and not shown.contains("\nIf a fails: safe")
+}
+
+// Four hosts that are about as full as they can be and still lose one. Some are overfull already.
+fn tight_cluster(seed: Int) -> List<Host> {
+  var rng = random.new(seed), hosts = named(["a", "b", "c", "d"])
+  for edit host in hosts {
+    for service in ["stuck", "s1", "s2", "s3", "s4", "s5", "s6"] {
+      host.services[service] = Demand { cpu: rng.below(8), memory: rng.below(8) }
+    }
+
+    host.capacity.cpu = max(host.load().cpu + rng.below(20) - 1, 0)
+    host.capacity.memory = max(host.load().memory + rng.below(20) - 1, 0)
+  }
+
+  hosts
+}
+
+// Whether the survivors could carry the load, if those services that move could be split at will.
+fn could_fit(hosts: [Host], failed: Size) -> Bool {
+  moving = hosts[failed].services.filter_map((service, demand) => {
+    if service == "stuck" { none } else { demand }
+  })
+
+  survivors = hosts[..failed] + hosts[failed + 1..]
+  cpu_rooms = survivors.map(host => host.capacity.cpu - host.load().cpu)
+  memory_rooms = survivors.map(host => host.capacity.memory - host.load().memory)
+  (cpu_rooms + memory_rooms).all(room => room >= 0)
+    and moving.sum(demand => demand.cpu) <= cpu_rooms.sum()
+    and moving.sum(demand => demand.memory) <= memory_rooms.sum()
+}
+
+test "a search that ran out says that none may do exactly if the totals allow it" {
+  var caveats = Set<Text>()
+  for seed in 0..300 {
+    hosts = tight_cluster(seed)
+    for played in failover.check(hosts, (service, _, _) => service != "stuck", max_steps: 0) {
+      if played.is_best { continue }
+      shown = failure(hosts, played, shows_moves: false)
+      expected = if could_fit(hosts, played.failed) { "less or none may do" } else { "less may do" }
+      expect shown.contains("The search ran out of steps, so {expected}")
+      caveats.add(
+        shown.lines().first_where(line => line.contains(expected)) else panic("it's there")
+      )
+    }
+  }
+
+  expect caveats.size == 4  // Each caveat was seen in each wording.
 }

@@ -13,6 +13,7 @@ import statistics
 import subprocess
 
 HEADER = "date,host,service,cpu_millicores,memory_mb\n"
+CAVEAT = "The search ran out of steps, so (less|less or none) may do"
 UNTIL = datetime.date(2027, 12, 31)
 
 
@@ -225,12 +226,14 @@ def run(fleet):
             failure["is_smallest"] = True
         elif line == "  Those amounts are the smallest capacity that prevents the overload.":
             failure["is_smallest"] = failure["offers_overloads"] = True
-        elif line.startswith("  Those amounts prevent the overload. The search ran"):
-            failure["offers_overloads"] = True
+        elif match := re.fullmatch(rf"  Those amounts prevent the overload\. {CAVEAT}\.", line):
+            failure["offers_overloads"], failure["may_do"] = True, match[1]
         elif line.startswith("  With just those, a second check would miss"):
             assert failure["offers_overloads"]
         else:
-            assert line.startswith("  This capacity prevents the overload. The search ran"), line
+            match = re.fullmatch(rf"  This capacity prevents the overload\. {CAVEAT}:", line)
+            assert match, line
+            failure["may_do"] = match[1]
 
     assert list(failures) == [host["name"] for host in fleet["hosts"]]
     unsafe_count = sum(not each["is_safe"] for each in failures.values())
@@ -308,6 +311,10 @@ def check_report(fleet, peaks, unprojected=()):
         assert failure["offers_overloads"] == (failure["add"] != over), f"{failed}: less would do"
         if over and weigh(over) == weigh(pooled_shortage(survivors, loads, failure["moves"])):
             assert failure["is_smallest"], f"{failed}: the smallest isn't called so"
+
+        if "may_do" in failure:
+            is_short = overloads(survivors, loads, []) or pooled_shortage(survivors, loads, failure["moves"])
+            assert failure["may_do"] == ("less" if is_short else "less or none"), f"{failed}: wrong caveat"
 
     return failures
 
