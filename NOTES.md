@@ -26,6 +26,7 @@ And these are about what the spec means:
 7. If a rise is left out of a forecast for a short or mostly idle history, I'm told. A rise means that the later median is above the earlier one.
 8. Capacity is only suggested for survivors, and never more than one would lack if it took every service that it may.
 9. The check always ends, and only exits with 0 if every host's failure is safe.
+10. I'm never told that no added capacity may do when the totals rule that out. They do if, in either resource, a survivor's own forecast is above its capacity, or the survivors' forecasts plus the services that move are above the survivors' total capacity.
 
 ## Other rules that a user would notice
 - Growth is a straight line through the medians of the first and second halves of a service's daily peaks, for CPU and memory separately. Of two middle values the median is the higher, and of an odd number of days the middle one is in neither half. A decline isn't projected. Forecasts round up.

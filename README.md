@@ -44,7 +44,7 @@ Names are matched exactly. So that a capital letter can't free a service from it
 
     Growth isn't projected on alder (short or mostly idle history): api, new
 
-**Placing services is bin packing,** so in a nearly full cluster the search may run out of steps. That can happen with five hosts of 15 services each, or with fewer if the services are alike. The report then says so. Its suggestion is still enough, but less may do, or even none. A verdict of safe is always backed by a placement that fits.
+**Placing services is bin packing,** so in a nearly full cluster the search may run out of steps. That can happen with five hosts of 15 services each, or with fewer if the services are alike. The report then says so. Its suggestion is still enough, but less may do. It only says that none may do if the totals allow that: each survivor can carry its own forecast, and together they have room for the services that move. A verdict of safe is always backed by a placement that fits.
 
 **The suggestion can be more than the overloads.** Adding just the overloads is always enough for the moves that were found, but it leaves an exact fit, which a second check may not find again. The report then says so, and suggests an amount with which a second check does find a fit. For a very small overload, that has been over 100 times as much. It holds for exactly that amount: with more added, as for several failures at once, the search may miss the fit and report an overload, though the earlier moves still work. More `--steps` may find them.
 

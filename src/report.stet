@@ -61,7 +61,8 @@ pub fn summary(host_count: Size, unsafe_count: Size) -> Text {
 }
 
 fn suggestion(hosts: [Host], outcome: Outcome) -> List<Text> {
-  caveat = "The search ran out of steps, so less or none may do"
+  less = if outcome.is_short_in_total(hosts) { "less" } else { "less or none" }
+  caveat = "The search ran out of steps, so {less} may do"
   var lines = List<Text>()
   if outcome.is_smallest() {
     lines.push("  The smallest capacity that prevents the overload:")

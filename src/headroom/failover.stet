@@ -60,6 +60,23 @@ pub fn Outcome.is_safe(self) -> Bool { @stranded.is_empty() and @overloads.is_em
 // Whether no placement needs less than `suggested`.
 pub fn Outcome.is_smallest(self) -> Bool { @is_best and @suggested == @overloads }
 
+// Whether the totals alone show that capacity has to be added, wherever the services move. `hosts`
+// are those that the outcome was worked out for.
+pub fn Outcome.is_short_in_total(self, hosts: [Host]) -> Bool {
+  // These are i128s, since the capacities of many hosts may not add up in an Int.
+  var cpu_lacked = maps.sum(@moves, move => move.demand.cpu)
+  var memory_lacked = maps.sum(@moves, move => move.demand.memory)
+  for at, host in hosts {
+    if at == @failed { continue }
+    load = host.load()
+    if not load.above(host.capacity).is_zero() { return true }
+    cpu_lacked += load.cpu - host.capacity.cpu
+    memory_lacked += load.memory - host.capacity.memory
+  }
+
+  cpu_lacked > 0 or memory_lacked > 0
+}
+
 // Plays out the failure of each host in turn. `allows` is the placement rule, which says whether a
 // service may move from one host to another. It sees both as they were before the failure.
 pub fn check(

@@ -157,6 +157,7 @@ test "no allowed placement needs less than the suggestion" {
       expect outcome.is_smallest()
       expect outcome.suggested.values().sum(added => 4 * added.cpu + added.memory) == least
       expect outcome.overloads.is_empty() == (least == 0)
+      if outcome.is_short_in_total(hosts) { expect least > 0 }
       if outcome.is_safe() { safe_count += 1 } else { unsafe_count += 1 }
     }
   }
@@ -181,6 +182,11 @@ test "the largest demands and capacities don't overflow" {
   expect play_out([full, host("vast", 1 << 56, 1 << 56)], 0, anywhere).is_safe()
   expect play_out([full, host("lopsided", 1 << 56, 0)], 0, anywhere).suggested
     == Map.of_pairs([(1, Resources { memory: 3 * most })])
+}
+
+test "nor do the totals of many vast hosts" {
+  hosts = [host("a", 9, 9, [("x", 5, 5)])] + List.filled(200, host("vast", 1 << 56, 1 << 56))
+  expect not play_out(hosts, 0, anywhere).is_short_in_total(hosts)
 }
 
 test "any cluster has an outcome for each host, whose suggestion works" (hosts: List<Host>) {
