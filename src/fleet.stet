@@ -65,40 +65,73 @@ pub fn Fleet.parse(source: [u8]) -> Fleet fails Problem {
   claim if succeeds { result.hosts.all_distinct(host => host.name) }
 
   // No rule misses a host's label because of a capital letter.
-  claim if succeeds {
-    every _, rule in result.rules {
-      every host in result.hosts {
-        every had in host.labels {
-          (every label in rule.needs { not differ_in_case(label, had) })
-            and every label in rule.avoids { not differ_in_case(label, had) }
-        }
-      }
-    }
-  }
+  claim if succeeds { result.labels_agree() }
 
   fleet = json.decode_strict<Fleet>(source) catch e { fail Problem.malformed("{e}") }
 
-  var names = Set<Text>(), labels = Set<Text>()
+  var names = Set<Text>()
   for host in fleet.hosts {
     if names.has(host.name) { fail Problem.repeated_host(host.name) }
     names.add(host.name)
+  }
+
+  fleet.check_labels()
+  fleet
+}
+
+fn Fleet.check_labels(self) fails Problem {
+  claim if succeeds { @labels_agree() }
+
+  var labels = Set<Text>()
+  for at, host in @hosts {
+    invariant every done in @hosts[..at] {
+      every label in done.labels { labels.has(label) }
+    }
+
     labels.extend(host.labels)
   }
 
   spellings = Spellings.of(labels)
-  for service, rule in fleet.rules {
-    for label in rule.needs + rule.avoids {
-      if spellings.other_than(label) is some(other) {
-        fail Problem.label_case(service, label, other)
+  prove every host in @hosts {
+    every label in host.labels { spellings.has(label) }
+  }
+
+  for service, rule in @rules {
+    invariant every key, done in @rules {
+      _rest.has(key) or every label: Text {
+        if spellings.has(label) { not done.misses(label) }
       }
     }
 
+    rule.check_case(service, spellings)
     if rule.avoids.first_where(label => not labels.has(label)) is some(label) {
       fail Problem.unknown_label(service, label)
     }
   }
+}
 
-  fleet
+spec fn Fleet.labels_agree(self) -> Bool {
+  every _, rule in @rules {
+    every host in @hosts {
+      every label in host.labels { not rule.misses(label) }
+    }
+  }
+}
+
+// Whether the rule names this label in another case.
+spec fn Rule.misses(self, label: Str) -> Bool {
+  (any named in @needs { differ_in_case(named, label) })
+    or any named in @avoids { differ_in_case(named, label) }
+}
+
+fn Rule.check_case(self, service: Str, labels: Spellings) fails Problem {
+  claim every label: Text {
+    if succeeds and labels.has(label) { not @misses(label) }
+  }
+
+  for label in @needs + @avoids {
+    if labels.other_than(label) is some(other) { fail Problem.label_case(service, label, other) }
+  }
 }
 
 // What the rules mean, as README.md's table gives it. Nothing else keeps a service off a host.
@@ -141,8 +174,10 @@ spec fn has_forecasts(host: Host, samples: history.Samples, until: time.Date) ->
 }
 
 spec fn has_forecast(host: Host, service: Str, seen: [forecast.Sample], until: time.Date) -> Bool {
-  forecast.predict(seen, until) returns predicted
-    and host.services.get(service) == predicted.peak
+  host.services.get(service) is some(demand)
+    and forecast.covers(demand, seen)
+    and forecast.predict(seen, until) returns predicted
+    and demand == predicted.peak
     and host.unprojected.has(service) == predicted.omits_rise
 }
 
@@ -227,9 +262,21 @@ fn Fleet.check_names(self, samples: history.Samples) fails Problem {
     }
   }
 
+  claim if succeeds {
+    every ruled, _ in @rules {
+      every _, services in samples {
+        every service, _ in services { not differ_in_case(ruled, service) }
+      }
+    }
+  }
+
   listed = Set.of(@hosts.map(entry => entry.name))
   var running = Set<Text>()
   for host, services in samples {
+    invariant every key, done in samples {
+      _rest.has(key) or every service, _ in done { running.has(service) }
+    }
+
     if not listed.has(host) { fail Problem.unknown_host(host) }
     running.extend(services.keys())
   }
@@ -239,7 +286,17 @@ fn Fleet.check_names(self, samples: history.Samples) fails Problem {
   }
 
   spellings = Spellings.of(running)
+  prove every _, services in samples {
+    every service, _ in services { spellings.has(service) }
+  }
+
   for service, _ in @rules {
+    invariant every done, _ in @rules {
+      _rest.has(done) or every other: Text {
+        if spellings.has(other) { not differ_in_case(done, other) }
+      }
+    }
+
     if spellings.other_than(service) is some(other) { fail Problem.service_case(service, other) }
     if not running.has(service) { fail Problem.unknown_service(service) }
   }

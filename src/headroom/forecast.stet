@@ -50,7 +50,8 @@ pub fn peak(samples: [Sample], until: time.Date) -> Demand fails TooLarge {
   predict(samples, until).peak
 }
 
-spec fn covers(demand: Demand, samples: [Sample]) -> Bool {
+// Whether `demand` is at least as high as every sample, in both resources.
+pub spec fn covers(demand: Demand, samples: [Sample]) -> Bool {
   every sample in samples {
     sample.demand.cpu <= demand.cpu and sample.demand.memory <= demand.memory
   }
