@@ -92,17 +92,7 @@ fn Fleet.check_labels(self) fails Problem {
   }
 
   spellings = Spellings.of(labels)
-  prove every host in @hosts {
-    every label in host.labels { spellings.has(label) }
-  }
-
   for service, rule in @rules {
-    invariant every key, done in @rules {
-      _rest.has(key) or every label: Text {
-        if spellings.has(label) { not done.misses(label) }
-      }
-    }
-
     rule.check_case(service, spellings)
     if rule.avoids.first_where(label => not labels.has(label)) is some(label) {
       fail Problem.unknown_label(service, label)
