@@ -38,11 +38,23 @@ Names are matched exactly. So that a capital letter can't free a service from it
 
 **The history** ([example](example/history.csv)) is CSV with the columns `date`, `host`, `service`, `cpu_millicores` and `memory_mb`, or `-` for standard input. A date is `2026-11-27` or an RFC 3339 time, and rows may be in any order. A row is the service's whole demand on that host, so add up its replicas first: of several rows for a day, only the highest counts.
 
-**The forecast** supposes that any day of the history may come again, larger by as much as the service will have grown by `--until`. So include last year's seasonal peak, since one that isn't in the history can't be foreseen. A host's forecast is the sum of its services' peaks. Growth is measured on a service's usual days, so the forecast can be far too low for one that has grown more than tenfold since its peak, only lately began to grow, or is idle on most days.
+**The forecast** supposes that any day of the history may come again, larger by as much as the service will have grown by `--until`. So include last year's seasonal peak, since one that isn't in the history can't be foreseen. A host's forecast is the sum of its services' peaks. Growth is a straight line through the median day of each half of the history. NOTES.md has the exact rules.
 
 **Growth isn't projected from a short or mostly idle history.** That's one whose first and last days are fewer than 28 days apart, or whose later median is below a hundredth of its highest sample. The forecast for that resource is then its highest sample. If that leaves out a rise, a line under the table names the host's services, and the exit code doesn't change:
 
     Growth isn't projected on alder (short or mostly idle history): api, new
+
+**The forecast can still be too low, with no warning,** in these cases. Each example has a year of history, and is forecast to a year after its peak.
+
+| Case | Why | Example |
+|-|-|-|
+| Over tenfold growth since the peak | A day whose usual demand was below a tenth of the later median is taken for a load test before a launch, and is only scaled from half of that median | From 10 by 5 a day, tripled on day 10: 1,885, where 5,655 is needed |
+| A season of a month or more, before the service doubled | The season is taken for what was usual then | From 100 by 5 a day, tripled for days 30 to 59: 3,381 for 6,660 |
+| A peak with little history around it, before the service doubled | What was usual is judged from later days, or from the peak itself | The same growth, tripled on the first day: 3,300 for 5,775. Tripled on day 30, with a sample every 30 days: 2,054 for 6,225 |
+| Growth in the peaks alone | It doesn't move the medians | A weekly job that went from 4,000 to 8,000 stays at 8,000 |
+| Growth in the last few months | Nor does that | A service that doubled in the last 80 days stays at double |
+
+It can also be too high. Four weeks of history are projected however far off `--until` is, and a load test counts as a seasonal peak once the usual demand around it is a tenth of the later median.
 
 **Placing services is bin packing,** so in a nearly full cluster the search may run out of steps. That can happen with five hosts of 15 services each, or with fewer if the services are alike. The report then says so. Its suggestion is still enough, but less may do. It only says that none may do if the totals allow that: each survivor can carry its own forecast, and together they have room for the services that move. A verdict of safe is always backed by a placement that fits.
 
@@ -55,7 +67,7 @@ For 1,000 hosts with 30 services each, unless a row says otherwise, these were t
 | A year of daily history, a service at a time, with room to spare | 3 to 5 | 650 MB |
 | The same, with the rows in order of date | 5 to 9 | 650 MB |
 | One day's history, with placement rules, so full that every search runs out of steps | 18 to 33 | 20 MB |
-| The same, for 100 hosts with 250 services each | 70 to 80 | 15 MB |
+| The same, for 100 hosts with 250 services each | 70 to 165 | 15 MB |
 
 A long history of a full fleet takes the sum of both times. A failure that overloads a host is searched again for each suggestion that's tried. That can be dozens of times, if the host had 100 services or more. The time grows with `--steps`, and with the square of the number of hosts.
 
@@ -102,21 +114,24 @@ fn main() {
 - A fresh search finds a fit with the suggestion. That's checked on every call, by running it.
 - The search and the suggestion always end. That doesn't say how soon.
 - A service's forecast is never below any of the samples that it was made from.
+- A forecast has `omits_rise` exactly when a rise was found in either resource, and then wasn't projected. Finding the rise, and judging a history short or mostly idle, are only tested.
 
 These cover the placement rule that the command passes. A program that copies the library has them proved again for its own rule, which has to end too.
 
 **The command:**
 - Each row that the CSV reader finds is either refused, which ends the run, or counted: its host's forecast for its service is at least as high, in both resources.
 - A host runs just the services that have rows for it. Each is forecast from all of its samples, and each amount in a sample is a row's, from the same day.
+- Each host that's passed to the report names exactly those of its services whose forecasts have `omits_rise`.
+- In a run that's accepted, no service with a rule differs only in the case of A to Z from one in the history, and no label in a rule from a host's.
 - The hosts are the fleet file's, each once, with its names, capacities and labels.
 - `needs`, `avoids` and `one_per_host` mean what the table above says, and nothing else keeps a service off a host. The moves and stranded services in the report follow them.
 - Every host's failure is played out and passed to the report, once and in order. Apart from `--help` and the like, the exit code is 0 only if every failure was safe, and no write of the report failed.
 
-**Where the proofs stop.** They begin with what the JSON and CSV readers return, and end with the outcomes that are passed to src/report.stet. They're about runs that don't panic. An overflow or an index that's out of range is checked at run time, and stops the program with exit code 101.
+**Where the proofs stop.** They begin with what the JSON and CSV readers return, and end with the hosts and outcomes that are passed to src/report.stet. They're about runs that don't panic. An overflow or an index that's out of range is checked at run time, and stops the program with exit code 101.
 
 **Only tested:**
 - That every line of the history gets to the CSV reader, how both files and their dates are parsed, and that good input is accepted and each kind of bad input refused.
-- The forecast's growth, and that the order of the rows doesn't matter. test/fleets.py compares the built program with a plain model, on histories with growth, gaps and rows out of order.
+- The forecast's growth, and that the order of the rows doesn't matter. test/fleets.py compares the built program with a plain model, on histories with growth, gaps and rows out of order, and on 3,000 services at the limits of the forecast's rules.
 - That the search finishes for a handful of hosts and services, and finds some tight fits among more. The proofs would allow one that always ran out of steps.
 - That checking again, with the suggested capacity added to the hosts, gives the same answer as the library's own fresh search.
-- The printed report. test/fleets.py reads all of it back, for fleets of up to 1,000 hosts.
+- The printed report, including its lines about growth, and that it never says that none may do when the totals rule that out. test/fleets.py reads all of it back, for fleets of up to 1,000 hosts.

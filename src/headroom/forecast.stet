@@ -121,7 +121,7 @@ fn middle(points: [Point]) -> Point {
   Point { day: points[at].day, amount: points.map(point => point.amount).sorted()[at] }
 }
 
-// A rise in the medians of such a service is a rise in what it uses while idle.
+// If the usual day is this far below the busiest, the medians only measure what's used while idle.
 fn Growth.is_mostly_idle(self, highest: Amount) -> Bool { 100 * @late.amount < highest }
 
 // The days between the line's two points. A level is an amount times twice this, which keeps the
