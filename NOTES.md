@@ -14,6 +14,8 @@ None.
 8. Capacity is only suggested for survivors, and never more than one would lack if it took every service that it may.
 9. The check always ends, and only exits with 0 if every host's failure is safe.
 10. I'm never told that no added capacity may do when the totals rule that out. They do if, in either resource, a survivor's own forecast is above its capacity, or the survivors' forecasts plus the services that move are above the survivors' total capacity.
+11. If I carry out a plan and check again with the same `--steps`, every failure is safe.
+12. I'm only told that an order is the cheapest, or that none exists, when that's true of orders of up to 8 hosts, however the services are placed.
 
 ## Other rules that a user would notice
 - Growth is a straight line through the medians of the first and second halves of a service's daily peaks, for CPU and memory separately. Of two middle values the median is the higher, and of an odd number of days the middle one is in neither half. A decline isn't projected. Forecasts round up.
@@ -34,8 +36,16 @@ None.
 - If the search runs out of steps without a fit, the failure is unsafe, with a warning and exit code 1, though a fit may exist.
 - Each suggestion is for one failure alone. It leaves out stranded services.
 - That a second check finds a fit with the suggestion supposes the same `--steps`, and a rule that doesn't look at capacity.
+- A plan upgrades each host whose own forecast is above its capacity, by exactly the difference, and no other. That goes for a fleet of one host too. Upgrades aren't priced.
+- An order is up to 8 new hosts, of any mix of models. It works if the usual check, with the same `--steps`, calls every failure safe once the upgrades are made and the new hosts are listed as spares at the end of the fleet, in the models' order.
+- The plan has the working order with the lowest price. On a tie it has the fewest hosts, then the most of the first model, then of the second, and so on.
+- An order is ruled out if, in any one failure, the totals are short, a service fits nowhere even alone, or a search finishes without a fit. A search that runs out of steps rules nothing out.
+- An order is called the cheapest if every order with a lower price is ruled out. Doubt about one with the same price doesn't count.
+- To a placement rule, a new host has its model's name, and an upgraded host has its new capacity. A model may have the same name as a host.
+- `--plan` changes neither the report nor the exit code, unless the plan's output is lost.
 - The same input always gives the same report.
 - A sample or a forecast above 1,000,000,000 millicores or megabytes is refused, so that sums can't overflow.
-- These are refused, since each could hide a load or a rule: an unknown field in the fleet file, a host that's listed twice, history for a host that isn't listed, a rule for a service with no history, `avoids` with a label that no host has, and a host's name or label, or a service's name, that begins or ends with a space.
-- A run is refused, with both spellings, if a service that has a rule differs only in the case of A to Z from a service in the history, or a label in `needs` or `avoids` differs only so from a host's label. An empty rule counts too. Spellings that no rule names are separate services or labels.
+- These are refused, since each could hide a load or a rule: an unknown field in the fleet file, a host that's listed twice, history for a host that isn't listed, a rule for a service with no history, `avoids` with a label that no host or model has, and a host's or a model's name or label, or a service's name, that begins or ends with a space.
+- A run is refused, with both spellings, if a service that has a rule differs only in the case of A to Z from a service in the history, or a label in `needs` or `avoids` differs only so from a host's or a model's label. An empty rule counts too. Spellings that no rule names are separate services or labels.
 - A fleet with no hosts is refused, and so is a sample that's later than `--until`.
+- With or without `--plan`, these are refused: more than six models, two with the same name, and a price that isn't a whole number from 1 to 1,000,000,000. An empty list of models is the same as none, and is only refused with `--plan`.
