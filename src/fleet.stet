@@ -1,4 +1,4 @@
-// The fleet file, which lists the hosts and the placement rules.
+// The fleet file, which lists the hosts, the placement rules and the models that can be bought.
 //
 // A name that doesn't match between this file and the history is refused. It's most likely a typo
 // or a partial export, and to skip it would hide a load or a rule, and pass an unsafe cluster.
@@ -6,11 +6,12 @@ import json { Json }
 import time
 import ./headroom/failover { Host }
 import ./headroom/forecast
+import ./headroom/purchase { Model, Price }
 import ./headroom/resources { Resources }
 import ./history { History }
 import ./names { Name, Spellings, Trimmed, differ_in_case }
 
-pub type Fleet { hosts: List<HostEntry>, rules: Map<Text, Rule> = Map() }
+pub type Fleet { hosts: List<HostEntry>, rules: Map<Text, Rule> = Map(), models: ModelEntries = [] }
   where not hosts.is_empty(), "needs at least one host"
 
 Fleet is Json
@@ -23,13 +24,25 @@ data HostEntry {
   spare: Bool = false,  // it's expected to have no history
 }
 
+data ModelEntry {
+  name: Name,
+  cpu_millicores: Size,
+  memory_mb: Size,
+  labels: List<Trimmed> = [],
+  price: Price,
+}
+
+type ModelEntries = List<ModelEntry> where it.size <= 6, "can't have more than six"
+
 data Rule { needs: List<Text> = [], avoids: List<Text> = [], one_per_host: Bool = false }
 
 pub type Problem =
   | malformed(Text)
   | repeated_host(Text)
+  | repeated_model(Text)
   | unknown_label(service: Text, label: Text)
   | label_case(service: Text, label: Text, other: Text)
+  | model_label_case(service: Text, label: Text, other: Text)
   | unknown_host(Text)
   | unknown_service(Text)
   | service_case(service: Text, other: Text)
@@ -42,8 +55,10 @@ pub Problem is Shown {
     match self {
       :malformed(reason) => "the fleet file is invalid: {reason}"
       :repeated_host(host) => "the fleet lists host {host} twice"
+      :repeated_model(model) => "the fleet lists model {model} twice"
       :unknown_label(service, label) => "{service} avoids the label {label}, which no host has"
       :label_case(service, label, other) => "the rule for {service} has the label {label}, and a host has {other}, which differs only in case"
+      :model_label_case(service, label, other) => "the rule for {service} has the label {label}, and a model has {other}, which differs only in case"
       :unknown_host(host) => "the history has host {host}, which isn't in the fleet"
       :unknown_service(service) => "there's a rule for {service}, which isn't in the history"
       :service_case(service, other) =>
@@ -63,8 +78,9 @@ pub fn Fleet.parse(source: [u8]) -> Fleet fails Problem {
 
   // A host that was listed twice would count as its own survivor.
   claim if succeeds { result.hosts.all_distinct(host => host.name) }
+  claim if succeeds { result.models.all_distinct(model => model.name) }
 
-  // No rule misses a host's label because of a capital letter.
+  // No rule misses a host's or a model's label because of a capital letter.
   claim if succeeds { result.labels_agree() }
 
   fleet = json.decode_strict<Fleet>(source) catch e { fail Problem.malformed("{e}") }
@@ -73,6 +89,12 @@ pub fn Fleet.parse(source: [u8]) -> Fleet fails Problem {
   for host in fleet.hosts {
     if names.has(host.name) { fail Problem.repeated_host(host.name) }
     names.add(host.name)
+  }
+
+  var model_names = Set<Text>()
+  for model in fleet.models {
+    if model_names.has(model.name) { fail Problem.repeated_model(model.name) }
+    model_names.add(model.name)
   }
 
   fleet.check_labels()
@@ -91,10 +113,22 @@ fn Fleet.check_labels(self) fails Problem {
     labels.extend(host.labels)
   }
 
+  var model_labels = Set<Text>()
+  for model in @models { model_labels.extend(model.labels) }
+
   spellings = Spellings.of(labels)
+  model_spellings = Spellings.of(model_labels)
   for service, rule in @rules {
-    rule.check_case(service, spellings)
-    if rule.avoids.first_where(label => not labels.has(label)) is some(label) {
+    if rule.case_clash(spellings) is some((label, other)) {
+      fail Problem.label_case(service, label, other)
+    }
+
+    if rule.case_clash(model_spellings) is some((label, other)) {
+      fail Problem.model_label_case(service, label, other)
+    }
+
+    for label in rule.avoids {
+      if labels.has(label) or model_labels.has(label) { continue }
       fail Problem.unknown_label(service, label)
     }
   }
@@ -102,9 +136,12 @@ fn Fleet.check_labels(self) fails Problem {
 
 spec fn Fleet.labels_agree(self) -> Bool {
   every _, rule in @rules {
-    every host in @hosts {
+    (every host in @hosts {
       every label in host.labels { not rule.misses(label) }
-    }
+    })
+      and every model in @models {
+        every label in model.labels { not rule.misses(label) }
+      }
   }
 }
 
@@ -114,14 +151,17 @@ spec fn Rule.misses(self, label: Str) -> Bool {
     or any named in @avoids { differ_in_case(named, label) }
 }
 
-fn Rule.check_case(self, service: Str, labels: Spellings) fails Problem {
+// Returns one of the rule's labels, and one of `labels` that differs from it only in case.
+fn Rule.case_clash(self, labels: Spellings) -> (Text, Text)? {
   claim every label: Text {
-    if succeeds and labels.has(label) { not @misses(label) }
+    if result is none and labels.has(label) { not @misses(label) }
   }
 
   for label in @needs + @avoids {
-    if labels.other_than(label) is some(other) { fail Problem.label_case(service, label, other) }
+    if labels.other_than(label) is some(other) { return (label, other) }
   }
+
+  none
 }
 
 // What the rules mean, as README.md's table gives it. Nothing else keeps a service off a host.
@@ -140,6 +180,16 @@ pub fn Fleet.allows(self, service: Str, host: Host) -> Bool {
   rule.needs.all(label => host.labels.has(label))
     and not rule.avoids.any(label => host.labels.has(label))
     and not (rule.one_per_host and host.services.has(service))
+}
+
+// Returns the models in the file's order.
+pub fn Fleet.models_on_offer(self) -> List<Model> {
+  @models.map(entry => Model {
+    name: entry.name,
+    capacity: Resources { cpu: entry.cpu_millicores, memory: entry.memory_mb },
+    labels: Set.of(entry.labels),
+    price: entry.price,
+  })
 }
 
 // Whether these are the file's hosts, in its order and with its names, capacities and labels.

@@ -106,6 +106,68 @@ test "a history that can't be forecast is refused" {
   )
 }
 
+const small =
+  `{"name": "small", "cpu_millicores": 4, "memory_mb": 8, "labels": ["spot"], "price": 12}`
+
+fn with_models(models: [Text], rules: Str = `{}`) -> Fleet {
+  with_rules("{rules}, \"models\": [{models.join(", ")}]")
+}
+
+fn numbered_models(count: Size) -> List<Text> {
+  List.filled_by(count, at => small.replace("small", "m{at}"))
+}
+
+test "models are read in the file's order, and may be left out" {
+  plain = `{"name": "a", "cpu_millicores": 0, "memory_mb": 1, "price": 1000000000}`
+  expect with_models([small, plain]).models_on_offer() == [
+    Model {
+      name: "small",
+      capacity: Resources { cpu: 4, memory: 8 },
+      labels: Set.of(["spot"]),
+      price: 12,
+    },
+    Model { name: "a", capacity: Resources { memory: 1 }, price: 1_000_000_000 },
+  ]
+
+  expect with_models(numbered_models(6)).models_on_offer().size == 6
+  expect with_models([]).models_on_offer().is_empty()
+  expect with_rules(`{}`).models_on_offer().is_empty()
+}
+
+test "a mistake in a model is refused" {
+  (good, bad) = each(
+    ("small", ""),
+    ("small", "small "),
+    ("spot", " spot"),
+    ("4", "-4"),
+    ("8", "8.5"),
+    ("12", "0"),
+    ("12", "1000000001"),
+    ("12", "12.5"),
+    ("12", `"12"`),
+    (`, "price": 12`, ""),
+    ("12", `12, "spare": true`),
+  )
+
+  expect with_models([small.replace(good, bad)]) fails :malformed(_)
+}
+
+test "so are a seventh model, and two with one name" {
+  expect with_models(numbered_models(7)) fails :malformed(_)
+  expect with_models([small] + numbered_models(1) + [small]) fails :repeated_model("small")
+}
+
+test "a rule may avoid a label that only a model has, but not in another case" {
+  expect with_models([small], `{"db": {"avoids": ["spot"]}}`).rules.has("db")
+  expect with_models([small], `{"db": {"avoids": ["spot", "tpu"]}}`) fails :unknown_label(
+    "db",
+    "tpu",
+  )
+
+  rules = each(`{"db": {"avoids": ["Spot"]}}`, `{"db": {"needs": ["Spot"]}}`)
+  expect with_models([small], rules) fails :model_label_case("db", "Spot", "spot")
+}
+
 // Returns the moves that the rules allow, as positions, or none if the input is refused. `files`
 // has the fleet and then the rows, on lines of their own.
 fn allowed_moves(files: Str) -> List<(Size, Size)>? {

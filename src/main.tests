@@ -19,9 +19,19 @@ fn run_with_rows(rows: Str, options: Str = "") -> CommandResult {
   run_command("fleet.json - --until 2027-01-31 {options}".trim(), input: "{header}{rows}")
 }
 
-// Checks a fleet of the test's own. Each of `hosts` is a JSON object.
-fn run_fleet(hosts: [Text], rows: Str, options: Str, rules: Str = `{}`) -> CommandResult {
-  scenarios.write_file("fleet.json", "\{\"hosts\": [{hosts.join(", ")}], \"rules\": {rules}}")
+// Checks a fleet of the test's own. Each of `hosts` and `models` is a JSON object.
+fn run_fleet(
+  hosts: [Text],
+  rows: Str,
+  options: Str,
+  rules: Str = `{}`,
+  models: [Text] = [],
+) -> CommandResult {
+  on_offer = if models.is_empty() { "" } else { ", \"models\": [{models.join(", ")}]" }
+  scenarios.write_file(
+    "fleet.json",
+    "\{\"hosts\": [{hosts.join(", ")}], \"rules\": {rules}{on_offer}}",
+  )
   run_command("fleet.json - {options}", input: "{header}{rows}")
 }
 
@@ -29,6 +39,11 @@ fn run_fleet(hosts: [Text], rows: Str, options: Str, rules: Str = `{}`) -> Comma
 fn host(name: Str, cpu: Int, labels: Str = "[]") -> Text {
   capacity = "\"cpu_millicores\": {cpu}, \"memory_mb\": 4096"
   "\{\"name\": \"{name}\", {capacity}, \"labels\": {labels}, \"spare\": true}"
+}
+
+fn model(name: Str, cpu: Int, memory: Int, price: Int, labels: Str = "[]") -> Text {
+  capacity = "\"cpu_millicores\": {cpu}, \"memory_mb\": {memory}"
+  "\{\"name\": \"{name}\", {capacity}, \"labels\": {labels}, \"price\": {price}}"
 }
 
 // A row for a day that's counted from 2026-01-01, which is day 0.
@@ -352,6 +367,19 @@ test "a capital letter in a label doesn't free a service from its rule" with sce
     expect run_fleet(hosts, rows, "--until 2027-11-30", `{"db": {"avoids": ["spot"]}}`) == refused(
       "the rule for db has the label spot, and a host has Spot, which differs only in case"
     )
+  })
+}
+
+test "nor does one in a model's label" with scenarios {
+  hosts = [host("alder", 8000), host("birch", 8000, `["spot"]`)]
+  rows = "2026-11-27,alder,db,1000,1024\n2026-11-27,birch,web,1000,1024\n"
+  models = [model("cheap", 8000, 16_384, 400, `["Spot"]`)]
+
+  with_tool(() => {
+    expect run_fleet(hosts, rows, "--until 2027-11-30", `{"db": {"avoids": ["spot"]}}`, models)
+      == refused(
+        "the rule for db has the label spot, and a model has Spot, which differs only in case"
+      )
   })
 }
 
