@@ -197,6 +197,28 @@ pub fn play_out(
   Outcome { failed, moves, stranded: displaced.stranded, overloads, suggested, is_best }
 }
 
+pub type Verdict =
+  | safe
+  | hopeless  // no placement fits
+  | unsure    // the search ran out of steps without a fit
+
+// Gives the verdict of `play_out`, without the further searches that a suggestion takes.
+pub fn judge(
+  hosts: [Host],
+  failed: Size,
+  allows: readonly fn(service: Str, from: Host, to: Host) -> Bool,
+  max_steps: Size = default_max_steps,
+) -> Verdict {
+  require failed < hosts.size
+
+  displaced = displace(hosts, failed, allows)
+  if not displaced.stranded.is_empty() { return :hopeless }
+
+  Placement { moves, is_best } = place(hosts, displaced.movable, Map(), max_steps)
+  if find_overloads(hosts, failed, moves, Map()).is_empty() { return :safe }
+  if is_best { :hopeless } else { :unsure }
+}
+
 // Whether `to` is a survivor that the rule allows for a service of the failed host.
 spec fn may_move(
   hosts: [Host],

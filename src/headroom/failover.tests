@@ -176,6 +176,26 @@ test "a search that's cut short never calls worse moves the best" {
   }
 }
 
+test "a verdict alone agrees with the outcome, and is only hopeless if nothing fits" {
+  max_steps = each(0, 120)
+  var seen = Set<Verdict>()
+  for seed in 0..150 {
+    hosts = random_cluster(seed, 2 + seed % 3, 6)
+    for failed, outcome in check(hosts, by_label, max_steps) {
+      verdict = judge(hosts, failed, by_label, max_steps)
+      expect (verdict is :safe) == outcome.is_safe()
+      expect (verdict is :unsure) == (outcome.stranded.is_empty() and not outcome.is_best)
+      if verdict is :hopeless and outcome.stranded.is_empty() {
+        expect model_least_added(hosts, failed, hosts[failed].services.keys()) > 0
+      }
+
+      seen.add(verdict)
+    }
+  }
+
+  expect seen.size == 3
+}
+
 test "the largest demands and capacities don't overflow" {
   most = resources.max_demand
   full = host("full", 0, 0, [("x", most, most), ("y", most, most), ("z", most, most)])
