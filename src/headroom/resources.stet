@@ -23,6 +23,10 @@ pub fn Resources.above(self, limit: Resources) -> Resources {
   Resources { cpu: max(@cpu - limit.cpu, 0), memory: max(@memory - limit.memory, 0) }
 }
 
+pub fn Resources.holds(self, demand: Demand) -> Bool {
+  demand.cpu <= @cpu and demand.memory <= @memory
+}
+
 // Lets a claim say something once for both resources.
 pub type Kind = cpu | memory
 
