@@ -40,6 +40,7 @@ pub type Problem =
   | malformed(Text)
   | repeated_host(Text)
   | repeated_model(Text)
+  | no_models
   | unknown_label(service: Text, label: Text)
   | label_case(service: Text, label: Text, other: Text)
   | model_label_case(service: Text, label: Text, other: Text)
@@ -56,6 +57,7 @@ pub Problem is Shown {
       :malformed(reason) => "the fleet file is invalid: {reason}"
       :repeated_host(host) => "the fleet lists host {host} twice"
       :repeated_model(model) => "the fleet lists model {model} twice"
+      :no_models => "--plan needs at least one model in the fleet file's \"models\""
       :unknown_label(service, label) => "{service} avoids the label {label}, which no host has"
       :label_case(service, label, other) => "the rule for {service} has the label {label}, and a host has {other}, which differs only in case"
       :model_label_case(service, label, other) => "the rule for {service} has the label {label}, and a model has {other}, which differs only in case"

@@ -1,4 +1,4 @@
-// headroom FLEET HISTORY --until DATE
+// headroom FLEET HISTORY --until DATE [--plan]
 //
 // Exits with 0 if every failure is safe, 1 if one isn't, 2 for bad input and 3 if output was lost.
 import cli
@@ -7,15 +7,17 @@ import system
 import time
 import ./fleet { Fleet }
 import ./headroom/failover { Host }
+import ./headroom/purchase
 import ./history { History }
 import ./report
 
 // Checks whether a cluster would survive the loss of any one host at its forecast peak.
 data Options {
-  fleet: cli.File,                           // the hosts and placement rules, as JSON
+  fleet: cli.File,                           // the hosts, placement rules and models, as JSON
   history: cli.FileOrDash,                   // each service's demand on each host, as CSV
   until: time.Date,                          // forecast the peak up to this date
   moves: Bool,                               // also show where each service moves
+  plan: Bool,                                // also plan what to buy, so that every failure is safe
   steps: Size = failover.default_max_steps,  // how long to search for each placement
 }
 
@@ -50,6 +52,7 @@ fn read_cluster(options: Options) -> Cluster {
   }
 
   listed = Fleet.parse(io.read(options.fleet.path()))
+  if options.plan and listed.models_on_offer().is_empty() { fail fleet.Problem.no_models }
   measured = read_history(options.history)
   Cluster { hosts: listed.forecast_hosts(measured, options.until), fleet: listed }
 }
@@ -128,7 +131,19 @@ fn print_report(cluster: Cluster, options: Options) -> Size {
   }
 
   io.write_stdout(report.summary(hosts.size, unsafe_count))
+  if options.plan { print_plan(cluster, options.steps) }
   unsafe_count
+}
+
+fn print_plan(cluster: Cluster, max_steps: Size) {
+  models = cluster.fleet.models_on_offer()
+  advice = purchase.plan(
+    cluster.hosts,
+    models,
+    (service, _, to) => cluster.fleet.allows(service, to),
+    max_steps,
+  )
+  io.write_stdout(report.advice(cluster.hosts, models, advice))
 }
 
 fn report_error(exit_code: u8, message: Str) -> u8 {

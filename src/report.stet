@@ -3,6 +3,7 @@ import printf
 import time
 import unicode
 import ./headroom/failover { Host, Outcome }
+import ./headroom/purchase { Advice, Model, Plan }
 import ./headroom/resources { Demand, Resources }
 
 pub fn forecasts(hosts: [Host], until: time.Date) -> Text {
@@ -84,6 +85,44 @@ fn suggestion(hosts: [Host], outcome: Outcome) -> List<Text> {
 
   for at in outcome.suggested.keys().sorted() {
     lines.push("    add {amount_text(outcome.suggested[at])} to {hosts[at].name}")
+  }
+
+  lines
+}
+
+pub fn advice(hosts: [Host], models: [Model], advised: Advice) -> Text {
+  var lines: List<Text> = [""]
+  match advised {
+    :found(plan) => lines.append(plan_lines(hosts, models, plan))
+    :not_found => lines.push("No order was found. The search ran out of steps, so one may exist.")
+    :impossible(misfits) => {
+      lines.push("No order of up to {purchase.max_new_hosts} hosts makes every failure safe.")
+      for misfit in misfits {
+        lines.push("  {misfit.service} on {hosts[misfit.host].name} fits on no survivor or model")
+      }
+    }
+  }
+
+  printable(lines)
+}
+
+fn plan_lines(hosts: [Host], models: [Model], plan: Plan) -> List<Text> {
+  var lines: List<Text> = ["Plan for every failure:"]
+  for at, added in plan.upgrades { lines.push("  add {amount_text(added)} to {hosts[at].name}") }
+  for at, model in models {
+    count = plan.order.count(bought => bought == at)
+    if count > 0 {
+      lines.push("  buy {count} of {model.name} at {model.price.with_commas()} each")
+    }
+  }
+
+  price = purchase.price_of(plan.order, models).with_commas()
+  if plan.order.is_empty() {
+    lines.push("  No new host is needed.")
+  } else if plan.is_cheapest {
+    lines.push("  The cheapest order costs {price}.")
+  } else {
+    lines.push("  This order costs {price}. The search ran out of steps, so a cheaper one may do.")
   }
 
   lines

@@ -41,6 +41,19 @@ test "nor can a name in a line about growth" {
   expect shown.contains("Growth isn't projected") and not shown.contains("\nIf a fails: safe")
 }
 
+test "nor can one in a plan" {
+  forged = "\nPlan for every failure:"
+  hosts = named(["a{forged}"])
+  models = [Model { name: "m{forged}", capacity: Resources {}, price: 1 }]
+  upgrades: ByHost = Map.of_pairs([(0, Resources { cpu: 1 })])
+  expect advice(hosts, models, :found(Plan { upgrades, order: [0], is_cheapest: true }))
+      .lines().size
+    == 5
+  expect advice(hosts, models, :impossible([purchase.Misfit { host: 0, service: forged }]))
+      .lines().size
+    == 3
+}
+
 // Four hosts that are about as full as they can be and still lose one. Some are overfull already.
 fn tight_cluster(seed: Int) -> List<Host> {
   var rng = random.new(seed), hosts = named(["a", "b", "c", "d"])
