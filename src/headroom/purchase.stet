@@ -2,6 +2,7 @@
 //
 // Whether an order works is up to the usual check, whose search may miss a fit that it would find
 // with fewer hosts. So every order is tried in turn, and none is judged by another.
+import random
 import ./failover { ByHost, Host, Verdict }
 import ./resources { Resources }
 
@@ -43,13 +44,14 @@ pub fn plan(
   upgrades = needed_upgrades(hosts)
   needs = find_needs(carry_out(hosts, models, upgrades, []), models, allows)
 
+  var suspects = Suspects.new(hosts.size + max_new_hosts)
   var doubted = List<Order>(), found: Order? = none
   for order in ranked_orders(models) {
     if needs.any(need => not need.is_met_by(order)) { continue }
     fleet = carry_out(hosts, models, upgrades, order)
     if is_short_in_total(fleet) { continue }
 
-    verdict = find_verdict(fleet, allows, max_steps, verdict => verdict is not :safe)
+    verdict = suspects.find(fleet, allows, max_steps, verdict => verdict is not :safe)
     if verdict is none {
       found = order
       break
@@ -66,7 +68,7 @@ pub fn plan(
 
   is_sure = doubted.all(order => {
     fleet = carry_out(hosts, models, upgrades, order)
-    find_verdict(fleet, allows, max_steps, verdict => verdict is :hopeless) is not none
+    suspects.find(fleet, allows, max_steps, verdict => verdict is :hopeless) is not none
   })
 
   if found is some(order) {
@@ -169,16 +171,32 @@ fn is_short_in_total(fleet: [Host]) -> Bool {
   fleet.any(host => host.capacity.cpu > spare_cpu or host.capacity.memory > spare_memory)
 }
 
-// Judges each failure until one has a verdict that's wanted.
-fn find_verdict(
+// The failures, in the order in which to try them. That only affects how long a plan takes.
+type Suspects { positions: List<Size> }
+
+// They're shuffled, since in a fleet that's listed by size each would be just worse than the last.
+fn Suspects.new(count: Size) -> Suspects {
+  var positions = List<Size>.filled_by(count, at => at), rng = random.new(1)
+  rng.shuffle(edit positions)
+  Suspects { positions }
+}
+
+// Judges each failure until one has a verdict that's wanted. That one is tried first the next time,
+// since what defeats one order usually defeats the next.
+fn Suspects.find(
+  edit self,
   fleet: [Host],
   allows: readonly fn(service: Str, from: Host, to: Host) -> Bool,
   max_steps: Size,
   is_wanted: readonly fn(Verdict) -> Bool,
 ) -> Verdict? {
-  for failed in 0..fleet.size {
-    verdict = failover.judge(fleet, failed, allows, max_steps)
-    if is_wanted(verdict) { return verdict }
+  for at in 0..@positions.size {
+    if @positions[at] >= fleet.size { continue }
+    verdict = failover.judge(fleet, @positions[at], allows, max_steps)
+    if is_wanted(verdict) {
+      @positions.insert(0, @positions.remove(at))
+      return verdict
+    }
   }
 
   none
