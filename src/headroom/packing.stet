@@ -328,12 +328,10 @@ fn Board.next_candidate(self, item: Item, kinds: [Size], previous: Rank?) -> Can
   var next: Candidate? = none
   for choice, host in item.hosts {
     room = @rooms[host]
-    rank = Rank {
-      cost: room.cost_of_adding(item.demand),
-      room: weigh(room.cpu, room.memory),
-      cpu_room: room.cpu,
-      kind: kinds[host],
-    }
+    cost = room.cost_of_adding(item.demand)
+    if next is some(found) and found.rank.cost < cost { continue }  // It's the usual case.
+
+    rank = Rank { cost, room: weigh(room.cpu, room.memory), cpu_room: room.cpu, kind: kinds[host] }
 
     if previous is some(tried) and rank <= tried { continue }
     if next is some(found) and found.rank <= rank { continue }
@@ -484,6 +482,8 @@ fn Best.try_changes(
     board.put(item.demand, item.hosts[choices[at]])
   }
 
+  choices_by_host = items.map(item => item.choices_by_host(board.rooms.size))
+
   // The seed is fixed, since a check has to give the same answer each time.
   var rng = random.new(1)
   rounds = max_steps / steps_per_change
@@ -499,7 +499,15 @@ fn Best.try_changes(
       board.try_move(items[at], edit choices[at], rng.below(items[at].hosts.size), tolerance)
       proof placed_changed(start, items, was, at, choices[at], items.size)
     } else {
-      board.try_swap(items, edit choices, at, rng.below(items.size), tolerance, proof_only(start))
+      board.try_swap(
+        items,
+        choices_by_host,
+        edit choices,
+        at,
+        rng.below(items.size),
+        tolerance,
+        proof_only(start),
+      )
     }
 
     if board.cost < @cost { self = Best { choices, cost: board.cost } }
@@ -535,6 +543,7 @@ fn Board.try_move(edit self, item: Item, edit choice: Size, other_choice: Size, 
 fn Board.try_swap(
   edit self,
   items: [Item],
+  choices_by_host: [List<Size?>],
   edit choices: [Size],
   a: Size,
   b: Size,
@@ -556,8 +565,8 @@ fn Board.try_swap(
   added = room_a.cost() + room_b.cost() - @rooms[host_a].cost() - @rooms[host_b].cost()
   if added > tolerance { return }
 
-  choice_a = items[a].choice_of(host_b) else return
-  choice_b = items[b].choice_of(host_a) else return
+  choice_a = choices_by_host[a][host_b] else return
+  choice_b = choices_by_host[b][host_a] else return
   @set_room(host_a, room_a)
   @set_room(host_b, room_b)
   proof placed_changed(start, items, choices, a, choice_a, items.size)
@@ -566,9 +575,9 @@ fn Board.try_swap(
   choices[b] = choice_b
 }
 
-fn Item.choice_of(self, host: Size) -> Size? {
-  claim if result is some(choice) { @hosts.get(choice) == host }
-
-  choice = @hosts.partition_point(other => other < host)
-  if @hosts.get(choice) == host { choice } else { none }
+// Returns each host's position in `hosts`, if it has one.
+fn Item.choices_by_host(self, host_count: Size) -> List<Size?> {
+  var choices = List<Size?>.filled(host_count, none)
+  for choice, host in @hosts { choices[host] = choice }
+  choices
 }
