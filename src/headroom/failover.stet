@@ -4,6 +4,7 @@
 part proofs/failover
 
 import maps
+import parallel
 import ./packing
 import ./resources { Demand, Kind, Resources }
 
@@ -202,16 +203,24 @@ pub type Verdict =
   | hopeless  // no placement fits
   | unsure    // the search ran out of steps without a fit
 
-// Gives the verdict of `play_out`, without the further searches that a suggestion takes.
+// The failure of `hosts[failed]`.
+pub data Trial { hosts: [Host], failed: Size }
+
+// Gives the verdict of `play_out` on each trial, without the further searches that a suggestion
+// takes. The searches share all of the cores, but `allows` is only called on the caller's thread.
 pub fn judge(
-  hosts: [Host],
-  failed: Size,
+  trials: [Trial],
   allows: readonly fn(service: Str, from: Host, to: Host) -> Bool,
   max_steps: Size = default_max_steps,
-) -> Verdict {
-  require failed < hosts.size
+) -> List<Verdict> {
+  displaced = trials.map(trial => displace(trial.hosts, trial.failed, allows))
+  parallel.filled_by(
+    trials.size,
+    at => settle(trials[at].hosts, trials[at].failed, displaced[at], max_steps),
+  )
+}
 
-  displaced = displace(hosts, failed, allows)
+fn settle(hosts: [Host], failed: Size, displaced: Displaced, max_steps: Size) -> Verdict {
   if not displaced.stranded.is_empty() { return :hopeless }
 
   Placement { moves, is_best } = place(hosts, displaced.movable, Map(), max_steps)

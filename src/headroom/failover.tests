@@ -181,8 +181,10 @@ test "a verdict alone agrees with the outcome, and is only hopeless if nothing f
   var seen = Set<Verdict>()
   for seed in 0..150 {
     hosts = random_cluster(seed, 2 + seed % 3, 6)
+    verdicts =
+      judge(List.filled_by(hosts.size, failed => Trial { hosts, failed }), by_label, max_steps)
     for failed, outcome in check(hosts, by_label, max_steps) {
-      verdict = judge(hosts, failed, by_label, max_steps)
+      verdict = verdicts[failed]
       expect (verdict is :safe) == outcome.is_safe()
       expect (verdict is :unsure) == (outcome.stranded.is_empty() and not outcome.is_best)
       if verdict is :hopeless and outcome.stranded.is_empty() {

@@ -2,8 +2,9 @@
 //
 // Whether an order works is up to the usual check, whose search may miss a fit that it would find
 // with fewer hosts. So every order is tried in turn, and none is judged by another.
+import parallel
 import random
-import ./failover { ByHost, Host, Verdict }
+import ./failover { ByHost, Host, Trial, Verdict }
 import ./resources { Resources }
 
 pub const max_new_hosts = 8
@@ -42,40 +43,33 @@ pub fn plan(
   max_steps: Size = failover.default_max_steps,
 ) -> Advice {
   upgrades = needed_upgrades(hosts)
-  needs = find_needs(carry_out(hosts, models, upgrades, []), models, allows)
-
-  var suspects = Suspects.new(hosts.size + max_new_hosts)
-  var doubted = List<Order>(), found: Order? = none
-  for order in ranked_orders(models) {
-    if needs.any(need => not need.is_met_by(order)) { continue }
-    fleet = carry_out(hosts, models, upgrades, order)
-    if is_short_in_total(fleet) { continue }
-
-    verdict = suspects.find(fleet, allows, max_steps, verdict => verdict is not :safe)
-    if verdict is none {
-      found = order
-      break
-    }
-
-    if verdict == :unsure { doubted.push(order) }
-  }
-
-  // A failure whose search ran out of steps leaves the order open, but another may still rule it
-  // out.
-  if found is some(best) {
-    doubted.retain(order => price_of(order, models) < price_of(best, models))
-  }
-
-  is_sure = doubted.all(order => {
-    fleet = carry_out(hosts, models, upgrades, order)
-    suspects.find(fleet, allows, max_steps, verdict => verdict is :hopeless) is not none
+  upgraded = carry_out(hosts, models, upgrades, [])
+  needs = find_needs(upgraded, models, allows)
+  shortfall = total_shortfall(upgraded)
+  var orders = ranked_orders(models).filter(order => {
+    makes_up(order, models, shortfall) and needs.all(need => need.is_met_by(order))
   })
 
-  if found is some(order) {
-    return :found(Plan { upgrades, order, is_cheapest: is_sure })
+  var suspects = Suspects.new(hosts.size)
+  best =
+    suspects.first_to_pass(Test { hosts: upgraded, models, max_steps, bar: :works }, orders, allows)
+
+  // One order that isn't ruled out is enough for doubt, and the dearest is the likeliest to be one.
+  if best is some(found) {
+    orders.retain(order => price_of(order, models) < price_of(found, models))
   }
 
-  if not is_sure { return :not_found }
+  doubted = suspects.first_to_pass(
+    Test { hosts: upgraded, models, max_steps, bar: :may_work },
+    orders.reversed(),
+    allows,
+  )
+
+  if best is some(order) {
+    return :found(Plan { upgrades, order, is_cheapest: doubted is none })
+  }
+
+  if doubted is not none { return :not_found }
   :impossible(needs.filter(need => need.models.is_empty()).map(need => need.misfit))
 }
 
@@ -158,20 +152,70 @@ fn find_needs(
   needs
 }
 
-// Whether some host's loss would leave less capacity than the whole fleet's load.
-fn is_short_in_total(fleet: [Host]) -> Bool {
+// How much the survivors would lack in all, after the loss of the host that has the most. That's
+// worked out for CPU and memory separately.
+fn total_shortfall(hosts: [Host]) -> Resources {
   // These are i128s, since the capacities of many hosts may not add up in an Int.
-  var spare_cpu: i128 = 0, spare_memory: i128 = 0
-  for host in fleet {
-    load = host.load()
-    spare_cpu += host.capacity.cpu - load.cpu
-    spare_memory += host.capacity.memory - load.memory
+  var spare_cpu: i128 = 0, spare_memory: i128 = 0, most = Resources {}
+  for host in hosts {
+    room = host.capacity.above(host.load())
+    spare_cpu += room.cpu
+    spare_memory += room.memory
+    most = Resources {
+      cpu: max(most.cpu, host.capacity.cpu),
+      memory: max(most.memory, host.capacity.memory),
+    }
   }
 
-  fleet.any(host => host.capacity.cpu > spare_cpu or host.capacity.memory > spare_memory)
+  Resources {
+    cpu: Size(max(most.cpu - spare_cpu, 0)),
+    memory: Size(max(most.memory - spare_memory, 0)),
+  }
 }
 
-// The failures, in the order in which to try them. That only affects how long a plan takes.
+fn makes_up(order: Order, models: [Model], shortfall: Resources) -> Bool {
+  order.sum(model => models[model].capacity.cpu) >= shortfall.cpu
+    and order.sum(model => models[model].capacity.memory) >= shortfall.memory
+}
+
+type Bar = works | may_work
+
+fn Bar.admits(self, verdict: Verdict) -> Bool {
+  match self {
+    :works => verdict is :safe
+    :may_work => verdict is not :hopeless
+  }
+}
+
+// An order passes if the bar admits every failure's verdict. `hosts` are already upgraded, so the
+// loss of a new host, which is empty, is always safe.
+data Test { hosts: [Host], models: [Model], max_steps: Size, bar: Bar }
+
+fn Test.fleet_with(self, order: Order) -> List<Host> { carry_out(@hosts, @models, Map(), order) }
+
+// Returns the orders that this one failure doesn't defeat.
+fn Test.sift(
+  self,
+  orders: [Order],
+  failed: Size,
+  allows: readonly fn(service: Str, from: Host, to: Host) -> Bool,
+) -> List<Order> {
+  fleets = parallel.map(orders, order => @fleet_with(order))
+  verdicts = failover.judge(fleets.map(fleet => Trial { hosts: fleet, failed }), allows, @max_steps)
+
+  var left = List<Order>()
+  for at, order in orders {
+    if @bar.admits(verdicts[at]) { left.push(order) }
+  }
+
+  left
+}
+
+// How many searches are started at once. It's enough to keep the cores busy, with few to no
+// purpose.
+const batch_size = 32
+
+// The hosts, in the order in which to try their failures. That only affects how long a plan takes.
 type Suspects { positions: List<Size> }
 
 // They're shuffled, since in a fleet that's listed by size each would be just worse than the last.
@@ -181,22 +225,44 @@ fn Suspects.new(count: Size) -> Suspects {
   Suspects { positions }
 }
 
-// Judges each failure until one has a verdict that's wanted. That one is tried first the next time,
-// since what defeats one order usually defeats the next.
-fn Suspects.find(
+// What defeats one order usually defeats the next, so most orders take just one search.
+fn Suspects.first_to_pass(
   edit self,
-  fleet: [Host],
+  test: Test,
+  orders: [Order],
   allows: readonly fn(service: Str, from: Host, to: Host) -> Bool,
-  max_steps: Size,
-  is_wanted: readonly fn(Verdict) -> Bool,
-) -> Verdict? {
-  for at in 0..@positions.size {
-    if @positions[at] >= fleet.size { continue }
-    verdict = failover.judge(fleet, @positions[at], allows, max_steps)
-    if is_wanted(verdict) {
-      @positions.insert(0, @positions.remove(at))
-      return verdict
+) -> Order? {
+  for batch in orders.chunks(batch_size) {
+    var left = copy batch
+    while not left.is_empty() {
+      failed = @find_culprit(test, left[0], allows) else return left[0]
+      left = test.sift(left[1..], failed, allows)
     }
+  }
+
+  none
+}
+
+// Returns a host whose failure defeats the order, if there is one, and tries it first from then on.
+fn Suspects.find_culprit(
+  edit self,
+  test: Test,
+  order: Order,
+  allows: readonly fn(service: Str, from: Host, to: Host) -> Bool,
+) -> Size? {
+  fleet = test.fleet_with(order)
+  var start = 0
+  while start < @positions.size {
+    // The batches begin small, since the culprit is usually among the first.
+    end = min(start + min(start + 1, batch_size), @positions.size)
+    trials = @positions[start..end].map(failed => Trial { hosts: fleet, failed })
+    verdicts = failover.judge(trials, allows, test.max_steps)
+    if verdicts.find_where(verdict => not test.bar.admits(verdict)) is some(at) {
+      @positions.insert(0, @positions.remove(start + at))
+      return @positions[0]
+    }
+
+    start = end
   }
 
   none
