@@ -1,0 +1,34 @@
+#!/usr/bin/env python3
+"""Times what --plan adds for 1,000 hosts of 30 services and six models. It may be two minutes at most.
+
+Run it as `stet build && PROGRAM=$PWD/tmp/main slow/plan_timings.py`. It takes a few minutes.
+"""
+import os
+import pathlib
+import sys
+import tempfile
+import time
+
+sys.path.insert(0, str(pathlib.Path(__file__).resolve().parent.parent / "test"))
+import plans
+
+
+def measure(title, fleet):
+    with plans.start_program(fleet, "--plan") as process:
+        next(line for line in process.stdout if line.startswith("Unsafe failures"))
+        started = time.monotonic()
+        lines = process.stdout.read().splitlines()[1:]
+        seconds = time.monotonic() - started
+
+    print(f"{title}: {seconds:.1f} s. {lines[-1].strip()}", flush=True)
+    assert seconds <= 120
+    if lines[0] not in (plans.NO_ORDER, plans.NOT_FOUND):
+        plans.check_carried_out(fleet, lines)
+
+
+with tempfile.TemporaryDirectory() as folder:
+    os.chdir(folder)
+    measure("the totals rule out every order", plans.make_large_fleet(room=0, smallest=3000, step=100))
+    measure("one large host is enough", plans.make_large_fleet(room=400, smallest=40_000, step=1000))
+    measure("every order is searched, and none works", plans.make_large_fleet(room=400, smallest=3000, step=100))
+    measure("many orders nearly work", plans.make_large_fleet(room=0, smallest=4600, step=100))
