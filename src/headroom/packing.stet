@@ -552,6 +552,8 @@ fn Board.try_swap(
 ) {
   proved require choices.size == items.size
     and @state() == placed(start, items, choices, items.size)
+  proved require choices_by_host.size == items.size
+    and every at, item in items { is_lookup(choices_by_host[at], item) }
 
   claim @state() == placed(start, items, choices, items.size)
   claim if (old self).is_priced() { @is_priced() }
@@ -577,6 +579,8 @@ fn Board.try_swap(
 
 // Returns each host's position in `hosts`, if it has one.
 fn Item.choices_by_host(self, host_count: Size) -> List<Size?> {
+  claim is_lookup(result, self)
+
   var choices = List<Size?>.filled(host_count, none)
   for choice, host in @hosts { choices[host] = choice }
   choices

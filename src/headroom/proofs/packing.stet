@@ -63,6 +63,13 @@ proof fn placed_changed(
   if count > at + 1 { placed_changed(start, items, choices, at, choice, count - 1) }
 }
 
+// Whether each choice in `by_host` gives the item the host that it's listed under.
+spec fn is_lookup(by_host: [Size?], item: Item) -> Bool {
+  every host, entry in by_host {
+    if entry is some(choice) { item.hosts.get(choice) == host }
+  }
+}
+
 // Whether the packing costs what it says.
 spec fn Best.is_priced(self, start: [Left], items: [Item]) -> Bool {
   @choices.size == items.size and @cost == total_cost(placed(start, items, @choices, items.size))
