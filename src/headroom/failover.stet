@@ -213,6 +213,17 @@ pub fn judge(
   allows: readonly fn(service: Str, from: Host, to: Host) -> Bool,
   max_steps: Size = default_max_steps,
 ) -> List<Verdict> {
+  claim result.size == trials.size
+  claim every at, trial in trials {
+    if play_out(trial.hosts, trial.failed, allows, max_steps) returns outcome {
+      (result[at] is :safe) == outcome.is_safe()
+    }
+  }
+
+  claim every at, trial in trials {
+    if result[at] is :hopeless { is_hopeless(trial.hosts, trial.failed, allows) }
+  }
+
   displaced = trials.map(trial => displace(trial.hosts, trial.failed, allows))
   parallel.filled_by(
     trials.size,
@@ -221,11 +232,89 @@ pub fn judge(
 }
 
 fn settle(hosts: [Host], failed: Size, displaced: Displaced, max_steps: Size) -> Verdict {
+  proved require every _, item in displaced.movable { not item.hosts.has(failed) }
+
+  claim every other: Map<Text, Size> {
+    if result is :hopeless and displaced.stranded.is_empty() and suits(displaced.movable, other) {
+      not all_fit(hosts, failed, displaced.movable, other)
+    }
+  }
+
   if not displaced.stranded.is_empty() { return :hopeless }
 
   Placement { moves, is_best } = place(hosts, displaced.movable, Map(), max_steps)
-  if find_overloads(hosts, failed, moves, Map()).is_empty() { return :safe }
+  overloads = find_overloads(hosts, failed, moves, Map())
+  if overloads.is_empty() { return :safe }
+  prove every other: Map<Text, Size> {
+    if is_best and suits(displaced.movable, other) {
+      not all_fit(hosts, failed, displaced.movable, other)
+    }
+  } by {
+    overload_is_unavoidable(hosts, failed, displaced.movable, moves, overloads, other)
+  }
+
   if is_best { :hopeless } else { :unsure }
+}
+
+// Whether `play_out` calls the failure safe, unless it panics.
+pub spec fn is_called_safe(
+  hosts: [Host],
+  failed: Size,
+  allows: readonly fn(service: Str, from: Host, to: Host) -> Bool,
+  max_steps: Size,
+) -> Bool {
+  if play_out(hosts, failed, allows, max_steps) returns outcome { outcome.is_safe() }
+}
+
+// Whether no way of moving the failed host's services would do, however long one searched.
+pub spec fn is_hopeless(
+  hosts: [Host],
+  failed: Size,
+  allows: readonly fn(service: Str, from: Host, to: Host) -> Bool,
+) -> Bool {
+  failed < hosts.size
+    and every other: Map<Text, Size> { not is_rescue(hosts, failed, other, allows) }
+}
+
+// Whether `other` sends every service to a survivor that the rule allows, and overloads none.
+spec fn is_rescue(
+  hosts: [Host],
+  failed: Size,
+  other: Map<Text, Size>,
+  allows: readonly fn(service: Str, from: Host, to: Host) -> Bool,
+) -> Bool {
+  lost = hosts.get(failed) else return false
+  all_move = every service, _ in lost.services {
+    other.get(service) is some(to) and may_move(hosts, failed, service, to, allows)
+  }
+
+  all_move and every at, host in hosts {
+    at == failed or every kind: Kind { sent_load(lost, other, at, kind) <= host.room(kind) }
+  }
+}
+
+// Whether the rule allows one of the services of `from` on `to`, and it would fit there alone.
+pub spec fn could_take(
+  to: Host,
+  from: Host,
+  service: Str,
+  allows: readonly fn(service: Str, from: Host, to: Host) -> Bool,
+) -> Bool {
+  from.services.get(service) is some(demand)
+    and demand.cpu <= to.room(:cpu)
+    and demand.memory <= to.room(:memory)
+    and allows(service, from, to)
+}
+
+// It's negative if the host's own forecast is above its capacity.
+pub spec fn Host.room(self, kind: Kind) -> Int { @capacity.part(kind) - @used(kind) }
+
+pub spec fn Host.used(self, kind: Kind) -> Int {
+  if kind is :cpu {
+    maps.sum(@services, demand => demand.cpu)
+  } else {
+    maps.sum(@services, demand => demand.memory)
+  }
 }
 
 // Whether `to` is a survivor that the rule allows for a service of the failed host.
