@@ -2,10 +2,12 @@
 //
 // Whether an order works is up to the usual check, whose search may miss a fit that it would find
 // with fewer hosts. So every order is tried in turn, and none is judged by another.
+part proofs/purchase
+
 import parallel
 import random
-import ./failover { ByHost, Host, Trial, Verdict }
-import ./resources { Resources }
+import ./failover { ByHost, Host, Trial, Verdict, could_take, is_called_safe, is_hopeless }
+import ./resources { Kind, Resources }
 
 pub const max_new_hosts = 8
 
@@ -42,13 +44,46 @@ pub fn plan(
   allows: readonly fn(service: Str, from: Host, to: Host) -> Bool,
   max_steps: Size = failover.default_max_steps,
 ) -> Advice {
+  require hosts.size + max_new_hosts <= Size.max_items()
+
+  // If the plan is carried out, the usual check calls every failure safe, even a new host's.
+  claim if result is :found(found) {
+    identical(found.upgrades, needed_upgrades(hosts)) and is_order(found.order, models.size)
+  }
+
+  claim if result is :found(found) {
+    if carry_out(hosts, models, found.upgrades, found.order) returns fleet {
+      every failed in 0..fleet.size { is_called_safe(fleet, failed, allows, max_steps) }
+    }
+  }
+
+  // An order is only said not to work if there's a failure in which no placement would fit.
+  claim every other: Order {
+    if is_order(other, models.size) and result.rules_out(other, models) {
+      is_doomed(extended(with_upgrades(hosts, needed_upgrades(hosts)), models, other), allows)
+    }
+  }
+
   upgrades = needed_upgrades(hosts)
-  upgraded = carry_out(hosts, models, upgrades, [])
+  upgraded = with_upgrades(hosts, upgrades)
   needs = find_needs(upgraded, models, allows)
   shortfall = total_shortfall(upgraded)
   var orders = ranked_orders(models).filter(order => {
     makes_up(order, models, shortfall) and needs.all(need => need.is_met_by(order))
   })
+
+  prove every other: Order {
+    if is_order(other, models.size) and not orders.has(other) {
+      is_doomed(extended(upgraded, models, other), allows)
+    }
+  } by {
+    if needs.first_where(need => not need.is_met_by(other)) is some(need) {
+      unmet_need_dooms(upgraded, models, other, need, allows)
+    } else {
+      shortfall_dooms(upgraded, models, other, shortfall, :cpu, allows)
+      shortfall_dooms(upgraded, models, other, shortfall, :memory, allows)
+    }
+  }
 
   var suspects = Suspects.new(hosts.size)
   best =
@@ -66,6 +101,7 @@ pub fn plan(
   )
 
   if best is some(order) {
+    proof new_hosts_are_safe(upgraded, models, order, allows, max_steps)
     return :found(Plan { upgrades, order, is_cheapest: doubted is none })
   }
 
@@ -73,20 +109,81 @@ pub fn plan(
   :impossible(needs.filter(need => need.models.is_empty()).map(need => need.misfit))
 }
 
-pub fn price_of(order: Order, models: [Model]) -> Int { order.sum(model => models[model].price) }
+spec fn is_order(order: [Size], model_count: Int) -> Bool {
+  order.size <= 8
+    and (every model in order { model < model_count })
+    and every at in 1..order.size { order[at - 1] <= order[at] }
+}
+
+// Whether the advice says that this order can't work.
+spec fn Advice.rules_out(self, other: [Size], models: [Model]) -> Bool {
+  match self {
+    :found(found) => found.is_cheapest and cost(other, models) < cost(found.order, models)
+    :impossible(_) => true
+    :not_found => false
+  }
+}
+
+spec fn cost(order: [Size], models: [Model]) -> Int {
+  order.sum(model => models.get(model)?.price else 0)
+}
+
+spec fn is_doomed(
+  fleet: [Host],
+  allows: readonly fn(service: Str, from: Host, to: Host) -> Bool,
+) -> Bool {
+  any failed in 0..fleet.size { is_hopeless(fleet, failed, allows) }
+}
+
+spec fn extended(hosts: [Host], models: [Model], order: [Size]) -> [Host] {
+  hosts + order.map(model => empty_host(models, model))
+}
+
+spec fn empty_host(models: [Model], at: Int) -> Host {
+  model = models.get(at) else return Host { name: "", capacity: Resources {} }
+  Host { name: model.name, capacity: model.capacity, labels: model.labels }
+}
+
+pub fn price_of(order: Order, models: [Model]) -> Int {
+  claim result == cost(order, models)
+
+  order.sum(model => models[model].price)
+}
 
 // Returns the fleet with the upgrades made, and the new hosts at its end.
 pub fn carry_out(hosts: [Host], models: [Model], upgrades: ByHost, order: Order) -> List<Host> {
-  var fleet = copy hosts
-  for at, edit host in fleet {
-    host.capacity = host.capacity.plus(failover.amount_for(upgrades, at))
+  with_new_hosts(with_upgrades(hosts, upgrades), models, order)
+}
+
+fn with_upgrades(hosts: [Host], upgrades: ByHost) -> List<Host> {
+  claim result.size == hosts.size
+  claim every at, host in hosts {
+    identical(result[at], Host { ..host, capacity: result[at].capacity }) and every kind: Kind {
+      result[at].capacity.part(kind)
+        == host.capacity.part(kind) + failover.amount_for(upgrades, at).part(kind)
+    }
   }
 
-  fleet + order.map(model => models[model].new_host())
+  List.filled_by(hosts.size, at => {
+    Host { ..hosts[at], capacity: hosts[at].capacity.plus(failover.amount_for(upgrades, at)) }
+  })
+}
+
+fn with_new_hosts(hosts: [Host], models: [Model], order: Order) -> List<Host> {
+  claim identical(result, extended(hosts, models, order))
+
+  hosts + order.map(model => models[model].new_host())
 }
 
 // No new host cures one whose own forecast is above its capacity.
 fn needed_upgrades(hosts: [Host]) -> ByHost {
+  claim every at, added in result { at < hosts.size and not added.is_zero() }
+  claim every at, host in hosts {
+    every kind: Kind {
+      failover.amount_for(result, at).part(kind) == max(-host.room(kind), 0)
+    }
+  }
+
   var upgrades = Map<Size, Resources>()
   for at, host in hosts {
     lacked = host.load().above(host.capacity)
@@ -99,9 +196,36 @@ fn needed_upgrades(hosts: [Host]) -> ByHost {
 // Returns every order, best first. Of two with the same price and size, the one that sorts first
 // has more of the first model in which they differ.
 fn ranked_orders(models: [Model]) -> List<Order> {
+  claim every order in result { is_order(order, models.size) }
+  claim every order: Order {
+    if is_order(order, models.size) { result.has(order) }
+  }
+
   var orders: List<Order> = [[]], longest: List<Order> = [[]]
-  for _ in 0..max_new_hosts {
+  for size in 0..max_new_hosts {
+    invariant every order in orders { is_order(order, models.size) }
+    invariant every order in longest { is_order(order, models.size) and order.size == size }
+    invariant every order: Order {
+      if is_order(order, models.size) and order.size <= size { orders.has(order) }
+    }
+
+    invariant every order: Order {
+      if is_order(order, models.size) and order.size == size { longest.has(order) }
+    }
+
+    spec shorter = longest
     longest = with_one_more(longest, models.size)
+    prove every order: Order {
+      if is_order(order, models.size) and order.size == size + 1 { longest.has(order) }
+    } by {
+      prove is_order(order[..size], models.size) and shorter.has(order[..size])
+      if shorter.first_where(each => each == order[..size]) is some(first) {
+        prove (first.last() else 0) <= order[size] < models.size
+        prove longest.has(first + [order[size]])
+        prove order == first + [order[size]]
+      }
+    }
+
     orders.extend(longest)
   }
 
@@ -109,6 +233,16 @@ fn ranked_orders(models: [Model]) -> List<Order> {
 }
 
 fn with_one_more(orders: [Order], model_count: Size) -> List<Order> {
+  claim every order in orders {
+    every model in (order.last() else 0)..model_count { result.has(order + [model]) }
+  }
+
+  claim every made in result {
+    made.last() is some(model) and any order in orders {
+      made == order + [model] and (order.last() else 0) <= model < model_count
+    }
+  }
+
   var longer = List<Order>()
   for order in orders {
     for model in (order.last() else 0)..model_count { longer.push(order + [model]) }
@@ -128,24 +262,36 @@ fn find_needs(
   models: [Model],
   allows: readonly fn(service: Str, from: Host, to: Host) -> Bool,
 ) -> List<Need> {
+  claim every need in result { is_need(need, hosts, models, allows) }
+
   rooms = hosts.map(host => host.capacity.above(host.load()))
   new_hosts = models.map(model => model.new_host())
 
   var needs = List<Need>()
   for failed, host in hosts {
+    invariant every need in needs { is_need(need, hosts, models, allows) }
+
     for service in host.services.keys().sorted() {
+      invariant every need in needs { is_need(need, hosts, models, allows) }
+
       demand = host.services[service]
       has_home = any at, to in hosts {
         at != failed and rooms[at].holds(demand) and allows(service, host, to)
       }
 
       if has_home { continue }
-      var need = Need { misfit: Misfit { host: failed, service }, models: [] }
+      prove every at, to in hosts { at == failed or not could_take(to, host, service, allows) }
+
+      var takers = List<Size>()
       for model, to in new_hosts {
-        if to.capacity.holds(demand) and allows(service, host, to) { need.models.push(model) }
+        invariant every done in 0..model {
+          takers.has(done) or not could_take(empty_host(models, done), host, service, allows)
+        }
+
+        if to.capacity.holds(demand) and allows(service, host, to) { takers.push(model) }
       }
 
-      needs.push(need)
+      needs.push(Need { misfit: Misfit { host: failed, service }, models: takers })
     }
   }
 
@@ -155,9 +301,17 @@ fn find_needs(
 // How much the survivors would lack in all, after the loss of the host that has the most. That's
 // worked out for CPU and memory separately.
 fn total_shortfall(hosts: [Host]) -> Resources {
+  claim is_shortfall(result, hosts, :cpu) and is_shortfall(result, hosts, :memory)
+
   // These are i128s, since the capacities of many hosts may not add up in an Int.
   var spare_cpu: i128 = 0, spare_memory: i128 = 0, most = Resources {}
-  for host in hosts {
+  for at, host in hosts {
+    invariant spare_cpu >= hosts[..at].sum(done => done.room(:cpu))
+    invariant spare_memory >= hosts[..at].sum(done => done.room(:memory))
+    invariant spare_cpu >= 0 and spare_memory >= 0
+    invariant most.cpu == 0 or any done in hosts { done.capacity.cpu == most.cpu }
+    invariant most.memory == 0 or any done in hosts { done.capacity.memory == most.memory }
+
     room = host.capacity.above(host.load())
     spare_cpu += room.cpu
     spare_memory += room.memory
@@ -174,6 +328,10 @@ fn total_shortfall(hosts: [Host]) -> Resources {
 }
 
 fn makes_up(order: Order, models: [Model], shortfall: Resources) -> Bool {
+  claim result
+    == (bought(order, models, :cpu) >= shortfall.cpu
+      and bought(order, models, :memory) >= shortfall.memory)
+
   order.sum(model => models[model].capacity.cpu) >= shortfall.cpu
     and order.sum(model => models[model].capacity.memory) >= shortfall.memory
 }
@@ -191,7 +349,7 @@ fn Bar.admits(self, verdict: Verdict) -> Bool {
 // loss of a new host, which is empty, is always safe.
 data Test { hosts: [Host], models: [Model], max_steps: Size, bar: Bar }
 
-fn Test.fleet_with(self, order: Order) -> List<Host> { carry_out(@hosts, @models, Map(), order) }
+fn Test.fleet_with(self, order: Order) -> List<Host> { with_new_hosts(@hosts, @models, order) }
 
 // Returns the orders that this one failure doesn't defeat.
 fn Test.sift(
@@ -200,6 +358,9 @@ fn Test.sift(
   failed: Size,
   allows: readonly fn(service: Str, from: Host, to: Host) -> Bool,
 ) -> List<Order> {
+  claim every order in result { orders.has(order) }
+  claim every order in orders { result.has(order) or @is_defeated(order, allows) }
+
   fleets = parallel.map(orders, order => @fleet_with(order))
   verdicts = failover.judge(fleets.map(fleet => Trial { hosts: fleet, failed }), allows, @max_steps)
 
@@ -217,9 +378,12 @@ const batch_size = 32
 
 // The hosts, in the order in which to try their failures. That only affects how long a plan takes.
 type Suspects { positions: List<Size> }
+  claim every failed in 0..@positions.size { @positions.has(failed) }
 
 // They're shuffled, since in a fleet that's listed by size each would be just worse than the last.
 fn Suspects.new(count: Size) -> Suspects {
+  claim result.positions.size == count
+
   var positions = List<Size>.filled_by(count, at => at), rng = random.new(1)
   rng.shuffle(edit positions)
   Suspects { positions }
@@ -232,12 +396,31 @@ fn Suspects.first_to_pass(
   orders: [Order],
   allows: readonly fn(service: Str, from: Host, to: Host) -> Bool,
 ) -> Order? {
-  for batch in orders.chunks(batch_size) {
-    var left = copy batch
+  proved require @positions.size == test.hosts.size
+
+  claim @positions.size == test.hosts.size
+  claim if result is some(order) { orders.has(order) and test.is_passed(order, allows) }
+  claim if result is none {
+    every order in orders { test.is_defeated(order, allows) }
+  }
+
+  var start = 0
+  while start < orders.size {
+    invariant @positions.size == test.hosts.size and 0 <= start <= orders.size
+    invariant every order in orders[..start] { test.is_defeated(order, allows) }
+
+    end = min(start + batch_size, orders.size)
+    var left = copy orders[start..end]
     while not left.is_empty() {
+      invariant @positions.size == test.hosts.size
+      invariant every order in left { orders.has(order) }
+      invariant every order in orders[..end] { left.has(order) or test.is_defeated(order, allows) }
+
       failed = @find_culprit(test, left[0], allows) else return left[0]
       left = test.sift(left[1..], failed, allows)
     }
+
+    start = end
   }
 
   none
@@ -250,9 +433,19 @@ fn Suspects.find_culprit(
   order: Order,
   allows: readonly fn(service: Str, from: Host, to: Host) -> Bool,
 ) -> Size? {
+  proved require @positions.size == test.hosts.size
+
+  claim @positions.size == test.hosts.size
+  claim if result is none { test.is_passed(order, allows) } else { test.is_defeated(order, allows) }
+
   fleet = test.fleet_with(order)
   var start = 0
   while start < @positions.size {
+    invariant identical(self, old self) and 0 <= start <= @positions.size
+    invariant test.bar is :may_work or every failed in @positions[..start] {
+      is_called_safe(fleet, failed, allows, test.max_steps)
+    }
+
     // The batches begin small, since the culprit is usually among the first.
     end = min(start + min(start + 1, batch_size), @positions.size)
     trials = @positions[start..end].map(failed => Trial { hosts: fleet, failed })
@@ -260,6 +453,10 @@ fn Suspects.find_culprit(
     if verdicts.find_where(verdict => not test.bar.admits(verdict)) is some(at) {
       @positions.insert(0, @positions.remove(start + at))
       return @positions[0]
+    }
+
+    prove test.bar is :may_work or every at, trial in trials {
+      verdicts[at] is :safe and is_called_safe(fleet, trial.failed, allows, test.max_steps)
     }
 
     start = end
