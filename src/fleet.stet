@@ -184,8 +184,22 @@ pub fn Fleet.allows(self, service: Str, host: Host) -> Bool {
     and not (rule.one_per_host and host.services.has(service))
 }
 
-// Returns the models in the file's order.
+// Whether these are the file's models, in its order and as it describes them.
+pub spec fn Fleet.offers(self, models: [Model]) -> Bool {
+  models.size == @models.size and every at, entry in @models {
+    model = models[at]
+    model.name == entry.name
+      and model.capacity.cpu == entry.cpu_millicores
+      and model.capacity.memory == entry.memory_mb
+      and model.price == entry.price
+      and (every label in entry.labels { model.labels.has(label) })
+      and every label in model.labels { entry.labels.any(listed => listed == label) }
+  }
+}
+
 pub fn Fleet.models_on_offer(self) -> List<Model> {
+  claim @offers(result)
+
   @models.map(entry => Model {
     name: entry.name,
     capacity: Resources { cpu: entry.cpu_millicores, memory: entry.memory_mb },

@@ -69,7 +69,7 @@ fn read_history(file: cli.FileOrDash) -> History {
   reader.finish()
 }
 
-// Prints each failure as it's worked out, and returns how many are unsafe.
+// Prints each failure as it's worked out, and then any plan. Returns how many are unsafe.
 fn print_report(cluster: Cluster, options: Options) -> Size {
   // The forecasts are reported as they were made, with any rise that they leave out.
   claim if succeeds {
@@ -131,17 +131,28 @@ fn print_report(cluster: Cluster, options: Options) -> Size {
   }
 
   io.write_stdout(report.summary(hosts.size, unsafe_count))
-  if options.plan { print_plan(cluster, options.steps) }
+  if options.plan { print_plan(cluster, options) }
   unsafe_count
 }
 
-fn print_plan(cluster: Cluster, max_steps: Size) {
+fn print_plan(cluster: Cluster, options: Options) {
+  // The advice is reported as it was given, for these hosts, the file's models and the same steps.
+  claim before report.advice(hosts, models, advice) {
+    identical(hosts, cluster.hosts)
+      and cluster.fleet.offers(models)
+      and last purchase.plan(planned_hosts, planned_models, _, steps) returned planned
+      and identical(planned_hosts, hosts)
+      and identical(planned_models, models)
+      and steps == options.steps
+      and identical(planned, advice)
+  }
+
   models = cluster.fleet.models_on_offer()
   advice = purchase.plan(
     cluster.hosts,
     models,
     (service, _, to) => cluster.fleet.allows(service, to),
-    max_steps,
+    options.steps,
   )
   io.write_stdout(report.advice(cluster.hosts, models, advice))
 }
