@@ -203,14 +203,9 @@ fn ranked_orders(models: [Model]) -> List<Order> {
 
   var orders: List<Order> = [[]], longest: List<Order> = [[]]
   for size in 0..max_new_hosts {
-    invariant every order in orders { is_order(order, models.size) }
     invariant every order in longest { is_order(order, models.size) and order.size == size }
     invariant every order: Order {
       if is_order(order, models.size) and order.size <= size { orders.has(order) }
-    }
-
-    invariant every order: Order {
-      if is_order(order, models.size) and order.size == size { longest.has(order) }
     }
 
     spec shorter = longest
@@ -221,8 +216,6 @@ fn ranked_orders(models: [Model]) -> List<Order> {
       prove is_order(order[..size], models.size) and shorter.has(order[..size])
       if shorter.first_where(each => each == order[..size]) is some(first) {
         prove (first.last() else 0) <= order[size] < models.size
-        prove longest.has(first + [order[size]])
-        prove order == first + [order[size]]
       }
     }
 
@@ -308,7 +301,6 @@ fn total_shortfall(hosts: [Host]) -> Resources {
   for at, host in hosts {
     invariant spare_cpu >= hosts[..at].sum(done => done.room(:cpu))
     invariant spare_memory >= hosts[..at].sum(done => done.room(:memory))
-    invariant spare_cpu >= 0 and spare_memory >= 0
     invariant most.cpu == 0 or any done in hosts { done.capacity.cpu == most.cpu }
     invariant most.memory == 0 or any done in hosts { done.capacity.memory == most.memory }
 
@@ -406,13 +398,9 @@ fn Suspects.first_to_pass(
 
   var start = 0
   while start < orders.size {
-    invariant @positions.size == test.hosts.size and 0 <= start <= orders.size
-    invariant every order in orders[..start] { test.is_defeated(order, allows) }
-
     end = min(start + batch_size, orders.size)
     var left = copy orders[start..end]
     while not left.is_empty() {
-      invariant @positions.size == test.hosts.size
       invariant every order in left { orders.has(order) }
       invariant every order in orders[..end] { left.has(order) or test.is_defeated(order, allows) }
 
@@ -441,7 +429,6 @@ fn Suspects.find_culprit(
   fleet = test.fleet_with(order)
   var start = 0
   while start < @positions.size {
-    invariant identical(self, old self) and 0 <= start <= @positions.size
     invariant test.bar is :may_work or every failed in @positions[..start] {
       is_called_safe(fleet, failed, allows, test.max_steps)
     }

@@ -239,7 +239,10 @@ pub proof fn misfit_is_hopeless(
 
   prove every other: Map<Text, Size> { not is_rescue(hosts, failed, other, allows) } by {
     if other.get(service) is some(to) {
+      // Wherever the service goes, it brings at least its own demand, in both resources.
       sends_at_least(hosts[failed], other, service, to, :cpu)
+
+      // The prover finds this half by itself.
       sends_at_least(hosts[failed], other, service, to, :memory)
     }
   }
@@ -249,11 +252,6 @@ proof fn sends_at_least(host: Host, other: Map<Text, Size>, service: Str, to: Si
   require host.services.has(service) and other.get(service) == to
 
   claim sent_load(host, other, to, kind) >= host.services[service].part(kind)
-
-  entries = host.services.entry_list()
-  if entries.find_where(entry => entry.key == service) is some(at) {
-    sum_without(entries, at, entry => part_if(other.get(entry.key) == to, entry.value, kind))
-  }
 }
 
 // A host's loss takes away its room and adds its load, which together are its capacity.
@@ -270,12 +268,6 @@ pub proof fn shortfall_is_hopeless(
 
   prove every other: Map<Text, Size> { not is_rescue(hosts, failed, other, allows) } by {
     if is_rescue(hosts, failed, other, allows) {
-      entries = hosts[failed].services.entry_list()
-      prove every entry in entries {
-        other.get(entry.key) is some(to) and to < hosts.size and to != failed
-      }
-
-      prove sent_load(hosts[failed], other, failed, kind) == 0
       sent_fits_in_rooms(hosts, failed, other, kind, hosts.size)
       prove sent_below(hosts[failed], other, hosts.size, kind) == hosts[failed].used(kind)
     }
@@ -307,10 +299,5 @@ proof fn sent_fits_in_rooms(
     <= hosts[..count].sum(host => host.room(kind))
       - if failed < count { hosts[failed].room(kind) } else { 0 }
 
-  if count > 0 {
-    sent_fits_in_rooms(hosts, failed, other, kind, count - 1)
-    prove sent_below(hosts[failed], other, count, kind)
-      == sent_below(hosts[failed], other, count - 1, kind)
-        + sent_load(hosts[failed], other, count - 1, kind)
-  }
+  if count > 0 { sent_fits_in_rooms(hosts, failed, other, kind, count - 1) }
 }

@@ -101,7 +101,6 @@ proof fn shortfall_dooms(
   claim bought(order, models, kind) >= shortfall.part(kind) or is_doomed(fleet, allows)
 
   spec spare = hosts.sum(host => host.room(kind))
-  prove fleet.sum(host => host.room(kind)) == spare + bought(order, models, kind)
   if hosts.find_where(lost => bought(order, models, kind) < lost.capacity.part(kind) - spare)
       is some(failed) {
     failover.shortfall_is_hopeless(fleet, failed, kind, allows)
