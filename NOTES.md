@@ -1,7 +1,7 @@
 # Notes
 
 ## Open questions
-None.
+- Must a plan's two minutes hold on a machine with one core? On four, the slowest fleet that I could make took 75 s, and on one it took 190 s. To promise two minutes everywhere, planning would have to give up after a fixed number of searches, and might then miss the order that the ticket asks for. It doesn't give up.
 
 ## Rules that must always hold
 1. No load is lost or invented. What moves off a failed host, with anything that is stranded, is exactly that host's load, in whole millicores and megabytes.

@@ -1,6 +1,6 @@
 # headroom
 
-Checks whether a cluster would survive the loss of any one host at its coming peak. It forecasts each host's demand from its services' history, plays out each host's failure, and says which survivors would be overloaded, by how much, and what capacity to add. It's a Stet library (src/headroom/) with a small command.
+Checks whether a cluster would survive the loss of any one host at its coming peak. It forecasts each host's demand from its services' history, plays out each host's failure, and says which survivors would be overloaded, by how much, and what capacity to add. It can also plan one purchase that covers every failure. It's a Stet library (src/headroom/) with a small command.
 
 ## The command
 
@@ -24,7 +24,7 @@ If cedar fails: safe
 Unsafe failures: 1 of 3.
 ```
 
-`--moves` also shows where each service goes, and `--steps N` sets how long to search for each placement. The exit code is 0 if every failure is safe, 1 if one isn't, 2 for bad input and 3 if output was lost.
+`--moves` also shows where each service goes, `--plan` says [what to buy](#what-to-buy), and `--steps N` sets how long to search for each placement. The exit code is 0 if every failure is safe, 1 if one isn't, 2 for bad input and 3 if output was lost.
 
 **The fleet** ([example](example/fleet.json)) is JSON. Each of its `hosts` has a `name`, a capacity in `cpu_millicores` and `memory_mb`, and optional `labels`. A host with no history needs `"spare": true`. `rules` may give a service any of these:
 
@@ -34,7 +34,7 @@ Unsafe failures: 1 of 3.
 | `"avoids": ["spot"]` | has none of these labels |
 | `"one_per_host": true` | doesn't already run it |
 
-Names are matched exactly. So that a capital letter can't free a service from its rule, the run is refused if a rule names `db` and the history has `DB`, or a rule names `spot` and a host has `Spot`.
+Names are matched exactly. So that a capital letter can't free a service from its rule, the run is refused if a rule names `db` and the history has `DB`, or a rule names `spot` and a host or a model has `Spot`.
 
 **The history** ([example](example/history.csv)) is CSV with the columns `date`, `host`, `service`, `cpu_millicores` and `memory_mb`, or `-` for standard input. A date is `2026-11-27` or an RFC 3339 time, and rows may be in any order. A row is the service's whole demand on that host, so add up its replicas first: of several rows for a day, only the highest counts.
 
@@ -71,6 +71,34 @@ For 1,000 hosts with 30 services each, unless a row says otherwise, these were t
 
 A long history of a full fleet takes the sum of both times. A failure that overloads a host is searched again for each suggestion that's tried. That can be dozens of times, if the host had 100 services or more. The time grows with `--steps`, and with the square of the number of hosts.
 
+## What to buy
+
+The fleet file may list up to six `models`. Each has a `name`, a capacity and optional `labels`, as a host does, and a `price` from 1 to 1,000,000,000. With `--plan`, the report is followed by one plan for every failure. The exit code still describes the cluster that you have now.
+
+```text
+Plan for every failure:
+  buy 1 of fast at 2,000 each
+  The cheapest order costs 2,000.
+```
+
+A host whose own forecast is above its capacity is first upgraded by the difference, which isn't priced. The order is then the cheapest mix of up to 8 new hosts with which the usual check calls every failure safe. On a tie it has the fewest hosts, and then the most of the earlier models.
+
+**To carry out a plan,** make its upgrades, and list the new hosts with `"spare": true` at the end of the fleet, in the models' order. Check again with the same `--steps`. With other steps, or the hosts in another order, the search may miss the fit.
+
+**If no order works,** the plan says so, and names each service that fits on no survivor or model, even alone.
+
+**A search that runs out of steps rules no order out,** though the fleet's totals, or a service that fits nowhere, still do. So the plan may say that a cheaper order may do, or that none was found but one may exist. That's usual in a large fleet whose spare room is in pieces too small to use.
+
+For 1,000 hosts with 30 services each and six models, this is what `--plan` added on four cores, with the default `--steps`. It used about 120 MB. slow/plan_timings.py measures the times on your machine.
+
+| Case | Seconds |
+|-|-|
+| One large host is enough, or the totals rule out every order | under 2 |
+| All 3,003 orders are searched, and none works | 28 to 36 |
+| Every host has the same load, and many orders nearly work | 40 to 75 |
+
+The searches use every core. On just one, the last two cases took about 95 and 190 seconds.
+
 ## The library
 
 Copy src/headroom/ into your program. `forecast.peak` gives a service's forecast. `forecast.predict` gives the same `peak`, along with `omits_rise`, which says whether a rise was left out for a short or mostly idle history.
@@ -81,6 +109,7 @@ A placement rule is any function that only reads. It judges each move alone, so 
 import time
 import ./headroom/failover { Host }
 import ./headroom/forecast { Sample }
+import ./headroom/purchase { Model }
 import ./headroom/resources { Demand, Resources }
 
 fn main() {
@@ -97,8 +126,17 @@ fn main() {
       Console.print("to lose {hosts[outcome.failed].name}, add {added.cpu} millicores to {hosts[at].name}")
     }
   }
+
+  models = [Model { name: "small", capacity: Resources { cpu: 4000, memory: 8192 }, price: 1200 }]
+  advice = purchase.plan(hosts, models, (_service, from, to) => from.labels == to.labels)
+  if advice is :found(plan) {
+    // This prints "buy one small".
+    for model in plan.order { Console.print("buy one {models[model].name}") }
+  }
 }
 ```
+
+`purchase.plan` gives the command's plan under your rule. `purchase.carry_out` returns the fleet once that's done, which is also how the rule sees it: upgraded, and with each new host under its model's name. The library takes any number of models, but the number of orders to try grows quickly beyond six.
 
 ## What's proved
 
@@ -113,6 +151,8 @@ fn main() {
 - Every suggestion is for survivors only. It never gives one more than it would lack if it took every service that it may, which is a loose limit. It only goes above the overloads if a fresh search finds no fit with those.
 - A fresh search finds a fit with the suggestion. That's checked on every call, by running it.
 - The search and the suggestion always end. That doesn't say how soon.
+- If a plan is carried out, the usual check with the same steps calls every failure safe, a new host's included. It buys at most 8 hosts, and upgrades exactly those hosts that are above their own capacity, by the difference.
+- If an order is called the cheapest, each order of up to 8 hosts with a lower price leaves a failure in which no allowed placement fits. If none is said to exist, that's true of every order.
 - A service's forecast is never below any of the samples that it was made from.
 - A forecast has `omits_rise` exactly when a rise was found in either resource, and then wasn't projected. Finding the rise, and judging a history short or mostly idle, are only tested.
 
@@ -122,16 +162,18 @@ These cover the placement rule that the command passes. A program that copies th
 - Each row that the CSV reader finds is either refused, which ends the run, or counted: its host's forecast for its service is at least as high, in both resources.
 - A host runs just the services that have rows for it. Each is forecast from all of its samples, and each amount in a sample is a row's, from the same day.
 - Each host that's passed to the report names exactly those of its services whose forecasts have `omits_rise`.
-- In a run that's accepted, no service with a rule differs only in the case of A to Z from one in the history, and no label in a rule from a host's.
+- In a run that's accepted, no service with a rule differs only in the case of A to Z from one in the history, and no label in a rule from a host's or a model's.
 - The hosts are the fleet file's, each once, with its names, capacities and labels.
+- The plan that's passed to the report is the library's, for those hosts, the same `--steps`, and the file's models, of which no two share a name.
 - `needs`, `avoids` and `one_per_host` mean what the table above says, and nothing else keeps a service off a host. The moves and stranded services in the report follow them.
 - Every host's failure is played out and passed to the report, once and in order. Apart from `--help` and the like, the exit code is 0 only if every failure was safe, and no write of the report failed.
 
-**Where the proofs stop.** They begin with what the JSON and CSV readers return, and end with the hosts and outcomes that are passed to src/report.stet. They're about runs that don't panic. An overflow or an index that's out of range is checked at run time, and stops the program with exit code 101.
+**Where the proofs stop.** They begin with what the JSON and CSV readers return, and end with the hosts, outcomes and plan that are passed to src/report.stet. They're about runs that don't panic. An overflow or an index that's out of range is checked at run time, and stops the program with exit code 101.
 
 **Only tested:**
 - That every line of the history gets to the CSV reader, how both files and their dates are parsed, and that good input is accepted and each kind of bad input refused.
 - The forecast's growth, and that the order of the rows doesn't matter. test/fleets.py compares the built program with a plain model, on histories with growth, gaps and rows out of order, and on 3,000 services at the limits of the forecast's rules.
 - That the search finishes for a handful of hosts and services, and finds some tight fits among more. The proofs would allow one that always ran out of steps.
 - That checking again, with the suggested capacity added to the hosts, gives the same answer as the library's own fresh search.
+- That planning ends, and finds an order if one works. The proofs would allow a plan that was always in doubt. Also only tested are which order is chosen on a tie or when there's doubt, the list of services that fit nowhere, and that the command plans under the fleet file's rules. test/plans.py compares the printed plans with a plain model, and carries them out and checks again.
 - The printed report, including its lines about growth, and that it never says that none may do when the totals rule that out. test/fleets.py reads all of it back, for fleets of up to 1,000 hosts.

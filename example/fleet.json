@@ -6,5 +6,9 @@
   ],
   "rules": {
     "db": {"needs": ["ssd"]}
-  }
+  },
+  "models": [
+    {"name": "small", "cpu_millicores": 4000, "memory_mb": 8192, "price": 1200},
+    {"name": "fast", "cpu_millicores": 4000, "memory_mb": 16384, "labels": ["ssd"], "price": 2000}
+  ]
 }

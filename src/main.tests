@@ -78,6 +78,11 @@ test "the example in the README" with scenarios {
   with_tool(() => {
     expect run_command("fleet.json history.csv --until 2027-12-31")
       == CommandResult { exit_code: 1, stdout: expected }
+
+    plan =
+      "Plan for every failure:\n  buy 1 of fast at 2,000 each\n  The cheapest order costs 2,000.\n"
+    expect run_command("fleet.json history.csv --until 2027-12-31 --plan")
+      == CommandResult { exit_code: 1, stdout: "{expected}\n{plan}" }
   })
 }
 
@@ -637,7 +642,7 @@ test "a search that runs out of steps doesn't say that no order exists" with sce
 
 test "--plan is refused without models, and a bad model is refused without --plan" with scenarios {
   with_tool(() => {
-    expect run_command("fleet.json history.csv --until 2027-12-31 --plan")
+    expect run_fleet([host("a", 1)], "", "--until 2027-12-31 --plan")
       == refused(`--plan needs at least one model in the fleet file's "models"`)
 
     twice = [model("m", 1, 1, 1), model("m", 2, 2, 2)]
