@@ -66,7 +66,7 @@ For 1,000 hosts with 30 services each, unless a row says otherwise, these were t
 |-|-|-|
 | A year of daily history, a service at a time, with room to spare | 3 to 5 | 650 MB |
 | The same, with the rows in order of date | 5 to 9 | 650 MB |
-| One day's history, with placement rules, so full that every search runs out of steps | 18 to 33 | 20 MB |
+| One day's history, with placement rules, so full that every search runs out of steps | 16 to 33 | 20 MB |
 | The same, for 100 hosts with 250 services each | 70 to 165 | 15 MB |
 
 A long history of a full fleet takes the sum of both times. A failure that overloads a host is searched again for each suggestion that's tried. That can be dozens of times, if the host had 100 services or more. The time grows with `--steps`, and with the square of the number of hosts.
