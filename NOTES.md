@@ -1,7 +1,7 @@
 # Notes
 
 ## Open questions
-- Must a plan's two minutes hold on a machine with one core? On four, the slowest fleet that I could make took 75 s, and on one it took 190 s. To promise two minutes everywhere, planning would have to give up after a fixed number of searches, and might then miss the order that the ticket asks for. It doesn't give up.
+- What should happen when a service has already been seen above its limit? The ticket cuts every forecast to its limit, but rule 6 says that none is below what's been seen, and to cut further could pass an unsafe cluster. Rule 6 wins: with a limit of 3,000 and a sample of 3,500, the forecast is 3,500. The service is named if that cut any growth, and nothing else says that its limit was passed. So a limit that you've just lowered has its full effect only once the higher rows are removed. Should the limit win, or the run be refused?
 
 ## Rules that must always hold
 1. No load is lost or invented. What moves off a failed host, with anything that is stranded, is exactly that host's load, in whole millicores and megabytes.
@@ -16,6 +16,9 @@
 10. I'm never told that no added capacity may do when the totals rule that out. They do if, in either resource, a survivor's own forecast is above its capacity, or the survivors' forecasts plus the services that move are above the survivors' total capacity.
 11. If I carry out a plan and check again with the same `--steps`, every failure is safe.
 12. I'm only told that an order is the cheapest, or that none exists, when that's true of orders of up to 8 hosts, however the services are placed.
+13. A limit never raises a forecast, and never changes that of another service or of the other resource.
+14. Every service whose forecast was cut is named for its host.
+15. A fleet file with no limits gets the same answers as it did before there were limits.
 
 ## Other rules that a user would notice
 - Growth is a straight line through the medians of the first and second halves of a service's daily peaks, for CPU and memory separately. Of two middle values the median is the higher, and of an odd number of days the middle one is in neither half. A decline isn't projected. Forecasts round up.
@@ -23,6 +26,9 @@
 - Each day's peak is scaled from the usual demand on that day to the usual demand at `--until`, and the forecast is the highest of those. The usual demand is the line's value, but no lower than a floor.
 - A day's floor is the median of the daily peaks that are at most 28 calendar days from it, its own included, if that's from a tenth to a half of the later median, ends included. Otherwise it's half of the later median, so that a load test before a launch doesn't blow up. The floor at `--until` is always that half.
 - No growth is projected, for a service on a host and for CPU and memory separately, if its first and last days are fewer than 28 days apart, or if the later median is below a hundredth of its highest sample. The forecast is then its highest sample.
+- A forecast that's above its service's limit is cut to the limit, or to the highest sample if that's higher, for each resource and on each host separately. It only counts as cut if that lowers it.
+- A rise that isn't projected is reported whatever the limit is, so one service may be named in both kinds of line about growth.
+- A limit isn't a placement rule. When a service moves to a host that already runs it, the two demands may add up to more than its limit.
 - A time counts toward its day in UTC. Of several samples in a day, the highest counts. A day with no sample is skipped, and isn't a zero.
 - Two rows for the same service, host and time are two readings, and not two replicas. The higher counts.
 - A service still counts on a host where its history stopped, since a gap in monitoring looks the same. So one that moved counts on both hosts. To retire one, remove its rows.
@@ -42,9 +48,11 @@
 - An order is ruled out if, in any one failure, the totals are short, a service fits nowhere even alone, or a search finishes without a fit. A search that runs out of steps rules nothing out.
 - An order is called the cheapest if every order with a lower price is ruled out. Doubt about one with the same price doesn't count.
 - To a placement rule, a new host has its model's name, and an upgraded host has its new capacity. A model may have the same name as a host.
+- A plan for 1,000 hosts of 30 services and six models takes at most two minutes on four cores. On fewer it may take longer, and doesn't give up early.
 - `--plan` changes neither the report nor the exit code, unless the plan's output is lost.
 - The same input always gives the same report.
-- A sample or a forecast above 1,000,000,000 millicores or megabytes is refused, so that sums can't overflow.
+- A sample or a forecast above 1,000,000,000 millicores or megabytes is refused, so that sums can't overflow. A forecast is cut first, so a resource that has a limit never has one that's too large.
+- A limit that isn't a whole number from 1 to 1,000,000,000 is refused, and that includes `null`.
 - These are refused, since each could hide a load or a rule: an unknown field in the fleet file, a host that's listed twice, history for a host that isn't listed, a rule for a service with no history, `avoids` with a label that no host or model has, and a host's or a model's name or label, or a service's name, that begins or ends with a space.
 - A run is refused, with both spellings, if a service that has a rule differs only in the case of A to Z from a service in the history, or a label in `needs` or `avoids` differs only so from a host's or a model's label. An empty rule counts too. Spellings that no rule names are separate services or labels.
 - A fleet with no hosts is refused, and so is a sample that's later than `--until`.
