@@ -4,7 +4,7 @@
 // service has grown in between. So last year's seasonal peak is scaled to this year's size, even
 // if it falls on other dates this time.
 import time
-import ./resources { Amount, Demand }
+import ./resources { Amount, Demand, max_demand }
 
 // How far to look on each side of a day, for the demand that was usual then.
 const nearby_days = 28
@@ -14,17 +14,24 @@ const min_history_days = 28
 
 pub data Sample { date: time.Date, demand: Demand }
 
-// The forecast would be above `resources.max_demand`.
+pub type Limit = Int where 1 <= it <= max_demand
+
+// Where a service's growth stops, in millicores and in megabytes.
+pub data Limits { cpu: Limit? = none, memory: Limit? = none }
+
+// The forecast for a resource that has no limit would be above `resources.max_demand`.
 pub data TooLarge {}
 
 pub data Forecast {
   peak: Demand,      // the highest demand to expect
   omits_rise: Bool,  // CPU or memory rose, but its history is too short or idle to project that
+  is_cut: Bool,      // CPU or memory would be higher without its limit
 }
 
 // Forecasts up to `until`. The samples may be in any order, and there may be several for one day.
-// With none, the peak is zero.
-pub fn predict(samples: [Sample], until: time.Date) -> Forecast fails TooLarge {
+// With none, the peak is zero. A limit only cuts growth, so the peak is never below a sample.
+pub fn predict(samples: [Sample], until: time.Date, limits: Limits = Limits {}) -> Forecast
+    fails TooLarge {
   claim if succeeds { covers(result.peak, samples) }
   claim if succeeds {
     result.omits_rise == any estimate(_, _) returned part { part.omits_rise }
@@ -37,17 +44,20 @@ pub fn predict(samples: [Sample], until: time.Date) -> Forecast fails TooLarge {
 
   cpu = estimate(cpu_points, until.day_number())
   memory = estimate(memory_points, until.day_number())
+  demand = Demand { cpu: cpu.cut_to(limits.cpu), memory: memory.cut_to(limits.memory) }
   Forecast {
-    peak: Demand { cpu: cpu.amount, memory: memory.amount },
+    peak: demand,
     omits_rise: cpu.omits_rise or memory.omits_rise,
+    is_cut: demand.cpu < cpu.amount or demand.memory < memory.amount,
   }
 }
 
 // Returns just the peak that `predict` gives.
-pub fn peak(samples: [Sample], until: time.Date) -> Demand fails TooLarge {
+pub fn peak(samples: [Sample], until: time.Date, limits: Limits = Limits {}) -> Demand
+    fails TooLarge {
   claim if succeeds { covers(result, samples) }
 
-  predict(samples, until).peak
+  predict(samples, until, limits).peak
 }
 
 // Whether `demand` is at least as high as every sample, in both resources.
@@ -60,30 +70,32 @@ pub spec fn covers(demand: Demand, samples: [Sample]) -> Bool {
 // One resource's demand on one day.
 data Point { day: time.DayNumber, amount: Amount }
 
-// One resource's part of a Forecast.
-data Estimate { amount: Amount, omits_rise: Bool = false }
+// One resource's part of a Forecast, before any limit. `highest` is its highest sample.
+data Estimate { highest: Amount, amount: Int, omits_rise: Bool = false }
 
-fn estimate(points: [Point], until: time.DayNumber) -> Estimate fails TooLarge {
-  claim if succeeds {
-    every point in points { point.amount <= result.amount }
-  }
+fn Estimate.cut_to(self, limit: Limit?) -> Amount fails TooLarge {
+  if limit is some(most) and @amount > most { return max(most, @highest) }
+  Amount.of(@amount) else fail TooLarge {}
+}
+
+fn estimate(points: [Point], until: time.DayNumber) -> Estimate {
+  claim every point in points { point.amount <= result.highest }
+  claim result.highest <= result.amount
 
   // The caller is told exactly when a rise is found, and then isn't projected.
-  claim if succeeds {
-    result.omits_rise == (find_growth returned some(_) and Growth.highest_by never called)
-  }
+  claim result.omits_rise == (find_growth returned some(_) and Growth.highest_by never called)
 
   // A point that's later than `until` would shrink, but it still counts as it was measured.
   var highest: Amount = 0
   for point in points { highest = max(highest, point.amount) }
 
   peaks = daily_peaks(points)
-  growth = find_growth(peaks) else return Estimate { amount: highest }
+  growth = find_growth(peaks) else return Estimate { highest, amount: highest }
   if is_short(peaks) or growth.is_mostly_idle(highest) {
-    return Estimate { amount: highest, omits_rise: true }
+    return Estimate { highest, amount: highest, omits_rise: true }
   }
 
-  Estimate { amount: max(highest, growth.highest_by(until, peaks)) }
+  Estimate { highest, amount: max(highest, growth.highest_by(until, peaks)) }
 }
 
 // `peaks` are in order of day.
@@ -144,17 +156,19 @@ fn Growth.floor_level(self, nearby: Amount) -> Int {
 }
 
 // Scales each day's peak from the usual demand then to that at `until`, and returns the highest.
-fn Growth.highest_by(self, until: time.DayNumber, peaks: [Point]) -> Amount fails TooLarge {
+fn Growth.highest_by(self, until: time.DayNumber, peaks: [Point]) -> Int {
   at_end = max(@line_level(until), @half_level())
-  var highest: Amount = 0, window = Window {}
+  var highest = 0, window = Window {}
   for point in peaks {
     var usual = @line_level(point.day)
     if usual < @half_level() {
       usual = max(usual, @floor_level(window.median_around(point.day, peaks)))
     }
 
-    grown = point.amount.mul_div(at_end, usual, :up) else fail TooLarge {}
-    highest = max(highest, Amount.of(grown) else fail TooLarge {})
+    // `usual` is at least a tenth of the later median, and the line gains at most that median in
+    // a day. So a peak grows at most tenfold for each day between two dates.
+    grown = point.amount.mul_div(at_end, usual, :up) else panic("a scaled peak fits in an Int")
+    highest = max(highest, grown)
   }
 
   highest

@@ -1,5 +1,3 @@
-import ./resources { max_demand }
-
 fn day(number: Int) -> time.Date { time.Date.from_day_number(20_000 + number) }
 
 // Forecasts from one CPU sample a day, starting on day 0, or else from one every `step` days.
@@ -146,6 +144,68 @@ test "a date inside the history doesn't lower the forecast" {
 test "a forecast that's out of range fails" {
   expect monthly_peak([max_demand - 1, max_demand], until: 1) == max_demand
   expect monthly_peak([max_demand - 1, max_demand], until: 2) fails TooLarge {}
+}
+
+// It's forecast at 300 millicores and 3,000 MB on day 56, and was last seen at 200 and 2,000.
+fn limited(limits: Limits) -> (Int, Int, Bool) {
+  samples = [
+    Sample { date: day(0), demand: Demand { cpu: 100, memory: 1000 } },
+    Sample { date: day(28), demand: Demand { cpu: 200, memory: 2000 } },
+  ]
+
+  forecast = predict(samples, day(56), limits)
+  expect peak(samples, day(56), limits) == forecast.peak
+  (forecast.peak.cpu, forecast.peak.memory, forecast.is_cut)
+}
+
+test "each resource is cut to its own limit, and not if it's exactly there" {
+  expect limited(Limits {}) == (300, 3000, false)
+  expect limited(Limits { cpu: 299 }) == (299, 3000, true)
+  expect limited(Limits { memory: 2999 }) == (300, 2999, true)
+  expect limited(Limits { cpu: 200, memory: 2500 }) == (200, 2500, true)
+  expect limited(Limits { cpu: 300, memory: 3000 }) == (300, 3000, false)
+  expect limited(Limits { cpu: 301, memory: max_demand }) == (300, 3000, false)
+}
+
+test "a limit that the service has already passed only cuts its growth" {
+  expect limited(Limits { cpu: 199, memory: 1 }) == (200, 2000, true)
+
+  flat = [Sample { date: day(0), demand: Demand { cpu: 200 } }]
+  expect predict(flat, day(56), Limits { cpu: 199 })
+    == Forecast { peak: Demand { cpu: 200 }, omits_rise: false, is_cut: false }
+}
+
+test "a forecast that's out of range is cut, but only by its own resource's limit" {
+  // This is steep growth, from the first date that there is to the last.
+  first = time.Date { year: 0, month: 1, day: 1 }.day_number()
+  samples = [
+    (0, max_demand),
+    (1, 0),
+    (2, 0),
+    (3, max_demand),
+    (4, max_demand),
+    (28, max_demand),
+  ].map(((at, cpu)) => Sample {
+    date: time.Date.from_day_number(first + at),
+    demand: Demand { cpu },
+  })
+
+  until = time.Date { year: 9999, month: 12, day: 31 }
+
+  expect predict(samples, until, Limits { cpu: max_demand })
+    == Forecast { peak: Demand { cpu: max_demand }, omits_rise: false, is_cut: true }
+  expect predict(samples, until, Limits { memory: max_demand }) fails TooLarge {}
+}
+
+test "with both limits, any dates and amounts give a forecast" (
+  samples: List<Sample>,
+  until: time.Date,
+  cpu: Limit,
+  memory: Limit,
+) {
+  demand = peak(samples, until, Limits { cpu, memory })
+  expect demand.cpu <= max(cpu, samples.map(sample => sample.demand.cpu).max() else 0)
+  expect demand.memory <= max(memory, samples.map(sample => sample.demand.memory).max() else 0)
 }
 
 type Week = Int where 0 <= it <= 9
