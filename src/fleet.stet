@@ -1,11 +1,11 @@
-// The fleet file, which lists the hosts, the placement rules and the models that can be bought.
+// The fleet file, which lists the hosts, the services' rules and the models that can be bought.
 //
 // A name that doesn't match between this file and the history is refused. It's most likely a typo
 // or a partial export, and to skip it would hide a load or a rule, and pass an unsafe cluster.
 import json { Json }
 import time
 import ./headroom/failover { Host }
-import ./headroom/forecast
+import ./headroom/forecast { Limit, Limits }
 import ./headroom/purchase { Model, Price }
 import ./headroom/resources { Resources }
 import ./history { History }
@@ -34,7 +34,15 @@ data ModelEntry {
 
 type ModelEntries = List<ModelEntry> where it.size <= 6, "can't have more than six"
 
-data Rule { needs: List<Text> = [], avoids: List<Text> = [], one_per_host: Bool = false }
+data Rule {
+  needs: List<Text> = [],
+  avoids: List<Text> = [],
+  one_per_host: Bool = false,
+  max_cpu_millicores: Limit? = none,
+  max_memory_mb: Limit? = none,
+}
+
+Rule is Json { null_is_none = false }
 
 pub type Problem =
   | malformed(Text)
@@ -184,6 +192,11 @@ pub fn Fleet.allows(self, service: Str, host: Host) -> Bool {
     and not (rule.one_per_host and host.services.has(service))
 }
 
+fn Fleet.limits_for(self, service: Str) -> Limits {
+  rule = @rules.get(service) else return Limits {}
+  Limits { cpu: rule.max_cpu_millicores, memory: rule.max_memory_mb }
+}
+
 // Whether these are the file's models, in its order and as it describes them.
 pub spec fn Fleet.offers(self, models: [Model]) -> Bool {
   models.size == @models.size and every at, entry in @models {
@@ -272,21 +285,22 @@ pub fn Fleet.forecast_hosts(self, measured: History, until: time.Date) -> List<H
   }
 
   @check_names(measured.samples)
-  @hosts.map(entry => entry.forecast_host(measured.samples, until))
+  @hosts.map(entry => @forecast_host(entry, measured.samples, until))
 }
 
-fn HostEntry.forecast_host(self, samples: history.Samples, until: time.Date) -> Host fails Problem {
+fn Fleet.forecast_host(self, entry: HostEntry, samples: history.Samples, until: time.Date) -> Host
+    fails Problem {
   claim if succeeds {
-    is_listed_as(result, self) and has_forecasts(result, samples, until)
+    is_listed_as(result, entry) and has_forecasts(result, samples, until)
   }
 
   var host = Host {
-    name: @name,
-    capacity: Resources { cpu: @cpu_millicores, memory: @memory_mb },
-    labels: Set.of(@labels),
+    name: entry.name,
+    capacity: Resources { cpu: entry.cpu_millicores, memory: entry.memory_mb },
+    labels: Set.of(entry.labels),
   }
 
-  services = samples.get(@name) else return host
+  services = samples.get(entry.name) else return host
   names = services.keys().sorted()
   prove every service, _ in services { names.has(service) }
   for at, service in names {
@@ -300,12 +314,13 @@ fn HostEntry.forecast_host(self, samples: history.Samples, until: time.Date) -> 
       fail Problem.history_is_later(late.date)
     }
 
-    predicted = forecast.predict(services[service], until) catch _ {
-      fail Problem.forecast_too_large(@name, service)
+    predicted = forecast.predict(services[service], until, @limits_for(service)) catch _ {
+      fail Problem.forecast_too_large(entry.name, service)
     }
 
     host.services[service] = predicted.peak
     if predicted.omits_rise { host.unprojected.add(service) }
+    if predicted.is_cut { host.limited.add(service) }
   }
 
   host

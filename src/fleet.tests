@@ -106,6 +106,61 @@ test "a history that can't be forecast is refused" {
   )
 }
 
+// Two services that grow on host a, and one of them more slowly on host b.
+const growing_rows = """
+  2026-01-01,a,db,100,1000
+  2026-01-29,a,db,380,1280
+  2026-01-01,a,web,100,1000
+  2026-01-29,a,web,380,1280
+  2026-01-01,b,db,100,1000
+  2026-01-29,b,db,128,1028
+  """
+
+test "a limit cuts just its own service and resource, on each host where they're above it" {
+  (rules, expected) = each(
+    (`{"db": {"max_cpu_millicores": 390}}`, Demand { cpu: 390, memory: 1300 }),
+    (`{"db": {"max_memory_mb": 1290}}`, Demand { cpu: 400, memory: 1290 }),
+  )
+
+  hosts = hosts_of(with_rules(rules), growing_rows)
+  expect hosts[0].services["db"] == expected
+  expect hosts[0].services["web"] == Demand { cpu: 400, memory: 1300 }
+  expect hosts[1].services["db"] == Demand { cpu: 130, memory: 1030 }
+  expect hosts.map(host => host.limited.keys().join(" ")) == ["db", "", ""]
+}
+
+test "a limit keeps a service off no host" {
+  expect allowed_by(`{"db": {"max_cpu_millicores": 1, "max_memory_mb": 1000000000}}`) == "abc"
+  expect allowed_by(`{"db": {"max_cpu_millicores": 1, "needs": ["gpu"]}}`) == "a"
+}
+
+test "a limit that isn't a whole number from 1 to a billion is refused, by its field's name" {
+  field = each("max_cpu_millicores", "max_memory_mb")
+  bad = each(
+    "0",
+    "-1",
+    "1000000001",
+    "99999999999999999999",
+    "2.5",
+    `"3000"`,
+    "null",
+    "true",
+    "[1]",
+  )
+  _ = with_rules("\{\"db\": \{\"{field}\": {bad}}}") catch problem {
+    expect problem is :malformed(reason) and reason.contains(field)
+    return
+  }
+
+  panic("it was accepted")
+}
+
+test "the name of a service with a limit is checked as for any rule" {
+  limit = `{"max_memory_mb": 9}`
+  expect hosts_of(with_rules("\{\"bd\": {limit}}"), usual_rows) fails :unknown_service("bd")
+  expect hosts_of(with_rules("\{\"DB\": {limit}}"), usual_rows) fails :service_case("DB", "db")
+}
+
 const small =
   `{"name": "small", "cpu_millicores": 4, "memory_mb": 8, "labels": ["spot"], "price": 12}`
 

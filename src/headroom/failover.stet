@@ -11,14 +11,16 @@ import ./resources { Demand, Kind, Resources }
 // How long to search for a placement, in looks at one host for one service.
 pub const default_max_steps = 2_000_000
 
-// `services` has the forecast peak of each service that the host runs, and `unprojected` names
-// those whose forecast leaves out a rise. That's for reports, and changes no outcome.
+// `services` has the forecast peak of each service that the host runs. `unprojected` names those
+// whose forecast leaves out a rise, and `limited` those whose forecast was cut by a limit. Both are
+// for reports, and change no outcome.
 pub data Host {
   name: Text,
   capacity: Resources,
   labels: Set<Text> = Set(),
   services: Map<Text, Demand> = Map(),
   unprojected: Set<Text> = Set(),
+  limited: Set<Text> = Set(),
 }
 
 // The host's forecast, which supposes that all of its services peak together.
