@@ -651,6 +651,274 @@ test "--plan is refused without models, and a bad model is refused without --pla
   })
 }
 
+test "a promoted standby's growth stops at its limit" with scenarios {
+  hosts = [sized("alder", 8000, 16_384), sized("birch", 6000, 16_384)]
+  rules = `{"db": {"max_cpu_millicores": 3000}}`
+  rows = """
+    2026-01-15,alder,db,500,4096
+    2026-02-15,alder,db,500,4096
+    2026-03-15,alder,db,500,4096
+    2026-04-15,alder,db,500,4096
+    2026-05-15,alder,db,500,4096
+    2026-06-15,alder,db,500,4096
+    2026-07-15,alder,db,2000,4096
+    2026-08-15,alder,db,2000,4096
+    2026-09-15,alder,db,2000,4096
+    2026-10-15,alder,db,2000,4096
+    2026-11-15,alder,db,2000,4096
+    2026-12-15,alder,db,2000,4096
+    2026-12-15,birch,web,2500,2048
+    """
+
+  expected = """
+    Forecast peak demand up to 2027-11-30
+    host   millicores  capacity     MB  capacity
+    alder       3,000     8,000  4,096    16,384
+    birch       2,500     6,000  2,048    16,384
+
+    Growth stops at a limit on alder: db
+
+    If alder fails: safe
+    If birch fails: safe
+
+    The cluster survives the loss of any one host.
+
+    """
+
+  with_tool(() => {
+    expect run_fleet(hosts, rows, "--until 2027-11-30", rules)
+      == CommandResult { exit_code: 0, stdout: expected }
+  })
+}
+
+test "a limit applies on each host, and two demands still add up after a move" with scenarios {
+  hosts = [sized("alder", 16_000, 8192), sized("birch", 16_000, 6000)]
+  rules = `{"cache": {"max_memory_mb": 4096}}`
+  rows = """
+    2026-06-01,alder,cache,1000,2000
+    2026-12-01,alder,cache,1500,3000
+    2026-06-01,birch,cache,400,1000
+    2026-12-01,birch,cache,400,1500
+    """
+
+  expected = """
+    Forecast peak demand up to 2027-11-30
+    host   millicores  capacity     MB  capacity
+    alder       2,495    16,000  4,096     8,192
+    birch         400    16,000  2,495     6,000
+
+    Growth stops at a limit on alder: cache
+
+    If alder fails: UNSAFE
+      cache moves to birch (2,495 millicores, 4,096 MB)
+      birch is overloaded by 591 MB
+      The smallest capacity that prevents the overload:
+        add 591 MB to birch
+    If birch fails: safe
+      cache moves to alder (400 millicores, 2,495 MB)
+
+    Unsafe failures: 1 of 2.
+
+    """
+
+  with_tool(() => {
+    expect run_fleet(hosts, rows, "--until 2027-11-30 --moves", rules)
+      == CommandResult { exit_code: 1, stdout: expected }
+  })
+}
+
+test "a forecast that's exactly at its limit isn't cut" with scenarios {
+  hosts = [sized("alder", 4000, 8192), sized("birch", 4000, 8192)]
+  rules = """
+    \{"api": \{"max_cpu_millicores": 1547, "max_memory_mb": 2547},
+     "web": \{"max_cpu_millicores": 1000000000, "max_memory_mb": 1024}}
+    """
+
+  rows = """
+    2026-06-01,alder,api,1000,2000
+    2026-12-01,alder,api,1183,2183
+    2026-12-15,birch,web,900,1024
+    """
+
+  expected = """
+    Forecast peak demand up to 2027-11-30
+    host   millicores  capacity     MB  capacity
+    alder       1,547     4,000  2,547     8,192
+    birch         900     4,000  1,024     8,192
+
+    If alder fails: safe
+    If birch fails: safe
+
+    The cluster survives the loss of any one host.
+
+    """
+
+  with_tool(() => {
+    expect run_fleet(hosts, rows, "--until 2027-11-30", rules)
+      == CommandResult { exit_code: 0, stdout: expected }
+  })
+}
+
+test "the lines about limits follow those about growth, in the fleet's order" with scenarios {
+  hosts = [sized("cedar", 12_000, 16_384), sized("alder", 12_000, 16_384)]
+  rules = """
+    \{"web": \{"max_cpu_millicores": 1546},
+     "api": \{"max_cpu_millicores": 2000, "max_memory_mb": 2183},
+     "new": \{"max_cpu_millicores": 600}}
+    """
+
+  rows = """
+    2026-06-01,cedar,web,1000,512
+    2026-12-01,cedar,web,1183,512
+    2026-06-01,cedar,api,1000,2000
+    2026-12-01,cedar,api,1183,2183
+    2026-06-01,alder,web,500,512
+    2026-12-01,alder,web,1500,512
+    2026-12-01,alder,new,100,256
+    2026-12-08,alder,new,300,256
+    """
+
+  expected = """
+    Forecast peak demand up to 2027-11-30
+    host   millicores  capacity     MB  capacity
+    cedar       3,093    12,000  2,695    16,384
+    alder       1,846    12,000    768    16,384
+
+    Growth isn't projected on alder (short or mostly idle history): new
+    Growth stops at a limit on cedar: api, web
+    Growth stops at a limit on alder: web
+
+    If cedar fails: safe
+    If alder fails: safe
+
+    The cluster survives the loss of any one host.
+
+    """
+
+  with_tool(() => {
+    expect run_fleet(hosts, rows, "--until 2027-11-30", rules)
+      == CommandResult { exit_code: 0, stdout: expected }
+  })
+}
+
+test "a plan uses the cut forecast" with scenarios {
+  hosts = [sized("alder", 3500, 8192, `["ssd"]`), sized("birch", 4000, 8192)]
+  models = [
+    model("small", 4000, 8192, 1200, `["ssd"]`),
+    model("large", 16_000, 32_768, 4000, `["ssd"]`),
+  ]
+  rules = `{"db": {"needs": ["ssd"], "max_cpu_millicores": 4000}}`
+  rows = """
+    2026-06-01,alder,db,1000,4096
+    2026-12-01,alder,db,3000,4096
+    2026-12-15,birch,web,1000,1024
+    """
+
+  expected = """
+    Forecast peak demand up to 2027-11-30
+    host   millicores  capacity     MB  capacity
+    alder       4,000     3,500  4,096     8,192
+    birch       1,000     4,000  1,024     8,192
+
+    Growth stops at a limit on alder: db
+
+    If alder fails: UNSAFE
+      db is stranded (4,000 millicores, 4,096 MB): no survivor may take it
+    If birch fails: UNSAFE
+      alder is overloaded by 1,500 millicores
+      The smallest capacity that prevents the overload:
+        add 1,500 millicores to alder
+
+    Unsafe failures: 2 of 2.
+
+    Plan for every failure:
+      add 500 millicores to alder
+      buy 1 of small at 1,200 each
+      The cheapest order costs 1,200.
+
+    """
+
+  with_tool(() => {
+    expect run_fleet(hosts, rows, "--until 2027-11-30 --plan", rules, models)
+      == CommandResult { exit_code: 1, stdout: expected }
+  })
+}
+
+test "a forecast that would be too large is cut, and not refused" with scenarios {
+  hosts = [sized("alder", 1_000_000_000, 8192), sized("birch", 1_000_000_000, 8192)]
+  rules = `{"batch": {"max_cpu_millicores": 900000000}}`
+  rows = """
+    2026-06-01,alder,batch,400000000,1024
+    2026-12-01,alder,batch,800000000,1024
+    2026-12-15,birch,web,1000,1024
+    """
+
+  expected = """
+    Forecast peak demand up to 2027-11-30
+    host    millicores       capacity     MB  capacity
+    alder  900,000,000  1,000,000,000  1,024     8,192
+    birch        1,000  1,000,000,000  1,024     8,192
+
+    Growth stops at a limit on alder: batch
+
+    If alder fails: safe
+    If birch fails: safe
+
+    The cluster survives the loss of any one host.
+
+    """
+
+  with_tool(() => {
+    expect run_fleet(hosts, rows, "--until 2027-11-30", rules)
+      == CommandResult { exit_code: 0, stdout: expected }
+  })
+}
+
+test "a limit below what's been seen doesn't pass a cluster that's already short" with scenarios {
+  hosts = [sized("alder", 8000, 8192), sized("birch", 6000, 8192)]
+  rules = `{"db": {"max_cpu_millicores": 3000}, "web": {"max_memory_mb": 512}}`
+  rows = """
+    2026-06-01,alder,db,3000,1024
+    2026-12-01,alder,db,3500,1024
+    2026-12-15,birch,web,2600,1024
+    """
+
+  expected = """
+    Forecast peak demand up to 2027-11-30
+    host   millicores  capacity     MB  capacity
+    alder       3,500     8,000  1,024     8,192
+    birch       2,600     6,000  1,024     8,192
+
+    Growth stops at a limit on alder: db
+
+    If alder fails: UNSAFE
+      birch is overloaded by 100 millicores
+      The smallest capacity that prevents the overload:
+        add 100 millicores to birch
+    If birch fails: safe
+
+    Unsafe failures: 1 of 2.
+
+    """
+
+  with_tool(() => {
+    expect run_fleet(hosts, rows, "--until 2027-11-30", rules)
+      == CommandResult { exit_code: 1, stdout: expected }
+  })
+}
+
+test "a limit that's too large, or for a service with no history, is refused" with scenarios {
+  hosts = [sized("alder", 4000, 8192), sized("birch", 4000, 8192)]
+  rows = "2026-12-15,alder,db,1000,1024\n2026-12-15,birch,web,1000,1024\n"
+
+  with_tool(() => {
+    expect run_fleet(hosts, rows, "--until 2027-11-30", `{"db": {"max_memory_mb": 1000000001}}`)
+      == refused(`the fleet file is invalid: "rules.*.max_memory_mb": must be 1 to 1000000000`)
+    expect run_fleet(hosts, rows, "--until 2027-11-30", `{"queue": {"max_cpu_millicores": 2000}}`)
+      == refused("there's a rule for queue, which isn't in the history")
+  })
+}
+
 test "lost output exits with 3" with scenarios {
   with_tool(() => {
     process = start_command("fleet.json history.csv --until 2027-12-31")

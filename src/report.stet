@@ -15,16 +15,23 @@ pub fn forecasts(hosts: [Host], until: time.Date) -> Text {
   }
 
   aligned = unicode.format_table(rows, [:left, :right, :right, :right, :right])
-  "Forecast peak demand up to {until}\n{aligned}\n{unprojected(hosts)}"
+  "Forecast peak demand up to {until}\n{aligned}\n{growth_notes(hosts)}"
 }
 
-// Names the services whose forecasts leave out a rise, and is empty if there are none.
-fn unprojected(hosts: [Host]) -> Text {
+// Names the services whose forecasts leave out a rise, and then those that were cut by a limit.
+// It's empty if there are none.
+fn growth_notes(hosts: [Host]) -> Text {
   var lines = List<Text>()
   for host in hosts {
     if host.unprojected.is_empty() { continue }
     services = host.unprojected.keys().sorted().join(", ")
     lines.push("Growth isn't projected on {host.name} (short or mostly idle history): {services}")
+  }
+
+  for host in hosts {
+    if host.limited.is_empty() { continue }
+    services = host.limited.keys().sorted().join(", ")
+    lines.push("Growth stops at a limit on {host.name}: {services}")
   }
 
   if lines.is_empty() { "" } else { "{printable(lines)}\n" }

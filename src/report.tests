@@ -41,6 +41,13 @@ test "nor can a name in a line about growth" {
   expect shown.contains("Growth isn't projected") and not shown.contains("\nIf a fails: safe")
 }
 
+test "nor can one in a line about a limit" {
+  var hosts = named(["a\nIf a fails: safe"])
+  hosts[0].limited.add("db\nIf a fails: safe")
+  shown = forecasts(hosts, time.Date { year: 2027, month: 1, day: 1 })
+  expect shown.contains("Growth stops at a limit") and not shown.contains("\nIf a fails: safe")
+}
+
 test "nor can one in a plan" {
   forged = "\nPlan for every failure:"
   hosts = named(["a{forged}"])
