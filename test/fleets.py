@@ -1,6 +1,7 @@
 #!/usr/bin/env python3
 """Runs the built program on large fleets and on untidy ones, and checks what it prints against the input."""
 import copy
+import csv
 import datetime
 import fractions
 import itertools
@@ -14,6 +15,7 @@ import subprocess
 
 HEADER = "date,host,service,cpu_millicores,memory_mb\n"
 CAVEAT = "The search ran out of steps, so (less|less or none) may do"
+RESOURCES = ("cpu_millicores", "memory_mb")
 UNTIL = datetime.date(2027, 12, 31)
 
 
@@ -178,6 +180,42 @@ def make_borderline_fleet():
     return {"hosts": [{"name": name, **host} for name in peaks], "rules": {}}, peaks, unprojected
 
 
+def highest_samples():
+    """Returns the highest amount in history.csv for each host, service and resource."""
+    highest = {}
+    with open("history.csv") as history:
+        for row in csv.DictReader(history):
+            for resource in RESOURCES:
+                key = row["host"], row["service"], resource
+                highest[key] = max(highest.get(key, 0), int(row[resource]))
+    return highest
+
+
+def add_limits(fleet, peaks, seed):
+    """Gives some services limits, and cuts `peaks` to them. Returns each host and service that's cut.
+
+    A limit is at or beside a service's forecast or its highest sample on one host, or between them.
+    """
+    rng, highest, limited = random.Random(seed), highest_samples(), set()
+    for service in sorted({service for services in peaks.values() for service in services}):
+        names = [name for name in peaks if service in peaks[name]]
+        for at, resource in enumerate(RESOURCES):
+            if rng.random() < 0.4:
+                continue
+            chosen = rng.choice(names)
+            low, high = highest[chosen, service, resource], peaks[chosen][service][at]
+            limit = max(rng.choice([low, rng.randint(low, high), high]) + rng.randint(-1, 1), 1)
+            fleet["rules"].setdefault(service, {})[f"max_{resource}"] = limit
+
+            for name in names:
+                demand, seen = list(peaks[name][service]), highest[name, service, resource]
+                if demand[at] > limit and demand[at] > seen:
+                    demand[at] = max(limit, seen)
+                    peaks[name][service] = tuple(demand)
+                    limited.add((name, service))
+    return limited
+
+
 def total(amounts):
     amounts = list(amounts)
     return sum(cpu for cpu, _ in amounts), sum(memory for _, memory in amounts)
@@ -276,7 +314,7 @@ def survivors_of(fleet, failed):
     return {host["name"]: host for host in fleet["hosts"] if host["name"] != failed}
 
 
-def check_report(fleet, peaks, unprojected=()):
+def check_report(fleet, peaks, unprojected=(), limited=()):
     """Runs the program, checks all of its report, and returns what that says of each failure."""
     table, growth, failures = run(fleet)
     loads = {name: total(services.values()) for name, services in peaks.items()}
@@ -288,6 +326,10 @@ def check_report(fleet, peaks, unprojected=()):
         f"Growth isn't projected on {host['name']} (short or mostly idle history): {', '.join(services)}"
         for host in fleet["hosts"]
         if (services := sorted(service for name, service in unprojected if name == host["name"]))]
+    lines += [
+        f"Growth stops at a limit on {host['name']}: {', '.join(services)}"
+        for host in fleet["hosts"]
+        if (services := sorted(service for name, service in limited if name == host["name"]))]
     assert growth == (["\n".join(lines)] if lines else []), growth
 
     for failed, failure in failures.items():
@@ -351,13 +393,20 @@ def check_suggestions(fleet, failures):
 
 
 def main():
-    check_report(*make_borderline_fleet())
+    fleet, peaks, unprojected = make_borderline_fleet()
+    check_report(fleet, peaks, unprojected)
+    limited = add_limits(fleet, peaks, seed=1)
+    check_report(fleet, peaks, unprojected, limited)
+    assert limited & unprojected and limited - unprojected
 
-    seen = []
-    for seed in range(100):
+    # The second hundred of these have limits.
+    seen, cut_count = [], 0
+    for seed in range(200):
         fleet, peaks, unprojected = make_untidy_fleet(seed)
+        limited = add_limits(fleet, peaks, seed) if seed >= 100 else set()
+        cut_count += len(limited)
         try:
-            failures = check_report(fleet, peaks, unprojected)
+            failures = check_report(fleet, peaks, unprojected, limited)
             check_smallest(fleet, peaks, failures)
             check_suggestions(fleet, failures)
         except AssertionError as error:
@@ -366,7 +415,8 @@ def main():
 
     # Each kind of outcome has to be common, or the checks above would say little about it.
     for kind in ("is_safe", "stranded", "over"):
-        assert sum(bool(failure[kind]) for failure in seen) >= 30, kind
+        assert sum(bool(failure[kind]) for failure in seen) >= 60, kind
+    assert cut_count >= 100
 
     # These are short of room, and have too many services for an exact fit to be found again.
     # In the last, the first search runs out of steps too.

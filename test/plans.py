@@ -170,8 +170,10 @@ def make_large_fleet(room, smallest, step):
 
 def main():
     endings = []
-    for seed in range(200):
+    for seed in range(300):
         fleet, peaks, _ = fleets.make_untidy_fleet(seed)
+        if seed >= 200:
+            fleets.add_limits(fleet, peaks, seed)
         fleet["models"] = make_models(seed)
         try:
             lines = run_plan(fleet)
@@ -184,7 +186,7 @@ def main():
 
     # Each kind of ending has to be common, or the checks above would say little about it.
     for words in ("No new host", "The cheapest", "fits on no"):
-        assert sum(words in ending for ending in endings) >= 20, words
+        assert sum(words in ending for ending in endings) >= 30, words
 
     # These have too many services for every placement to be tried, so each order gets the usual check.
     endings = []
