@@ -193,6 +193,10 @@ pub fn Fleet.allows(self, service: Str, host: Host) -> Bool {
 }
 
 fn Fleet.limits_for(self, service: Str) -> Limits {
+  // The claims on `forecast_hosts` read the limits through this, so it needs its own.
+  claim result.cpu == @rules.get(service)?.max_cpu_millicores
+  claim result.memory == @rules.get(service)?.max_memory_mb
+
   rule = @rules.get(service) else return Limits {}
   Limits { cpu: rule.max_cpu_millicores, memory: rule.max_memory_mb }
 }
@@ -234,20 +238,28 @@ spec fn is_listed_as(host: Host, entry: HostEntry) -> Bool {
     and every label in host.labels { entry.labels.any(listed => listed == label) }
 }
 
-spec fn has_forecasts(host: Host, samples: history.Samples, until: time.Date) -> Bool {
-  services =
-    samples.get(host.name) else return host.services.is_empty() and host.unprojected.is_empty()
+spec fn Fleet.has_forecasts(self, host: Host, samples: history.Samples, until: time.Date) -> Bool {
+  services = samples.get(host.name)
+    else return host.services.is_empty() and host.unprojected.is_empty() and host.limited.is_empty()
   (every service, _ in host.services { services.has(service) })
     and (every service in host.unprojected { services.has(service) })
-    and every service, seen in services { has_forecast(host, service, seen, until) }
+    and (every service in host.limited { services.has(service) })
+    and every service, seen in services { @has_forecast(host, service, seen, until) }
 }
 
-spec fn has_forecast(host: Host, service: Str, seen: [forecast.Sample], until: time.Date) -> Bool {
+spec fn Fleet.has_forecast(
+  self,
+  host: Host,
+  service: Str,
+  seen: [forecast.Sample],
+  until: time.Date,
+) -> Bool {
   host.services.get(service) is some(demand)
     and forecast.covers(demand, seen)
-    and forecast.predict(seen, until) returns predicted
+    and forecast.predict(seen, until, @limits_for(service)) returns predicted
     and demand == predicted.peak
     and host.unprojected.has(service) == predicted.omits_rise
+    and host.limited.has(service) == predicted.is_cut
 }
 
 // Whether this is the row's host, with a forecast for the row's service that's at least as high.
@@ -262,10 +274,11 @@ pub spec fn provides_for(host: Host, entry: history.Entry) -> Bool {
 pub fn Fleet.forecast_hosts(self, measured: History, until: time.Date) -> List<Host> fails Problem {
   claim if succeeds { @describes(result) }
 
-  // A host runs just the services that have samples on it, and each is forecast from all of those.
-  // It's listed as unprojected exactly if that forecast leaves out a rise.
+  // A host runs just the services that have samples on it, and each is forecast from all of those,
+  // under its own rule's limits. It's listed as unprojected exactly if that forecast leaves out a
+  // rise, and as limited exactly if it was cut.
   claim if succeeds {
-    every host in result { has_forecasts(host, measured.samples, until) }
+    every host in result { @has_forecasts(host, measured.samples, until) }
   }
 
   // No row of the history is left out of its host's forecast.
@@ -291,7 +304,7 @@ pub fn Fleet.forecast_hosts(self, measured: History, until: time.Date) -> List<H
 fn Fleet.forecast_host(self, entry: HostEntry, samples: history.Samples, until: time.Date) -> Host
     fails Problem {
   claim if succeeds {
-    is_listed_as(result, entry) and has_forecasts(result, samples, until)
+    is_listed_as(result, entry) and @has_forecasts(result, samples, until)
   }
 
   var host = Host {
@@ -306,8 +319,9 @@ fn Fleet.forecast_host(self, entry: HostEntry, samples: history.Samples, until: 
   for at, service in names {
     invariant every done, _ in host.services { services.has(done) }
     invariant every done in host.unprojected { names[..at].has(done) }
+    invariant every done in host.limited { names[..at].has(done) }
     invariant every done in names[..at] {
-      services.get(done) is some(seen) and has_forecast(host, done, seen, until)
+      services.get(done) is some(seen) and @has_forecast(host, done, seen, until)
     }
 
     if services[service].first_where(sample => sample.date > until) is some(late) {

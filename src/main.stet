@@ -71,7 +71,7 @@ fn read_history(file: cli.FileOrDash) -> History {
 
 // Prints each failure as it's worked out, and then any plan. Returns how many are unsafe.
 fn print_report(cluster: Cluster, options: Options) -> Size {
-  // The forecasts are reported as they were made, with any rise that they leave out.
+  // The forecasts are reported as they were made, with any cut and any rise that they leave out.
   claim if succeeds {
     any report.forecasts(hosts, _) returned _ { identical(hosts, cluster.hosts) }
   }

@@ -4,7 +4,7 @@
 // service has grown in between. So last year's seasonal peak is scaled to this year's size, even
 // if it falls on other dates this time.
 import time
-import ./resources { Amount, Demand, max_demand }
+import ./resources { Amount, Demand, Kind, max_demand }
 
 // How far to look on each side of a day, for the demand that was usual then.
 const nearby_days = 28
@@ -18,6 +18,10 @@ pub type Limit = Int where 1 <= it <= max_demand
 
 // Where a service's growth stops, in millicores and in megabytes.
 pub data Limits { cpu: Limit? = none, memory: Limit? = none }
+
+pub spec fn Limits.part(self, kind: Kind) -> Limit? {
+  if kind is :cpu { @cpu } else { @memory }
+}
 
 // The forecast for a resource that has no limit would be above `resources.max_demand`.
 pub data TooLarge {}
@@ -36,6 +40,18 @@ pub fn predict(samples: [Sample], until: time.Date, limits: Limits = Limits {}) 
   claim if succeeds {
     result.omits_rise == any estimate(_, _) returned part { part.omits_rise }
   }
+
+  // A peak is only above its limit if that much has been seen.
+  claim if succeeds {
+    every kind: Kind {
+      amount = result.peak.part(kind)
+      if limits.part(kind) is some(limit) and amount > limit {
+        any sample in samples { sample.demand.part(kind) == amount }
+      }
+    }
+  }
+
+  claim if limits.cpu is not none and limits.memory is not none { succeeds }
 
   cpu_points =
     samples.map(sample => Point { day: sample.date.day_number(), amount: sample.demand.cpu })
@@ -60,6 +76,43 @@ pub fn peak(samples: [Sample], until: time.Date, limits: Limits = Limits {}) -> 
   predict(samples, until, limits).peak
 }
 
+// A limit never raises a forecast. It only changes one that's above it, and never takes that below
+// the limit. The caller is told of every change, and still of any rise that's left out.
+pub proof fn limits_only_cut(samples: [Sample], until: time.Date, limits: Limits) {
+  claim if predict(samples, until, limits) returns cut and predict(samples, until) returns uncut {
+    cut.is_cut == (cut.peak != uncut.peak)
+      and cut.omits_rise == uncut.omits_rise
+      and every kind: Kind {
+        if limits.part(kind) is some(limit) and uncut.peak.part(kind) > limit {
+          limit <= cut.peak.part(kind) <= uncut.peak.part(kind)
+        } else {
+          cut.peak.part(kind) == uncut.peak.part(kind)
+        }
+      }
+  }
+
+  // No limit gets a forecast refused, and one that's only in range with its limits counts as cut.
+  claim if predict(samples, until) returns _ { predict(samples, until, limits) returns _ }
+  claim if predict(samples, until, limits) returns cut and not cut.is_cut {
+    predict(samples, until) returns _
+  }
+}
+
+// A resource's forecast doesn't depend on the other resource's limit.
+pub proof fn limits_are_separate(
+  samples: [Sample],
+  until: time.Date,
+  a: Limits,
+  b: Limits,
+  kind: Kind,
+) {
+  require a.part(kind) == b.part(kind)
+
+  claim if predict(samples, until, a) returns with_a and predict(samples, until, b) returns with_b {
+    with_a.peak.part(kind) == with_b.peak.part(kind)
+  }
+}
+
 // Whether `demand` is at least as high as every sample, in both resources.
 pub spec fn covers(demand: Demand, samples: [Sample]) -> Bool {
   every sample in samples {
@@ -80,6 +133,7 @@ fn Estimate.cut_to(self, limit: Limit?) -> Amount fails TooLarge {
 
 fn estimate(points: [Point], until: time.DayNumber) -> Estimate {
   claim every point in points { point.amount <= result.highest }
+  claim result.highest == 0 or any point in points { point.amount == result.highest }
   claim result.highest <= result.amount
 
   // The caller is told exactly when a rise is found, and then isn't projected.
