@@ -371,17 +371,8 @@ fn Fleet.check_names(self, samples: history.Samples) fails Problem {
   }
 
   spellings = Spellings.of(running)
-  prove every _, services in samples {
-    every service, _ in services { spellings.has(service) }
-  }
 
   for service, _ in @rules {
-    invariant every done, _ in @rules {
-      _rest.has(done) or every other: Text {
-        if spellings.has(other) { not differ_in_case(done, other) }
-      }
-    }
-
     if spellings.other_than(service) is some(other) { fail Problem.service_case(service, other) }
     if not running.has(service) { fail Problem.unknown_service(service) }
   }

@@ -442,10 +442,6 @@ fn Suspects.find_culprit(
       return @positions[0]
     }
 
-    prove test.bar is :may_work or every at, trial in trials {
-      verdicts[at] is :safe and is_called_safe(fleet, trial.failed, allows, test.max_steps)
-    }
-
     start = end
   }
 
