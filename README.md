@@ -34,6 +34,8 @@ Unsafe failures: 1 of 3.
 | `"avoids": ["spot"]` | has none of these labels |
 | `"one_per_host": true` | doesn't already run it |
 
+A rule may also give a limit, `max_cpu_millicores` or `max_memory_mb`, which is described below.
+
 Names are matched exactly. So that a capital letter can't free a service from its rule, the run is refused if a rule names `db` and the history has `DB`, or a rule names `spot` and a host or a model has `Spot`.
 
 **The history** ([example](example/history.csv)) is CSV with the columns `date`, `host`, `service`, `cpu_millicores` and `memory_mb`, or `-` for standard input. A date is `2026-11-27` or an RFC 3339 time, and rows may be in any order. A row is the service's whole demand on that host, so add up its replicas first: of several rows for a day, only the highest counts.
@@ -43,6 +45,14 @@ Names are matched exactly. So that a capital letter can't free a service from it
 **Growth isn't projected from a short or mostly idle history.** That's one whose first and last days are fewer than 28 days apart, or whose later median is below a hundredth of its highest sample. The forecast for that resource is then its highest sample. If that leaves out a rise, a line under the table names the host's services, and the exit code doesn't change:
 
     Growth isn't projected on alder (short or mostly idle history): api, new
+
+**Growth stops at a service's limit.** If its container is limited, give either limit or both in its rule, as whole numbers from 1 to 1,000,000,000:
+
+    "rules": {"db": {"max_cpu_millicores": 3000, "max_memory_mb": 8192}}
+
+A forecast that's above its limit is cut to it, for each resource and on each host separately, and the table, the moves, the suggestions and the plan all use the cut forecast. But it's never cut below the service's highest sample on that host, so a limit that the history has already passed only stops further growth. A limit isn't a placement rule: if a service moves to a host that already runs it, the two demands add up. Each host with a forecast that was cut gets a line, after any about growth that isn't projected, and the line doesn't change the exit code:
+
+    Growth stops at a limit on alder: api, db
 
 **The forecast can still be too low, with no warning,** in these cases. Each example has a year of history, and is forecast to a year after its peak.
 
@@ -101,7 +111,7 @@ The searches use every core. On just one, the last two cases took about 95 and 1
 
 ## The library
 
-Copy src/headroom/ into your program. `forecast.peak` gives a service's forecast. `forecast.predict` gives the same `peak`, along with `omits_rise`, which says whether a rise was left out for a short or mostly idle history.
+Copy src/headroom/ into your program. `forecast.peak` gives a service's forecast. `forecast.predict` gives the same `peak`, along with `omits_rise`, which says whether a rise was left out for a short or mostly idle history. Both take optional limits, such as `forecast.Limits { cpu: 3000 }`, and `predict`'s `is_cut` says whether one lowered the forecast.
 
 A placement rule is any function that only reads. It judges each move alone, so it can't limit how many services a host receives.
 
@@ -153,15 +163,17 @@ fn main() {
 - The search and the suggestion always end. That doesn't say how soon.
 - If a plan is carried out, the usual check with the same steps calls every failure safe, a new host's included. It buys at most 8 hosts, and upgrades exactly those hosts that are above their own capacity, by the difference.
 - If an order is called the cheapest, each order of up to 8 hosts with a lower price leaves a failure in which no allowed placement fits. If none is said to exist, that's true of every order.
-- A service's forecast is never below any of the samples that it was made from.
+- A service's forecast is never below any of the samples that it was made from, whatever its limits.
+- A limit never raises a forecast, or changes that of the other resource. A forecast that's at or below its limit stays as it is. One that's above is cut to the limit, or to the highest sample if that's higher.
+- A forecast has `is_cut` exactly when it's lower than it would be without limits, or would have been refused as too large. With both limits, none is refused as too large.
 - A forecast has `omits_rise` exactly when a rise was found in either resource, and then wasn't projected. Finding the rise, and judging a history short or mostly idle, are only tested.
 
 These cover the placement rule that the command passes. A program that copies the library has them proved again for its own rule, which has to end too.
 
 **The command:**
 - Each row that the CSV reader finds is either refused, which ends the run, or counted: its host's forecast for its service is at least as high, in both resources.
-- A host runs just the services that have rows for it. Each is forecast from all of its samples, and each amount in a sample is a row's, from the same day.
-- Each host that's passed to the report names exactly those of its services whose forecasts have `omits_rise`.
+- A host runs just the services that have rows for it. Each is forecast from all of its samples, under its own rule's limits and no others, and each amount in a sample is a row's, from the same day.
+- Each host that's passed to the report names exactly those of its services whose forecasts have `omits_rise`, and those whose forecasts have `is_cut`.
 - In a run that's accepted, no service with a rule differs only in the case of A to Z from one in the history, and no label in a rule from a host's or a model's.
 - The hosts are the fleet file's, each once, with its names, capacities and labels.
 - The plan that's passed to the report is the library's, for those hosts, the same `--steps`, and the file's models, of which no two share a name.
@@ -172,8 +184,8 @@ These cover the placement rule that the command passes. A program that copies th
 
 **Only tested:**
 - That every line of the history gets to the CSV reader, how both files and their dates are parsed, and that good input is accepted and each kind of bad input refused.
-- The forecast's growth, and that the order of the rows doesn't matter. test/fleets.py compares the built program with a plain model, on histories with growth, gaps and rows out of order, and on 3,000 services at the limits of the forecast's rules.
+- The forecast's growth, and that the order of the rows doesn't matter. test/fleets.py compares the built program with a plain model, on histories with growth, gaps and rows out of order, and on 3,000 services at the edges of the forecast's rules. It does so with and without limits, which also checks that a fleet with none gets the answers that it did before.
 - That the search finishes for a handful of hosts and services, and finds some tight fits among more. The proofs would allow one that always ran out of steps.
 - That checking again, with the suggested capacity added to the hosts, gives the same answer as the library's own fresh search.
 - That planning ends, and finds an order if one works. The proofs would allow a plan that was always in doubt. Also only tested are which order is chosen on a tie or when there's doubt, the list of services that fit nowhere, and that the command plans under the fleet file's rules. test/plans.py compares the printed plans with a plain model, and carries them out and checks again.
-- The printed report, including its lines about growth, and that it never says that none may do when the totals rule that out. test/fleets.py reads all of it back, for fleets of up to 1,000 hosts.
+- The printed report, including its lines about growth and limits, and that it never says that none may do when the totals rule that out. test/fleets.py reads all of it back, for fleets of up to 1,000 hosts.
