@@ -165,7 +165,7 @@ fn main() {
 - If an order is called the cheapest, each order of up to 8 hosts with a lower price leaves a failure in which no allowed placement fits. If none is said to exist, that's true of every order.
 - A service's forecast is never below any of the samples that it was made from, whatever its limits.
 - A limit never raises a forecast, or changes that of the other resource. A forecast that's at or below its limit stays as it is. One that's above is cut to the limit, or to the highest sample if that's higher.
-- A forecast has `is_cut` exactly when it's lower than it would be without limits, or would have been refused as too large. With both limits, none is refused as too large.
+- A forecast has `is_cut` exactly when it's lower than it would be without limits, or would have been refused as too large. With both limits, none is refused as too large. That such a forecast is cut no further than its limit is only tested.
 - A forecast has `omits_rise` exactly when a rise was found in either resource, and then wasn't projected. Finding the rise, and judging a history short or mostly idle, are only tested.
 
 These cover the placement rule that the command passes. A program that copies the library has them proved again for its own rule, which has to end too.
@@ -184,7 +184,7 @@ These cover the placement rule that the command passes. A program that copies th
 
 **Only tested:**
 - That every line of the history gets to the CSV reader, how both files and their dates are parsed, and that good input is accepted and each kind of bad input refused.
-- The forecast's growth, and that the order of the rows doesn't matter. test/fleets.py compares the built program with a plain model, on histories with growth, gaps and rows out of order, and on 3,000 services at the edges of the forecast's rules. It does so with and without limits, which also checks that a fleet with none gets the answers that it did before.
+- The forecast's growth, and that the order of the rows doesn't matter. test/fleets.py compares the built program with a plain model, on histories with growth, gaps and rows out of order, and on 3,000 services at the edges of the forecast's rules. It does so with and without limits. That a fleet with none gets the same answers as before there were limits rests on these tests.
 - That the search finishes for a handful of hosts and services, and finds some tight fits among more. The proofs would allow one that always ran out of steps.
 - That checking again, with the suggested capacity added to the hosts, gives the same answer as the library's own fresh search.
 - That planning ends, and finds an order if one works. The proofs would allow a plan that was always in doubt. Also only tested are which order is chosen on a tie or when there's doubt, the list of services that fit nowhere, and that the command plans under the fleet file's rules. test/plans.py compares the printed plans with a plain model, and carries them out and checks again.
