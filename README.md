@@ -165,10 +165,12 @@ fn main() {
 - If an order is called the cheapest, each order of up to 8 hosts with a lower price leaves a failure in which no allowed placement fits. If none is said to exist, that's true of every order.
 - A service's forecast is never below any of the samples that it was made from, whatever its limits.
 - A limit never raises a forecast, or changes that of the other resource. A forecast that's at or below its limit stays as it is. One that's above is cut to the limit, or to the highest sample if that's higher.
-- A forecast has `is_cut` exactly when it's lower than it would be without limits, or would have been refused as too large. With both limits, none is refused as too large. That such a forecast is cut no further than its limit is only tested.
+- A forecast has `is_cut` exactly when it's lower than it would be without limits, or would be refused as too large without them. A service that has both limits is never refused as too large.
 - A forecast has `omits_rise` exactly when a rise was found in either resource, and then wasn't projected. Finding the rise, and judging a history short or mostly idle, are only tested.
 
-These cover the placement rule that the command passes. A program that copies the library has them proved again for its own rule, which has to end too.
+The rules about limits are proved of `forecast.predict`, which the command uses. That `forecast.peak` gives the same peak is only tested. So is this: when a limit brings a forecast that was too large back into range, nothing is cut further than it should be.
+
+The rules about moves and plans cover the placement rule that the command passes. A program that copies the library has them proved again for its own rule, which has to end too.
 
 **The command:**
 - Each row that the CSV reader finds is either refused, which ends the run, or counted: its host's forecast for its service is at least as high, in both resources.
