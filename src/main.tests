@@ -129,6 +129,69 @@ test "a fast-growing service keeps its seasonal peak" with scenarios {
   })
 }
 
+test "a season from March to May doesn't hide a year's growth" with scenarios {
+  rows = List.filled_by(365, day => {
+    factor = if 59 <= day <= 150 { 2 } else { 1 }
+    row_on(day, "a,web", factor * (1000 + 3 * day), 100)
+  })
+
+  expected = """
+    Forecast peak demand up to 2027-12-31
+    host  millicores  capacity   MB  capacity
+    a          6,374    16,000  100     8,192
+    b              0     3,000    0     8,192
+
+    If a fails: UNSAFE
+      b is overloaded by 3,374 millicores
+      The smallest capacity that prevents the overload:
+        add 3,374 millicores to b
+    If b fails: safe
+
+    Unsafe failures: 1 of 2.
+
+    """
+
+  with_tool(() => {
+    hosts = [sized("a", 16_000, 8192), spare("b", 3000, 8192)]
+    expect run_fleet(hosts, rows.join(""), "--until 2027-12-31")
+      == CommandResult { exit_code: 1, stdout: expected }
+  })
+}
+
+test "growth is found behind a season in 120 days, but not in 119 or a late step" with scenarios {
+  var rows = ""
+  for day in 0..120 {
+    memory = (if day < 35 { 2 } else { 1 }) * (1000 + 2 * day)
+    rows.add(row_on(245 + day, "a,cache", 100, memory))
+    if day != 80 { rows.add(row_on(245 + day, "b,queue", 100, memory)) }
+  }
+
+  for day in 0..365 {
+    rows.add(row_on(day, "c,shop", if day < 304 { 1000 } else { 2000 }, 100))
+  }
+
+  expected = """
+    Forecast peak demand up to 2027-06-30
+    host  millicores  capacity     MB  capacity
+    a            100    16,000  3,071    32,768
+    b            100    16,000  2,136    32,768
+    c          2,000    16,000    100    32,768
+
+    If a fails: safe
+    If b fails: safe
+    If c fails: safe
+
+    The cluster survives the loss of any one host.
+
+    """
+
+  with_tool(() => {
+    hosts = ["a", "b", "c"].map(name => sized(name, 16_000, 32_768))
+    expect run_fleet(hosts, rows, "--until 2027-06-30")
+      == CommandResult { exit_code: 0, stdout: expected }
+  })
+}
+
 test "a day's own floor reaches 28 days, and down to a tenth of the later median" with scenarios {
   var rows = ""
   cases = [("at-a-tenth", 200, 28), ("below-a-tenth", 199, 28), ("too-far", 200, 29)]
@@ -452,6 +515,10 @@ test "bad input exits with 2, and prints no report" with scenarios {
 // A host that has to have some history.
 fn sized(name: Str, cpu: Int, memory: Int, labels: Str = "[]") -> Text {
   "\{\"name\": \"{name}\", \"cpu_millicores\": {cpu}, \"memory_mb\": {memory}, \"labels\": {labels}}"
+}
+
+fn spare(name: Str, cpu: Int, memory: Int) -> Text {
+  "\{\"name\": \"{name}\", \"cpu_millicores\": {cpu}, \"memory_mb\": {memory}, \"spare\": true}"
 }
 
 // Returns what --plan adds to the report after a blank line, and checks that it changes nothing
