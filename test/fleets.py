@@ -4,6 +4,7 @@ import copy
 import csv
 import datetime
 import fractions
+import functools
 import itertools
 import json
 import math
@@ -53,6 +54,19 @@ def make_fleet(host_count, service_count, day_count, slack):
     return {"hosts": hosts, "rules": {service: rng.choice(kinds) for service in running}}, peaks
 
 
+def model_slope_of_runs(peaks):
+    """Returns the 15th lowest of the slopes between eight runs of the days."""
+    days = sorted(peaks)[len(peaks) % 8:]
+    count = len(days) // 8
+    runs = [days[at:at + count] for at in range(0, len(days), count)]
+    middles = [(statistics.median_high(run), statistics.median_high(peaks[day] for day in run)) for run in runs]
+    slopes = [
+        fractions.Fraction(late - early, (late_day - early_day).days)
+        for (early_day, early), (late_day, late) in itertools.combinations(middles, 2)]
+    assert len(slopes) == 28
+    return sorted(slopes)[15 - 1]
+
+
 def model_forecast(peaks):
     """Forecasts one resource from its peak on each day, as NOTES.md says to.
 
@@ -66,23 +80,32 @@ def model_forecast(peaks):
     (early_day, early), (late_day, late) = (
         (statistics.median_high(part), statistics.median_high(peaks[day] for day in part))
         for part in (days[:half], days[-half:]))
+    slope = slope_of_halves = fractions.Fraction(late - early, (late_day - early_day).days)
+    if len(days) >= 120:
+        slope = max(slope, model_slope_of_runs(peaks))
+
     is_short = (days[-1] - days[0]).days < 28
     is_mostly_idle = late < fractions.Fraction(max(peaks.values()), 100)
-    if late <= early or is_short or is_mostly_idle:
-        return max(peaks.values()), late > early
+    if slope <= 0 or is_short or is_mostly_idle:
+        return max(peaks.values()), slope > 0
 
     tenth_of_late, half_of_late = fractions.Fraction(late, 10), fractions.Fraction(late, 2)
 
-    def line(day):
-        slope = fractions.Fraction(late - early, (late_day - early_day).days)
-        return late + slope * (day - late_day).days
-
-    def usual(day):
+    @functools.cache
+    def floor(day):
         nearby = statistics.median_high(peaks[near] for near in days if abs((near - day).days) <= 28)
-        return max(line(day), nearby if tenth_of_late <= nearby <= half_of_late else half_of_late)
+        return nearby if tenth_of_late <= nearby <= half_of_late else half_of_late
 
-    at_end = max(line(UNTIL), half_of_late)
-    return max(math.ceil(peaks[day] * at_end / usual(day)) for day in days), False
+    def project(slope):
+        def line(day):
+            return late + slope * (day - late_day).days
+
+        at_end = max(line(UNTIL), half_of_late)
+        return max(math.ceil(peaks[day] * at_end / max(line(day), floor(day))) for day in days)
+
+    forecast = project(slope)
+    assert forecast >= project(max(slope_of_halves, 0)), "the runs lowered a forecast"
+    return forecast, False
 
 
 def model_service(cpus, memories):
@@ -164,12 +187,42 @@ def make_borderline_fleet():
             series[rng.randrange(len(days))] = rng.choice(amounts)
         return dict(zip(days, series))
 
+    def make_days():
+        gaps = rng.choices([1, 1, 1, 13, 14, 27, 28, 29], k=rng.choice([1, 2, 3, 6, 9, 20]))
+        return [UNTIL - datetime.timedelta(n) for n in itertools.accumulate(gaps)][::-1]
+
+    return make_busy_host(3000, make_days, make_peaks)
+
+
+def make_seasonal_fleet():
+    """Like make_untidy_fleet, with about 120 days or more, and a season or an outage of any length."""
+    rng = random.Random(1)
+
+    def make_peaks(days):
+        start, slope, noise = rng.choice([0, 50, 2000]), rng.choice([-2, 0, 0.02, 1, 7]), rng.choice([0, 20])
+        first = rng.choice([0, rng.randrange(len(days) // 2), rng.randrange(len(days))])
+        season, factor = range(first, first + rng.randrange(len(days) // 2)), rng.choice([0, 2, 2, 5])
+        series = [
+            max(int(start + slope * (day - days[0]).days) + rng.randint(0, noise), 0) * (factor if n in season else 1)
+            for n, day in enumerate(days)]
+        if rng.random() < 0.1:
+            series[rng.randrange(len(days))] = 101 * max(series)
+        return dict(zip(days, series))
+
+    def make_days():
+        gaps = rng.choices(rng.choice([[1], [1, 1, 2, 7]]), k=rng.choice([119, 120, rng.randint(121, 160)]))
+        return [UNTIL - datetime.timedelta(200 + n) for n in itertools.accumulate(gaps)][::-1]
+
+    return make_busy_host(400, make_days, make_peaks)
+
+
+def make_busy_host(service_count, make_days, make_peaks):
+    """Like make_untidy_fleet, for a host that runs every service, and a spare that has room for them."""
     peaks, unprojected = {"busy": {}, "spare": {}}, set()
     with open("history.csv", "w") as history:
         history.write(HEADER)
-        for number in range(3000):
-            gaps = rng.choices([1, 1, 1, 13, 14, 27, 28, 29], k=rng.choice([1, 2, 3, 6, 9, 20]))
-            days = [UNTIL - datetime.timedelta(n) for n in itertools.accumulate(gaps)][::-1]
+        for number in range(service_count):
+            days = make_days()
             cpus, memories = make_peaks(days), make_peaks(days)
             history.writelines(f"{day},busy,s{number},{cpus[day]},{memories[day]}\n" for day in days)
             peaks["busy"][f"s{number}"], omits_rise = model_service(cpus, memories)
@@ -393,11 +446,12 @@ def check_suggestions(fleet, failures):
 
 
 def main():
-    fleet, peaks, unprojected = make_borderline_fleet()
-    check_report(fleet, peaks, unprojected)
-    limited = add_limits(fleet, peaks, seed=1)
-    check_report(fleet, peaks, unprojected, limited)
-    assert limited & unprojected and limited - unprojected
+    for make in (make_borderline_fleet, make_seasonal_fleet):
+        fleet, peaks, unprojected = make()
+        check_report(fleet, peaks, unprojected)
+        limited = add_limits(fleet, peaks, seed=1)
+        check_report(fleet, peaks, unprojected, limited)
+        assert limited & unprojected and limited - unprojected
 
     # The second hundred of these have limits.
     seen, cut_count = [], 0

@@ -57,6 +57,19 @@ test "however fast the steady growth, a peak on any day stays the same multiple 
   expect 95 * needed <= 100 * cpu_peak(amounts, until: busiest + 365) <= 105 * needed
 }
 
+test "no season of up to a quarter of the history leaves a forecast below an ordinary day's need" {
+  day_count = each(120, 127, 365)
+  length = day_count / each(4, 6, 12)
+  (start, slope, factor) = each((1000, 3, 2), (1000, 30, 5), (60_000, 1, 2), (0, 1, 5))
+  until = day_count + 365
+
+  for first in 0..=day_count - length {
+    var amounts = List.filled_by(day_count, i => start + slope * i)
+    for at in first..first + length { amounts[at] *= factor }
+    expect cpu_peak(amounts, until) >= start + slope * until
+  }
+}
+
 test "the noise before a launch isn't scaled up" {
   // The line is at 120.4 in month 5, which decides, and 279.6 in month 9. Month 1 only grows to 14.
   expect monthly_peak([1, 5, 1, 1, 1, 200, 200, 200, 200, 200], until: 9) == 465
