@@ -10,7 +10,7 @@
 4. If I add the capacity that's suggested for a failure, every overload that was reported for it is gone.
 5. If I'm told that a capacity is the smallest, no placement needs less. If a smaller one than the suggestion is known to be enough, I'm told that too.
 6. A service's forecast is never below what it has already been seen to use. Every row of the history counts, or else the run is refused.
-7. If a rise is left out of a forecast for a short or mostly idle history, I'm told. A rise means that the later median is above the earlier one.
+7. If a rise is left out of a forecast for a short or mostly idle history, I'm told. A rise means that the slope between the halves, or that of the runs, is above zero.
 8. Capacity is only suggested for survivors, and never more than one would lack if it took every service that it may.
 9. The check always ends, and only exits with 0 if every host's failure is safe.
 10. I'm never told that no added capacity may do when the totals rule that out. They do if, in either resource, a survivor's own forecast is above its capacity, or the survivors' forecasts plus the services that move are above the survivors' total capacity.
@@ -18,10 +18,13 @@
 12. I'm only told that an order is the cheapest, or that none exists, when that's true of orders of up to 8 hosts, however the services are placed.
 13. A limit never raises a forecast, and never changes that of another service or of the other resource.
 14. Every service whose forecast was cut is named for its host.
-15. A fleet file with no limits gets the same answers as it did before there were limits.
+15. The rules about limits change no answer for a fleet file that has none.
+16. No forecast is lower than the halves' slope alone would make it.
 
 ## Other rules that a user would notice
 - Growth is a straight line through the medians of the first and second halves of a service's daily peaks, for CPU and memory separately. Of two middle values the median is the higher, and of an odd number of days the middle one is in neither half. A decline isn't projected. Forecasts round up.
+- With samples on at least 120 days, the days are also split into eight runs of equal count, without the oldest that are left over. Each run has a median day and a median peak, as a half does. The runs' slope is the 15th lowest of the 28 between pairs of them, compared exactly. If it's above zero and above the halves' slope, the line has that slope, still through the later half's point.
+- The library accepts a date before the later half's point, where a steeper line is lower. The forecast is then the higher of the two lines' forecasts.
 - Growth in the peaks alone, or in the last few months, isn't projected, since it doesn't move those medians.
 - Each day's peak is scaled from the usual demand on that day to the usual demand at `--until`, and the forecast is the highest of those. The usual demand is the line's value, but no lower than a floor.
 - A day's floor is the median of the daily peaks that are at most 28 calendar days from it, its own included, if that's from a tenth to a half of the later median, ends included. Otherwise it's half of the later median, so that a load test before a launch doesn't blow up. The floor at `--until` is always that half.

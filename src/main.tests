@@ -107,17 +107,17 @@ test "a fast-growing service keeps its seasonal peak" with scenarios {
   expected = """
     Forecast peak demand up to 2027-01-31
     host   millicores  capacity   MB  capacity
-    alder       6,054     4,000  512     4,096
+    alder       6,103     4,000  512     4,096
     birch           0     4,000    0     4,096
 
     If alder fails: UNSAFE
-      birch is overloaded by 2,054 millicores
+      birch is overloaded by 2,103 millicores
       The smallest capacity that prevents the overload:
-        add 2,054 millicores to birch
+        add 2,103 millicores to birch
     If birch fails: UNSAFE
-      alder is overloaded by 2,054 millicores
+      alder is overloaded by 2,103 millicores
       The smallest capacity that prevents the overload:
-        add 2,054 millicores to alder
+        add 2,103 millicores to alder
 
     Unsafe failures: 2 of 2.
 

@@ -12,6 +12,10 @@ const nearby_days = 28
 // Growth is only projected from a history whose first and last days are at least this far apart.
 const min_history_days = 28
 
+// A history with samples on at least `min_days_for_runs` days is also split into this many runs.
+const run_count = 8
+const min_days_for_runs = 120
+
 pub data Sample { date: time.Date, demand: Demand }
 
 pub type Limit = Int where 1 <= it <= max_demand
@@ -137,19 +141,23 @@ fn estimate(points: [Point], until: time.DayNumber) -> Estimate {
   claim result.highest <= result.amount
 
   // The caller is told exactly when a rise is found, and then isn't projected.
-  claim result.omits_rise == (find_growth returned some(_) and Growth.highest_by never called)
+  claim result.omits_rise == (find_growth returned [_, ..] and Growth.highest_by never called)
 
   // A point that's later than `until` would shrink, but it still counts as it was measured.
   var highest: Amount = 0
   for point in points { highest = max(highest, point.amount) }
 
   peaks = daily_peaks(points)
-  growth = find_growth(peaks) else return Estimate { highest, amount: highest }
+  lines = find_growth(peaks)
+  growth = lines.first() else return Estimate { highest, amount: highest }
   if is_short(peaks) or growth.is_mostly_idle(highest) {
     return Estimate { highest, amount: highest, omits_rise: true }
   }
 
-  Estimate { highest, amount: max(highest, growth.highest_by(until, peaks)) }
+  // The steeper line gives the higher amount, unless `until` is before the point that they share.
+  var amount: Int = highest
+  for line in lines { amount = max(amount, line.highest_by(until, peaks)) }
+  Estimate { highest, amount }
 }
 
 // `peaks` are in order of day.
@@ -166,17 +174,45 @@ fn daily_peaks(points: [Point]) -> List<Point> {
   peaks
 }
 
-// A rising line through the middle of each half of the history. It goes through medians, so that a
-// seasonal peak or an outage doesn't tilt it.
-data Growth { early: Point, late: Point } where early.day < late.day and early.amount < late.amount
+// A change in demand over some days. It's kept as a fraction, so that slopes compare exactly.
+data Slope { rise: Int, days: Int } where days > 0
 
-// Returns none if demand is flat or falling, since a decline isn't safe to count on.
-fn find_growth(peaks: [Point]) -> Growth? {
+fn Slope.between(early: Point, late: Point) -> Slope {
+  Slope { rise: late.amount - early.amount, days: late.day - early.day }
+}
+
+fn Slope.is_below(self, other: Slope) -> Bool { @rise * other.days < other.rise * @days }
+
+// A rising line through the middle of the history's later half. It's made from medians, so that a
+// seasonal peak or an outage doesn't tilt it.
+data Growth { late: Point, slope: Slope } where slope.rise > 0
+
+// Returns the line with the halves' slope, and the one with the runs' slope if that's steeper. It
+// leaves out one that's flat or falling, since a decline isn't safe to count on.
+fn find_growth(peaks: [Point]) -> List<Growth> {
   half = peaks.size / 2
-  if half == 0 { return none }
+  if half == 0 { return [] }
   early = middle(peaks[..half])
   late = middle(peaks[peaks.size - half..])
-  if early.amount < late.amount { Growth { early, late } } else { none }
+
+  var slopes: List<Slope> = [Slope.between(early, late)]
+  if slope_of_runs(peaks) is some(slope) and slopes[0].is_below(slope) { slopes.push(slope) }
+  slopes.filter(slope => slope.rise > 0).map(slope => Growth { late, slope })
+}
+
+// Returns the median slope between pairs of runs. A long season can lift the median of a whole
+// half, and still leave most of these alone.
+fn slope_of_runs(peaks: [Point]) -> Slope? {
+  if peaks.size < min_days_for_runs { return none }
+  middles = peaks[peaks.size % run_count..].chunks(peaks.size / run_count).map(middle)
+
+  var slopes = List<Slope>()
+  for at, late in middles {
+    for early in middles[..at] { slopes.push(Slope.between(early, late)) }
+  }
+
+  slopes.sort_with((a, b) => a.is_below(b))
+  slopes[slopes.size / 2]
 }
 
 // Returns the median day and the median amount of points that are in order of day.
@@ -190,23 +226,20 @@ fn middle(points: [Point]) -> Point {
 // If the usual day is this far below the busiest, the medians only measure what's used while idle.
 fn Growth.is_mostly_idle(self, highest: Amount) -> Bool { 100 * @late.amount < highest }
 
-// The days between the line's two points. A level is an amount times twice this, which keeps the
-// line and half of a median whole.
-fn Growth.span(self) -> Int { @late.day - @early.day }
-
+// A level is an amount times twice the slope's days, which keeps the line and half a median whole.
 fn Growth.line_level(self, day: time.DayNumber) -> Int {
-  2 * (@late.amount * @span() + (@late.amount - @early.amount) * (day - @late.day))
+  2 * (@late.amount * @slope.days + @slope.rise * (day - @late.day))
 }
 
 // The level of half of the later median, which is the highest that a floor can be.
-fn Growth.half_level(self) -> Int { @late.amount * @span() }
+fn Growth.half_level(self) -> Int { @late.amount * @slope.days }
 
 // The least that a day's usual demand is taken to be, since the line may be near zero there.
 // `nearby` is the median around that day. If that's very low, the service had barely started, and
 // to divide by it would scale up a load test without limit.
 fn Growth.floor_level(self, nearby: Amount) -> Int {
   is_own_floor = 10 * nearby >= @late.amount and 2 * nearby <= @late.amount
-  if is_own_floor { 2 * nearby * @span() } else { @half_level() }
+  if is_own_floor { 2 * nearby * @slope.days } else { @half_level() }
 }
 
 // Scales each day's peak from the usual demand then to that at `until`, and returns the highest.
@@ -219,8 +252,9 @@ fn Growth.highest_by(self, until: time.DayNumber, peaks: [Point]) -> Int {
       usual = max(usual, @floor_level(window.median_around(point.day, peaks)))
     }
 
-    // `usual` is at least a tenth of the later median, and the line gains at most that median in
-    // a day. So a peak grows at most tenfold for each day between two dates.
+    // `usual` is at least a tenth of the later median, and the line gains at most seven such
+    // medians in a day, since no peak is above a hundred and runs are at least 15 days apart. So a
+    // peak grows at most seventyfold for each day between two dates.
     grown = point.amount.mul_div(at_end, usual, :up) else panic("a scaled peak fits in an Int")
     highest = max(highest, grown)
   }

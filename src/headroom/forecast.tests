@@ -57,9 +57,9 @@ test "however fast the steady growth, a peak on any day stays the same multiple 
   expect 95 * needed <= 100 * cpu_peak(amounts, until: busiest + 365) <= 105 * needed
 }
 
-test "no season of up to a quarter of the history leaves a forecast below an ordinary day's need" {
+test "no season that's shorter than two runs leaves a forecast below an ordinary day's need" {
   day_count = each(120, 127, 365)
-  length = day_count / each(4, 6, 12)
+  length = each(2 * (day_count / 8) - 1, day_count / 6, day_count / 12)
   (start, slope, factor) = each((1000, 3, 2), (1000, 30, 5), (60_000, 1, 2), (0, 1, 5))
   until = day_count + 365
 
@@ -68,6 +68,28 @@ test "no season of up to a quarter of the history leaves a forecast below an ord
     for at in first..first + length { amounts[at] *= factor }
     expect cpu_peak(amounts, until) >= start + slope * until
   }
+}
+
+test "a season that lifts the first three runs' medians still hides growth, as README.md warns" {
+  amounts = List.filled_by(365, i => (1000 + 3 * i) * (if 27 <= i <= 117 { 2 } else { 1 }))
+  expect cpu_peak(amounts, until: 729) == 2702
+}
+
+test "a rise that only the runs show is left out of a mostly idle history, and flagged" {
+  var samples = List.filled_by(120, i => {
+    Sample { date: day(i), demand: Demand { cpu: (1000 + i) * (if i < 35 { 2 } else { 1 }) } }
+  })
+
+  samples[0].demand.cpu = 200_000
+  forecast = predict(samples, day(999))
+  expect forecast.peak.cpu == 200_000 and forecast.omits_rise
+}
+
+test "the runs' steeper line doesn't lower the forecast for a date inside the history" {
+  // Day 0 has a floor of 150. On day 50, the halves' line is at 506.67, and the runs' only at 500.
+  var amounts = List.filled_by(120, i => 10 * i)
+  amounts[0] = 5000
+  expect cpu_peak(amounts, until: 50) == 16_889
 }
 
 test "the noise before a launch isn't scaled up" {
