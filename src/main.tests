@@ -957,6 +957,8 @@ test "a limit below what's been seen doesn't pass a cluster that's already short
     birch       2,600     6,000  1,024     8,192
 
     Growth stops at a limit on alder: db
+    Already above a limit on alder: db
+    Already above a limit on birch: web
 
     If alder fails: UNSAFE
       birch is overloaded by 100 millicores
@@ -971,6 +973,35 @@ test "a limit below what's been seen doesn't pass a cluster that's already short
   with_tool(() => {
     expect run_fleet(hosts, rows, "--until 2027-11-30", rules)
       == CommandResult { exit_code: 1, stdout: expected }
+  })
+}
+
+test "a limit that's written in cores doesn't look as if it held" with scenarios {
+  hosts = [sized("a", 4000, 8192), spare("b", 4000, 8192)]
+  rules = `{"db": {"max_cpu_millicores": 3}}`
+  rows = List
+    .filled_by(365, day => row_on(day, "a,db", if day < 181 { 500 } else { 2000 }, 100))
+    .join("")
+
+  expected = """
+    Forecast peak demand up to 2027-12-31
+    host  millicores  capacity   MB  capacity
+    a          2,000     4,000  100     8,192
+    b              0     4,000    0     8,192
+
+    Growth stops at a limit on a: db
+    Already above a limit on a: db
+
+    If a fails: safe
+    If b fails: safe
+
+    The cluster survives the loss of any one host.
+
+    """
+
+  with_tool(() => {
+    expect run_fleet(hosts, rows, "--until 2027-12-31", rules)
+      == CommandResult { exit_code: 0, stdout: expected }
   })
 }
 
