@@ -244,6 +244,15 @@ def highest_samples():
     return highest
 
 
+def above_limits(fleet):
+    """Returns each host and service that has a row of history.csv above one of its limits."""
+    with open("history.csv") as history:
+        return {
+            (row["host"], row["service"])
+            for row in csv.DictReader(history) if (rule := fleet["rules"].get(row["service"]))
+            for resource in RESOURCES if int(row[resource]) > rule.get(f"max_{resource}", math.inf)}
+
+
 def add_limits(fleet, peaks, seed):
     """Gives some services limits, and cuts `peaks` to them. Returns each host and service that's cut.
 
@@ -375,14 +384,15 @@ def check_report(fleet, peaks, unprojected=(), limited=()):
         cpu, memory = loads[host["name"]]
         assert row == (host["name"], cpu, host["cpu_millicores"], memory, host["memory_mb"]), row
 
+    kinds = {
+        "Growth isn't projected on {} (short or mostly idle history): {}": unprojected,
+        "Growth stops at a limit on {}: {}": limited,
+        "Already above a limit on {}: {}": above_limits(fleet),
+    }
     lines = [
-        f"Growth isn't projected on {host['name']} (short or mostly idle history): {', '.join(services)}"
-        for host in fleet["hosts"]
-        if (services := sorted(service for name, service in unprojected if name == host["name"]))]
-    lines += [
-        f"Growth stops at a limit on {host['name']}: {', '.join(services)}"
-        for host in fleet["hosts"]
-        if (services := sorted(service for name, service in limited if name == host["name"]))]
+        wording.format(host["name"], ", ".join(services))
+        for wording, named in kinds.items() for host in fleet["hosts"]
+        if (services := sorted(service for name, service in named if name == host["name"]))]
     assert growth == (["\n".join(lines)] if lines else []), growth
 
     for failed, failure in failures.items():
@@ -452,6 +462,7 @@ def main():
         limited = add_limits(fleet, peaks, seed=1)
         check_report(fleet, peaks, unprojected, limited)
         assert limited & unprojected and limited - unprojected
+        assert above_limits(fleet) - limited and limited - above_limits(fleet)
 
     # The second hundred of these have limits.
     seen, cut_count = [], 0
