@@ -1,7 +1,7 @@
 # Notes
 
 ## Open questions
-- What should happen when a service has already been seen above its limit? The ticket cuts every forecast to its limit, but rule 6 says that none is below what's been seen, and to cut further could pass an unsafe cluster. Rule 6 wins: with a limit of 3,000 and a sample of 3,500, the forecast is 3,500. The service is named if that cut any growth, and nothing else says that its limit was passed. So a limit that you've just lowered has its full effect only once the higher rows are removed. Should the limit win, or the run be refused?
+None.
 
 ## Rules that must always hold
 1. No load is lost or invented. What moves off a failed host, with anything that is stranded, is exactly that host's load, in whole millicores and megabytes.
@@ -20,6 +20,7 @@
 14. Every service whose forecast was cut is named for its host.
 15. The rules about limits change no answer for a fleet file that has none.
 16. No forecast is lower than the halves' slope alone would make it.
+17. A service is named as already above a limit on a host exactly if one of its samples there is above its limit, in either resource. Equal isn't above.
 
 ## Other rules that a user would notice
 - Growth is a straight line through the medians of the first and second halves of a service's daily peaks, for CPU and memory separately. Of two middle values the median is the higher, and of an odd number of days the middle one is in neither half. A decline isn't projected. Forecasts round up.
@@ -30,6 +31,7 @@
 - A day's floor is the median of the daily peaks that are at most 28 calendar days from it, its own included, if that's from a tenth to a half of the later median, ends included. Otherwise it's half of the later median, so that a load test before a launch doesn't blow up. The floor at `--until` is always that half.
 - No growth is projected, for a service on a host and for CPU and memory separately, if its first and last days are fewer than 28 days apart, or if the later median is below a hundredth of its highest sample. The forecast is then its highest sample.
 - A forecast that's above its service's limit is cut to the limit, or to the highest sample if that's higher, for each resource and on each host separately. It only counts as cut if that lowers it.
+- A sample above its service's limit doesn't get the run refused. So a limit that you've just lowered has its full effect only once the higher rows are removed.
 - A rise that isn't projected is reported whatever the limit is, so one service may be named in both kinds of line about growth.
 - A limit isn't a placement rule. When a service moves to a host that already runs it, the two demands may add up to more than its limit.
 - A time counts toward its day in UTC. Of several samples in a day, the highest counts. A day with no sample is skipped, and isn't a zero.

@@ -240,10 +240,15 @@ spec fn is_listed_as(host: Host, entry: HostEntry) -> Bool {
 
 spec fn Fleet.has_forecasts(self, host: Host, samples: history.Samples, until: time.Date) -> Bool {
   services = samples.get(host.name)
-    else return host.services.is_empty() and host.unprojected.is_empty() and host.limited.is_empty()
+    else return host.services.is_empty()
+      and host.unprojected.is_empty()
+      and host.limited.is_empty()
+      and host.above_limit.is_empty()
+
   (every service, _ in host.services { services.has(service) })
     and (every service in host.unprojected { services.has(service) })
     and (every service in host.limited { services.has(service) })
+    and (every service in host.above_limit { services.has(service) })
     and every service, seen in services { @has_forecast(host, service, seen, until) }
 }
 
@@ -260,6 +265,7 @@ spec fn Fleet.has_forecast(
     and demand == predicted.peak
     and host.unprojected.has(service) == predicted.omits_rise
     and host.limited.has(service) == predicted.is_cut
+    and host.above_limit.has(service) == predicted.is_above_limit
 }
 
 // Whether this is the row's host, with a forecast for the row's service that's at least as high.
@@ -276,7 +282,7 @@ pub fn Fleet.forecast_hosts(self, measured: History, until: time.Date) -> List<H
 
   // A host runs just the services that have samples on it, and each is forecast from all of those,
   // under its own rule's limits. It's listed as unprojected exactly if that forecast leaves out a
-  // rise, and as limited exactly if it was cut.
+  // rise, as limited exactly if it was cut, and as above a limit exactly if a sample is.
   claim if succeeds {
     every host in result { @has_forecasts(host, measured.samples, until) }
   }
@@ -320,6 +326,7 @@ fn Fleet.forecast_host(self, entry: HostEntry, samples: history.Samples, until: 
     invariant every done, _ in host.services { services.has(done) }
     invariant every done in host.unprojected { names[..at].has(done) }
     invariant every done in host.limited { names[..at].has(done) }
+    invariant every done in host.above_limit { names[..at].has(done) }
     invariant every done in names[..at] {
       services.get(done) is some(seen) and @has_forecast(host, done, seen, until)
     }
@@ -335,6 +342,7 @@ fn Fleet.forecast_host(self, entry: HostEntry, samples: history.Samples, until: 
     host.services[service] = predicted.peak
     if predicted.omits_rise { host.unprojected.add(service) }
     if predicted.is_cut { host.limited.add(service) }
+    if predicted.is_above_limit { host.above_limit.add(service) }
   }
 
   host

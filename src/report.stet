@@ -15,26 +15,35 @@ pub fn forecasts(hosts: [Host], until: time.Date) -> Text {
   }
 
   aligned = unicode.format_table(rows, [:left, :right, :right, :right, :right])
-  "Forecast peak demand up to {until}\n{aligned}\n{growth_notes(hosts)}"
+  "Forecast peak demand up to {until}\n{aligned}\n{notes(hosts)}"
 }
 
-// Names the services whose forecasts leave out a rise, and then those that were cut by a limit.
-// It's empty if there are none.
-fn growth_notes(hosts: [Host]) -> Text {
-  var lines = List<Text>()
-  for host in hosts {
-    if host.unprojected.is_empty() { continue }
-    services = host.unprojected.keys().sorted().join(", ")
-    lines.push("Growth isn't projected on {host.name} (short or mostly idle history): {services}")
-  }
-
-  for host in hosts {
-    if host.limited.is_empty() { continue }
-    services = host.limited.keys().sorted().join(", ")
-    lines.push("Growth stops at a limit on {host.name}: {services}")
-  }
+// Names the services whose forecasts may be too low, by the reason. It's empty if there are none.
+fn notes(hosts: [Host]) -> Text {
+  var lines = note_lines(
+    hosts,
+    host => host.unprojected,
+    "Growth isn't projected",
+    " (short or mostly idle history)",
+  )
+  lines += note_lines(hosts, host => host.limited, "Growth stops at a limit")
+  lines += note_lines(hosts, host => host.above_limit, "Already above a limit")
 
   if lines.is_empty() { "" } else { "{printable(lines)}\n" }
+}
+
+// Returns a line for each host that has any services to name.
+fn note_lines(
+  hosts: [Host],
+  named: fn(Host) -> Set<Text>,
+  title: Str,
+  aside: Str = "",
+) -> List<Text> {
+  hosts.filter_map(host => {
+    services = named(host).keys().sorted()
+    if services.is_empty() { return none }
+    "{title} on {host.name}{aside}: {services.join(", ")}"
+  })
 }
 
 pub fn failure(hosts: [Host], outcome: Outcome, shows_moves: Bool) -> Text {

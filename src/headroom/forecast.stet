@@ -31,9 +31,10 @@ pub spec fn Limits.part(self, kind: Kind) -> Limit? {
 pub data TooLarge {}
 
 pub data Forecast {
-  peak: Demand,      // the highest demand to expect
-  omits_rise: Bool,  // CPU or memory rose, but its history is too short or idle to project that
-  is_cut: Bool,      // CPU or memory would be higher without its limit
+  peak: Demand,          // the highest demand to expect
+  omits_rise: Bool,      // CPU or memory rose, but its history is too short or idle to project
+  is_cut: Bool,          // CPU or memory would be higher without its limit
+  is_above_limit: Bool,  // a sample's CPU or memory is already above its limit
 }
 
 // Forecasts up to `until`. The samples may be in any order, and there may be several for one day.
@@ -55,6 +56,14 @@ pub fn predict(samples: [Sample], until: time.Date, limits: Limits = Limits {}) 
     }
   }
 
+  claim if succeeds {
+    result.is_above_limit == any sample in samples {
+      any kind: Kind {
+        limits.part(kind) is some(limit) and sample.demand.part(kind) > limit
+      }
+    }
+  }
+
   claim if limits.cpu is not none and limits.memory is not none { succeeds }
 
   cpu_points =
@@ -69,6 +78,7 @@ pub fn predict(samples: [Sample], until: time.Date, limits: Limits = Limits {}) 
     peak: demand,
     omits_rise: cpu.omits_rise or memory.omits_rise,
     is_cut: demand.cpu < cpu.amount or demand.memory < memory.amount,
+    is_above_limit: cpu.has_passed(limits.cpu) or memory.has_passed(limits.memory),
   }
 }
 
@@ -134,6 +144,8 @@ fn Estimate.cut_to(self, limit: Limit?) -> Amount fails TooLarge {
   if limit is some(most) and @amount > most { return max(most, @highest) }
   Amount.of(@amount) else fail TooLarge {}
 }
+
+fn Estimate.has_passed(self, limit: Limit?) -> Bool { limit is some(most) and @highest > most }
 
 fn estimate(points: [Point], until: time.DayNumber) -> Estimate {
   claim every point in points { point.amount <= result.highest }

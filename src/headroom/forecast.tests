@@ -206,8 +206,12 @@ test "a limit that the service has already passed only cuts its growth" {
   expect limited(Limits { cpu: 199, memory: 1 }) == (200, 2000, true)
 
   flat = [Sample { date: day(0), demand: Demand { cpu: 200 } }]
-  expect predict(flat, day(56), Limits { cpu: 199 })
-    == Forecast { peak: Demand { cpu: 200 }, omits_rise: false, is_cut: false }
+  expect predict(flat, day(56), Limits { cpu: 199 }) == Forecast {
+    peak: Demand { cpu: 200 },
+    omits_rise: false,
+    is_cut: false,
+    is_above_limit: true,
+  }
 }
 
 test "a forecast that's out of range is cut, but only by its own resource's limit" {
@@ -227,8 +231,13 @@ test "a forecast that's out of range is cut, but only by its own resource's limi
 
   until = time.Date { year: 9999, month: 12, day: 31 }
 
-  expect predict(samples, until, Limits { cpu: max_demand })
-    == Forecast { peak: Demand { cpu: max_demand }, omits_rise: false, is_cut: true }
+  expect predict(samples, until, Limits { cpu: max_demand }) == Forecast {
+    peak: Demand { cpu: max_demand },
+    omits_rise: false,
+    is_cut: true,
+    is_above_limit: false,
+  }
+
   expect predict(samples, until, Limits { memory: max_demand }) fails TooLarge {}
 }
 
