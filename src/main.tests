@@ -1017,6 +1017,122 @@ test "a limit that's too large, or for a service with no history, is refused" wi
   })
 }
 
+test "a service that moved is named on the host where it left its peak" with scenarios {
+  hosts = [sized("a", 16_000, 8192), sized("b", 8000, 8192), spare("c", 16_000, 8192)]
+  rows = """
+    2026-11-01,a,web,2000,100
+    2026-11-27,a,web,6000,100
+    2026-11-29,a,web,2000,100
+    2026-11-30,a,web,2000,100
+    2026-12-01,b,web,2000,100
+    2026-12-31,b,web,2000,100
+    2026-12-31,b,db,3000,100
+    """
+
+  expected = """
+    Forecast peak demand up to 2027-12-31
+    host  millicores  capacity   MB  capacity
+    a          6,000    16,000  100     8,192
+    b          5,000     8,000  200     8,192
+    c              0    16,000    0     8,192
+
+    History stops early on a (a peak doesn't follow a move): web
+
+    If a fails: safe
+    If b fails: safe
+    If c fails: safe
+
+    The cluster survives the loss of any one host.
+
+    """
+
+  with_tool(() => {
+    expect run_fleet(hosts, rows, "--until 2027-12-31")
+      == CommandResult { exit_code: 0, stdout: expected }
+  })
+}
+
+test "a history stops early by seven days and not six, and only beside another host's"
+    with scenarios {
+  hosts = ["c", "a", "b"].map(name => sized(name, 8000, 8192))
+  rows = """
+    2026-12-31,b,web,500,100
+    2026-12-25,a,web,500,100
+    2026-12-24,c,web,500,100
+    2026-12-31,b,api,500,100
+    2026-06-01,c,api,500,100
+    2026-06-01,a,api,500,100
+    2026-01-01,a,old,500,100
+    """
+
+  expected = """
+    Forecast peak demand up to 2027-12-31
+    host  millicores  capacity   MB  capacity
+    c          1,000     8,000  200     8,192
+    a          1,500     8,000  300     8,192
+    b          1,000     8,000  200     8,192
+
+    History stops early on c (a peak doesn't follow a move): api, web
+    History stops early on a (a peak doesn't follow a move): api
+
+    If c fails: safe
+    If a fails: safe
+    If b fails: safe
+
+    The cluster survives the loss of any one host.
+
+    """
+
+  with_tool(() => {
+    expect run_fleet(hosts, rows, "--until 2027-12-31")
+      == CommandResult { exit_code: 0, stdout: expected }
+  })
+}
+
+test "each kind of line under the table comes in its turn" with scenarios {
+  hosts = [sized("b", 16_000, 8192), sized("a", 16_000, 8192)]
+  rules = """
+    \{"db": \{"max_cpu_millicores": 3000},
+     "api": \{"max_memory_mb": 512},
+     "web": \{"max_cpu_millicores": 1500}}
+    """
+
+  rows = """
+    2026-12-31,a,db,3001,100
+    2026-12-31,b,db,3000,100
+    2026-12-31,a,api,100,513
+    2026-12-01,b,api,100,600
+    2026-12-30,b,new,100,100
+    2026-12-31,b,new,200,100
+    2026-01-01,a,web,500,100
+    2026-12-31,a,web,1000,100
+    """
+
+  expected = """
+    Forecast peak demand up to 2027-12-31
+    host  millicores  capacity   MB  capacity
+    b          3,300    16,000  800     8,192
+    a          4,601    16,000  713     8,192
+
+    Growth isn't projected on b (short or mostly idle history): new
+    Growth stops at a limit on a: web
+    Already above a limit on b: api
+    Already above a limit on a: api, db
+    History stops early on b (a peak doesn't follow a move): api
+
+    If b fails: safe
+    If a fails: safe
+
+    The cluster survives the loss of any one host.
+
+    """
+
+  with_tool(() => {
+    expect run_fleet(hosts, rows, "--until 2027-12-31", rules)
+      == CommandResult { exit_code: 0, stdout: expected }
+  })
+}
+
 test "lost output exits with 3" with scenarios {
   with_tool(() => {
     process = start_command("fleet.json history.csv --until 2027-12-31")
