@@ -253,6 +253,24 @@ def above_limits(fleet):
             for resource in RESOURCES if int(row[resource]) > rule.get(f"max_{resource}", math.inf)}
 
 
+@functools.cache
+def day_of(written):
+    moment = datetime.datetime.fromisoformat(written)
+    return (moment.astimezone(datetime.timezone.utc) if moment.tzinfo else moment).date()
+
+
+def days_behind():
+    """Returns how long each host's rows for a service stop before that service's last on any host."""
+    last_days = {}
+    with open("history.csv") as history:
+        for row in csv.DictReader(history):
+            by_host = last_days.setdefault(row["service"], {})
+            by_host[row["host"]] = max(by_host.get(row["host"], datetime.date.min), day_of(row["date"]))
+    return {
+        (name, service): (max(by_host.values()) - day).days
+        for service, by_host in last_days.items() for name, day in by_host.items()}
+
+
 def add_limits(fleet, peaks, seed):
     """Gives some services limits, and cuts `peaks` to them. Returns each host and service that's cut.
 
@@ -388,6 +406,8 @@ def check_report(fleet, peaks, unprojected=(), limited=()):
         "Growth isn't projected on {} (short or mostly idle history): {}": unprojected,
         "Growth stops at a limit on {}: {}": limited,
         "Already above a limit on {}: {}": above_limits(fleet),
+        "History stops early on {} (a peak doesn't follow a move): {}":
+            [key for key, days in days_behind().items() if days >= 7],
     }
     lines = [
         wording.format(host["name"], ", ".join(services))
@@ -465,11 +485,12 @@ def main():
         assert above_limits(fleet) - limited and limited - above_limits(fleet)
 
     # The second hundred of these have limits.
-    seen, cut_count = [], 0
+    seen, cut_count, lags = [], 0, set()
     for seed in range(200):
         fleet, peaks, unprojected = make_untidy_fleet(seed)
         limited = add_limits(fleet, peaks, seed) if seed >= 100 else set()
         cut_count += len(limited)
+        lags.update(days_behind().values())
         try:
             failures = check_report(fleet, peaks, unprojected, limited)
             check_smallest(fleet, peaks, failures)
@@ -481,7 +502,7 @@ def main():
     # Each kind of outcome has to be common, or the checks above would say little about it.
     for kind in ("is_safe", "stranded", "over"):
         assert sum(bool(failure[kind]) for failure in seen) >= 60, kind
-    assert cut_count >= 100
+    assert cut_count >= 100 and lags >= {6, 7, 8}
 
     # These are short of room, and have too many services for an exact fit to be found again.
     # In the last, the first search runs out of steps too.
