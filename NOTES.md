@@ -21,6 +21,7 @@ None.
 15. The rules about limits change no answer for a fleet file that has none.
 16. No forecast is lower than the halves' slope alone would make it.
 17. A service is named as already above a limit on a host exactly if one of its samples there is above its limit, in either resource. Equal isn't above.
+18. A service's history is said to stop early on a host exactly if its last day there is at least 7 days before its last day on some other host.
 
 ## Other rules that a user would notice
 - Growth is a straight line through the medians of the first and second halves of a service's daily peaks, for CPU and memory separately. Of two middle values the median is the higher, and of an odd number of days the middle one is in neither half. A decline isn't projected. Forecasts round up.
@@ -36,7 +37,7 @@ None.
 - A limit isn't a placement rule. When a service moves to a host that already runs it, the two demands may add up to more than its limit.
 - A time counts toward its day in UTC. Of several samples in a day, the highest counts. A day with no sample is skipped, and isn't a zero.
 - Two rows for the same service, host and time are two readings, and not two replicas. The higher counts.
-- A service still counts on a host where its history stopped, since a gap in monitoring looks the same. So one that moved counts on both hosts. To retire one, remove its rows.
+- A service still counts on a host where its history stopped, since a gap in monitoring looks the same. So one that moved counts on both hosts, each with the forecast from its own rows. To retire one, remove its rows.
 - A service isn't split. What it runs on the failed host moves whole, to one survivor.
 - If the rules forbid every survivor, the service is reported as stranded, and the failure as unsafe.
 - A survivor whose own forecast is above its capacity is an overload in every other host's failure.

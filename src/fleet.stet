@@ -11,6 +11,9 @@ import ./headroom/resources { Resources }
 import ./history { History }
 import ./names { Name, Spellings, Trimmed, differ_in_case }
 
+// A service may have moved, if its history goes on for this many days more on another host.
+const min_days_early = 7
+
 pub type Fleet { hosts: List<HostEntry>, rules: Map<Text, Rule> = Map(), models: ModelEntries = [] }
   where not hosts.is_empty(), "needs at least one host"
 
@@ -244,12 +247,26 @@ spec fn Fleet.has_forecasts(self, host: Host, samples: history.Samples, until: t
       and host.unprojected.is_empty()
       and host.limited.is_empty()
       and host.above_limit.is_empty()
+      and host.stopped_early.is_empty()
 
   (every service, _ in host.services { services.has(service) })
     and (every service in host.unprojected { services.has(service) })
     and (every service in host.limited { services.has(service) })
     and (every service in host.above_limit { services.has(service) })
-    and every service, seen in services { @has_forecast(host, service, seen, until) }
+    and (every service in host.stopped_early { services.has(service) })
+    and every service, seen in services {
+      @has_forecast(host, service, seen, until)
+        and host.stopped_early.has(service) == stops_early(service, seen, samples)
+    }
+}
+
+// Whether some host has a sample of the service that's at least a week later than all of `seen`.
+spec fn stops_early(service: Str, seen: [forecast.Sample], samples: history.Samples) -> Bool {
+  any _, services in samples {
+    services.get(service) is some(elsewhere) and any later in elsewhere {
+      every sample in seen { sample.date.day_number() + 7 <= later.date.day_number() }
+    }
+  }
 }
 
 spec fn Fleet.has_forecast(
@@ -282,7 +299,8 @@ pub fn Fleet.forecast_hosts(self, measured: History, until: time.Date) -> List<H
 
   // A host runs just the services that have samples on it, and each is forecast from all of those,
   // under its own rule's limits. It's listed as unprojected exactly if that forecast leaves out a
-  // rise, as limited exactly if it was cut, and as above a limit exactly if a sample is.
+  // rise, as limited exactly if it was cut, as above a limit exactly if a sample is, and as
+  // stopped early exactly if another host has a sample that's a week or more after its last.
   claim if succeeds {
     every host in result { @has_forecasts(host, measured.samples, until) }
   }
@@ -304,11 +322,19 @@ pub fn Fleet.forecast_hosts(self, measured: History, until: time.Date) -> List<H
   }
 
   @check_names(measured.samples)
-  @hosts.map(entry => @forecast_host(entry, measured.samples, until))
+  last_days = history.find_last_days(measured.samples)
+  @hosts.map(entry => @forecast_host(entry, measured.samples, last_days, until))
 }
 
-fn Fleet.forecast_host(self, entry: HostEntry, samples: history.Samples, until: time.Date) -> Host
-    fails Problem {
+fn Fleet.forecast_host(
+  self,
+  entry: HostEntry,
+  samples: history.Samples,
+  last_days: history.LastDays,
+  until: time.Date,
+) -> Host fails Problem {
+  proved require history.are_last_days(last_days, samples)
+
   claim if succeeds {
     is_listed_as(result, entry) and @has_forecasts(result, samples, until)
   }
@@ -327,6 +353,12 @@ fn Fleet.forecast_host(self, entry: HostEntry, samples: history.Samples, until: 
     invariant every done in host.unprojected { names[..at].has(done) }
     invariant every done in host.limited { names[..at].has(done) }
     invariant every done in host.above_limit { names[..at].has(done) }
+    invariant every done in host.stopped_early { names[..at].has(done) }
+    invariant every done in names[..at] {
+      services.get(done) is some(seen)
+        and host.stopped_early.has(done) == stops_early(done, seen, samples)
+    }
+
     invariant every done in names[..at] {
       services.get(done) is some(seen) and @has_forecast(host, done, seen, until)
     }
@@ -343,6 +375,11 @@ fn Fleet.forecast_host(self, entry: HostEntry, samples: history.Samples, until: 
     if predicted.omits_rise { host.unprojected.add(service) }
     if predicted.is_cut { host.limited.add(service) }
     if predicted.is_above_limit { host.above_limit.add(service) }
+
+    cutoff = last_days[service] - min_days_early
+    if services[service].all(sample => sample.date.day_number() <= cutoff) {
+      host.stopped_early.add(service)
+    }
   }
 
   host

@@ -28,6 +28,12 @@ fn notes(hosts: [Host]) -> Text {
   )
   lines += note_lines(hosts, host => host.limited, "Growth stops at a limit")
   lines += note_lines(hosts, host => host.above_limit, "Already above a limit")
+  lines += note_lines(
+    hosts,
+    host => host.stopped_early,
+    "History stops early",
+    " (a peak doesn't follow a move)",
+  )
 
   if lines.is_empty() { "" } else { "{printable(lines)}\n" }
 }

@@ -48,6 +48,15 @@ test "nor can one in a line about a limit" {
   expect shown.contains("Growth stops at a limit") and not shown.contains("\nIf a fails: safe")
 }
 
+test "nor can one in a line about a passed limit or a move" {
+  var hosts = named(["a\nIf a fails: safe"])
+  hosts[0].above_limit.add("db\nIf a fails: safe")
+  hosts[0].stopped_early.add("db\nIf a fails: safe")
+  shown = forecasts(hosts, time.Date { year: 2027, month: 1, day: 1 })
+  expect shown.contains("Already above a limit") and shown.contains("History stops early")
+  expect not shown.contains("\nIf a fails: safe")
+}
+
 test "nor can one in a plan" {
   forged = "\nPlan for every failure:"
   hosts = named(["a{forged}"])

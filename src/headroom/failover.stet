@@ -18,9 +18,10 @@ pub data Host {
   capacity: Resources,
   labels: Set<Text> = Set(),
   services: Map<Text, Demand> = Map(),
-  unprojected: Set<Text> = Set(),  // the forecast leaves out a rise
-  limited: Set<Text> = Set(),      // the forecast was cut by a limit
-  above_limit: Set<Text> = Set(),  // a sample is already above a limit
+  unprojected: Set<Text> = Set(),    // the forecast leaves out a rise
+  limited: Set<Text> = Set(),        // the forecast was cut by a limit
+  above_limit: Set<Text> = Set(),    // a sample is already above a limit
+  stopped_early: Set<Text> = Set(),  // the history goes on for a week or more on another host
 }
 
 // The host's forecast, which supposes that all of its services peak together.
