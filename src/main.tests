@@ -499,6 +499,56 @@ test "no line of the history is skipped, however it ends" with scenarios {
   })
 }
 
+// Checks a history that has a column of notes, for a host and a spare of 4,000 millicores.
+fn run_with_notes(rows: [Str], ending: Str) -> CommandResult {
+  hosts = [sized("a", 4000, 8192), spare("b", 4000, 8192)]
+  scenarios.write_file("fleet.json", "\{\"hosts\": [{hosts.join(", ")}]}")
+  input = "{header.trim()},note{ending}{rows.join(ending)}{ending}"
+  run_command("fleet.json - --until 2027-12-31", input: input)
+}
+
+test "two ditto marks don't hide a row" with scenarios {
+  rows = [
+    "2026-12-28,a,db,100,100,deploy",
+    `2026-12-29,a,db,100,100,"`,
+    `2026-12-30,a,db,5000,100,"`,
+    "2026-12-31,a,db,100,100,",
+  ]
+
+  with_tool(() => {
+    expect run_with_notes(rows, "\n") == refused(
+      "the history is invalid: line 3: a quote isn't closed on this line, and a cell can't have a line break"
+    )
+  })
+}
+
+test "other quoted cells work" with scenarios {
+  rows = [`2026-12-30,a,db,5000,100,"sale, ""big"" one"`, `2026-12-31,a,db,100,100,""`]
+
+  expected = """
+    Forecast peak demand up to 2027-12-31
+    host  millicores  capacity   MB  capacity
+    a          5,000     4,000  100     8,192
+    b              0     4,000    0     8,192
+
+    If a fails: UNSAFE
+      b is overloaded by 1,000 millicores
+      The smallest capacity that prevents the overload:
+        add 1,000 millicores to b
+    If b fails: UNSAFE
+      a is overloaded by 1,000 millicores
+      The smallest capacity that prevents the overload:
+        add 1,000 millicores to a
+
+    Unsafe failures: 2 of 2.
+
+    """
+
+  with_tool(() => {
+    expect run_with_notes(rows, "\r\n") == CommandResult { exit_code: 1, stdout: expected }
+  })
+}
+
 test "bad input exits with 2, and prints no report" with scenarios {
   with_tool(() => {
     expect run_command("x history.csv --until 2027-12-31") == refused(`"x": no such file or folder`)
