@@ -55,3 +55,19 @@ test "a bad row is refused, with its line" {
   expect refusal("{header}2026-01-01,a,\"web,1,2") == "line 2: a quote isn't closed"
   expect refusal("date,host,service,cpu_millicores\n2026-01-01,a,web,1").starts_with("memory_mb: ")
 }
+
+test "whatever the notes are, and however the lines end, each row counts or the history is refused" {
+  ending = each("\n", "\r\n", "\n\n", "\r")
+  good = ["x", `""`, `"x, ""y"""`]
+  notes = good[..] + [`"`, `"x`, `x"`, `"""`, `",`]
+
+  // The first note is the column's name.
+  (name, first, second) = (each(notes), each(notes), each(notes))
+  lines = ["{header.trim()},{name}", "2026-01-01,a,db,1,1,{first}", "2026-01-02,a,db,2,2,{second}"]
+  shown = read_all(lines.join(ending)) catch _ {
+    expect ending == "\r" or [name, first, second].any(note => not good.has(note))
+    return
+  }
+
+  expect shown == ["a/db 2026-01-01 1 1", "a/db 2026-01-02 2 2"]
+}
