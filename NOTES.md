@@ -61,5 +61,6 @@ None.
 - A limit that isn't a whole number from 1 to 1,000,000,000 is refused, and that includes `null`.
 - These are refused, since each could hide a load or a rule: an unknown field in the fleet file, a host that's listed twice, history for a host that isn't listed, a rule for a service with no history, `avoids` with a label that no host or model has, and a host's or a model's name or label, or a service's name, that begins or ends with a space.
 - A run is refused, with both spellings, if a service that has a rule differs only in the case of A to Z from a service in the history, or a label in `needs` or `avoids` differs only so from a host's or a model's label. An empty rule counts too. Spellings that no rule names are separate services or labels.
+- A line break in a cell is an LF, a CR LF or a CR alone. Other characters, such as U+2028, end no row and aren't refused.
 - A fleet with no hosts is refused, and so is a sample that's later than `--until`.
 - With or without `--plan`, these are refused: more than six models, two with the same name, and a price that isn't a whole number from 1 to 1,000,000,000. An empty list of models is the same as none, and is only refused with `--plan`.

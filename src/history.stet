@@ -116,7 +116,20 @@ pub fn Reader.add_line(edit self, line: [u8]) fails Invalid {
     given == line and (fails or is_added(outcome, @rows, old @history, @history))
   }
 
-  @accept(@rows.add_line(line))
+  // No line is taken into an earlier line's cell, where two stray quotes could hide its row.
+  claim if succeeds { not (old @rows).is_mid_row() }
+
+  continues_row = @rows.is_mid_row()
+  outcome = @rows.add_line(line)
+
+  // A CR alone is a line break too, which the CSV reader only refuses outside quotes.
+  if continues_row or (line.has('\r') and outcome is not :invalid(:bare_cr)) {
+    fail Invalid {
+      message: "line {@rows.line}: a quote isn't closed on this line, and a cell can't have a line break",
+    }
+  }
+
+  @accept(outcome)
 }
 
 pub fn Reader.finish(take self) -> History fails Invalid {

@@ -53,7 +53,25 @@ test "a bad row is refused, with its line" {
   expect refusal("{header}2026-01-01,a,web,1")
     == "line 2: a row has a different number of cells than the header"
   expect refusal("{header}2026-01-01,a,\"web,1,2") == "line 2: a quote isn't closed"
+  expect refusal("{header}2026-01-01,a,5\" disk,1,2\n2026-01-02,a,web,1,2")
+    == "line 2: an unquoted cell contains a quote"
+  expect refusal("{header}2026-01-01,a,web,1,2\r2026-01-02,a,web,1,2")
+    == "line 2: a CR isn't followed by an LF"
   expect refusal("date,host,service,cpu_millicores\n2026-01-01,a,web,1").starts_with("memory_mb: ")
+}
+
+test "a line break in any cell is refused, with the line where its row starts" {
+  line_break = each("\n", "\r\n", "\r", "\n\n\n")
+  (text, line) = each(
+    ("{header.trim()},\"my|note\"\n", 1),
+    ("\n\"da|te\",host\n", 2),
+    ("{header}2026-01-01,a,\"w|b\",1,2", 2),
+    ("{header}2026-01-01,a,web,1,2\n\n\"2026-01-02|\",a,web,1,2\n", 4),
+    ("{header}2026-01-01,\"a,web,1,2|2026-01-02,a,\"web,1,2", 2),
+  )
+
+  expect refusal(text.replace("|", line_break))
+    == "line {line}: a quote isn't closed on this line, and a cell can't have a line break"
 }
 
 test "whatever the notes are, and however the lines end, each row counts or the history is refused" {

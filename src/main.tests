@@ -408,8 +408,13 @@ test "a name can't forge a line of the report" with scenarios {
     .join("")
 
   with_tool(() => {
-    ran = run_with_rows(rows, "--moves")
-    expect ran.exit_code == 1 and not ran.stdout.contains("\nIf alder fails: safe")
+    expect run_with_rows(rows, "--moves") == refused(
+      "the history is invalid: line 2: a quote isn't closed on this line, and a cell can't have a line break"
+    )
+
+    // A terminal starts a new line at this too.
+    ran = run_with_rows(rows.replace("x\n", "x\u{1b}E"), "--moves")
+    expect ran.exit_code == 1 and not ran.stdout.contains("\u{1b}")
   })
 }
 

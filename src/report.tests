@@ -29,6 +29,13 @@ test "a stranded service alone is unsafe, and no capacity is suggested for it" {
     == "If a fails: UNSAFE\n  db is stranded (2 millicores, 3 MB): no survivor may take it\n"
 }
 
+test "a service's name can't forge a line about a failure" {
+  var stranding = outcome(Map(), Map())
+  stranding.stranded["db\nIf a fails: safe"] = Demand {}
+  stranding.moves["web\nIf a fails: safe"] = failover.Move { to: 1, demand: Demand {} }
+  expect failure(named(["a", "b"]), stranding, shows_moves: true).lines().size == 3
+}
+
 test "a host's name can't forge a line under the table" {
   shown = forecasts(named(["a\nIf a fails: safe"]), time.Date { year: 2027, month: 1, day: 1 })
   expect not shown.contains("\nIf a fails: safe")
