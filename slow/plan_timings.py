@@ -24,6 +24,17 @@ def measure(title, fleet):
     assert seconds <= 120
     if lines[0] not in (plans.NO_ORDER, plans.NOT_FOUND):
         plans.check_carried_out(fleet, lines)
+    return seconds, lines
+
+
+def add_rules(fleet):
+    needs = ["kubernetes.io/os=linux", "kubernetes.io/arch=amd64",
+             "topology.kubernetes.io/region=eu-west-1", "disk=ssd", "env=production"]
+    avoids = ["lifecycle=spot", "accelerator=gpu", "role=control-plane"]
+    for each in fleet["hosts"] + fleet["models"]:
+        each["labels"] = needs
+    fleet["hosts"][0]["labels"] = needs + avoids
+    fleet["rules"] = {f"s{n}": {"needs": needs, "avoids": avoids, "one_per_host": True} for n in range(150)}
 
 
 with tempfile.TemporaryDirectory() as folder:
@@ -32,3 +43,17 @@ with tempfile.TemporaryDirectory() as folder:
     measure("one large host is enough", plans.make_large_fleet(room=400, smallest=40_000, step=1000))
     measure("every order is searched, and none works", plans.make_large_fleet(room=400, smallest=3000, step=100))
     measure("many orders nearly work", plans.make_large_fleet(room=0, smallest=4600, step=100))
+
+    fleet = plans.make_large_fleet(room=0, smallest=4700, step=40)
+    with_one_rule, _ = measure("the same, with other models", fleet)
+    add_rules(fleet)
+    with_rules, lines = measure("the same, with a rule for every service", fleet)
+    assert lines[1:] == [
+        "  buy 1 of m2 at 1,274 each",
+        "  buy 1 of m3 at 1,411 each",
+        "  buy 5 of m4 at 1,548 each",
+        "  buy 1 of m5 at 1,685 each",
+        "  This order costs 12,110. The search ran out of steps, so a cheaper one may do."], lines
+
+    # One rule has taken nearly a minute on slower machines, so twice that is all the room there is.
+    assert with_rules <= 2 * with_one_rule
