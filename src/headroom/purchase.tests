@@ -294,3 +294,19 @@ test "no placement fits with an order that I'm told can't work, however short th
     }
   }
 }
+
+test "however many orders are tried, the rule is asked about a move in the fleet at most twice" {
+  // Once is to find the services that fit nowhere, and once is for all of the searches.
+  market = random_market(each(0..100))
+  _ = plan(market.hosts, market.models, (service, from, to) => {
+    if market.hosts.any(old_host => old_host.name == to.name) {
+      Console.print("{service} from {from.name} to {to.name}")
+    }
+
+    by_label(service, from, to)
+  })
+
+  var counts = Map<Text, Int>()
+  for call in Console.print.calls { counts.increment(call.args.t) }
+  for _, count in counts { expect count <= 2 }
+}
