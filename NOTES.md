@@ -54,7 +54,8 @@ None.
 - An order is ruled out if, in any one failure, the totals are short, a service fits nowhere even alone, or a search finishes without a fit. A search that runs out of steps rules nothing out.
 - An order is called the cheapest if every order with a lower price is ruled out. Doubt about one with the same price doesn't count.
 - To a placement rule, a new host has its model's name, and an upgraded host has its new capacity. A model may have the same name as a host.
-- A plan for 1,000 hosts of 30 services and six models takes at most two minutes on four cores. On fewer it may take longer, and doesn't give up early.
+- A plan reuses a placement rule's answers about the fleet's own hosts, so a caller's rule has to give the same answer each time.
+- A plan for 1,000 hosts of 30 services and six models takes at most two minutes on four cores, even with a rule for every service. On fewer it may take longer, and doesn't give up early.
 - `--plan` changes neither the report nor the exit code, unless the plan's output is lost.
 - The same input always gives the same report.
 - A sample or a forecast above 1,000,000,000 millicores or megabytes is refused, so that sums can't overflow. A forecast is cut first, so a resource that has a limit never has one that's too large.

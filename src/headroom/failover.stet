@@ -3,6 +3,7 @@
 // Hosts are named by their positions in the list that the caller passes.
 part proofs/failover
 
+import bitset { BitSet }
 import maps
 import parallel
 import ./packing
@@ -183,7 +184,7 @@ pub fn play_out(
     }
   }
 
-  displaced = displace(hosts, failed, allows)
+  displaced = displace(hosts, failed, allows, find_takers(hosts, failed, allows, Answers {}))
   Placement { moves, is_best } = place(hosts, displaced.movable, Map(), max_steps)
   overloads = find_overloads(hosts, failed, moves, Map())
   suggested = suggest(hosts, failed, displaced.movable, overloads, max_steps)
@@ -206,8 +207,44 @@ pub type Verdict =
   | hopeless  // no placement fits
   | unsure    // the search ran out of steps without a fit
 
-// The failure of `hosts[failed]`.
-pub data Trial { hosts: [Host], failed: Size }
+// What a placement rule said of one failure: for each service, which of the first `host_count`
+// hosts may take it. They're kept as bits, since 1,000 hosts of 30 services have 30 million.
+pub data Answers { host_count: Size = 0, allowed: Map<Text, BitSet> = Map() }
+
+pub spec fn Answers.are_right(
+  self,
+  hosts: [Host],
+  failed: Size,
+  allows: readonly fn(service: Str, from: Host, to: Host) -> Bool,
+) -> Bool {
+  every service, known in @allowed {
+    every at in 0..@host_count {
+      known.has(at) == may_move(hosts, failed, service, at, allows)
+    }
+  }
+}
+
+// Asks the rule about each move that a failure could need. The answers stay right if more hosts are
+// added at the end.
+pub fn ask(
+  hosts: [Host],
+  failed: Size,
+  allows: readonly fn(service: Str, from: Host, to: Host) -> Bool,
+) -> Answers {
+  require failed < hosts.size
+
+  claim result.host_count == hosts.size and result.are_right(hosts, failed, allows)
+
+  var allowed = Map<Text, BitSet>()
+  for service, _ in hosts[failed].services {
+    allowed[service] = BitSet.of(allowed_survivors(hosts, failed, service, allows, Answers {}))
+  }
+
+  Answers { host_count: hosts.size, allowed }
+}
+
+// The failure of `hosts[failed]`. The rule isn't asked again for what's in `answers`.
+pub data Trial { hosts: [Host], failed: Size, answers: Answers = Answers {} }
 
 // Gives the verdict of `play_out` on each trial, without the further searches that a suggestion
 // takes. The searches share all of the cores, but `allows` is only called on the caller's thread.
@@ -216,6 +253,10 @@ pub fn judge(
   allows: readonly fn(service: Str, from: Host, to: Host) -> Bool,
   max_steps: Size = default_max_steps,
 ) -> List<Verdict> {
+  proved require every trial in trials {
+    trial.answers.are_right(trial.hosts, trial.failed, allows)
+  }
+
   claim result.size == trials.size
   claim every at, trial in trials {
     if play_out(trial.hosts, trial.failed, allows, max_steps) returns outcome {
@@ -227,7 +268,19 @@ pub fn judge(
     if result[at] is :hopeless { is_hopeless(trial.hosts, trial.failed, allows) }
   }
 
-  displaced = trials.map(trial => displace(trial.hosts, trial.failed, allows))
+  displaced = trials.map(trial => {
+    takers = find_takers(trial.hosts, trial.failed, allows, trial.answers)
+    displace(trial.hosts, trial.failed, allows, takers)
+  })
+
+  prove every at, trial in trials {
+    if settle(trial.hosts, trial.failed, displaced[at], max_steps) returns :hopeless {
+      is_hopeless(trial.hosts, trial.failed, allows)
+    }
+  } by {
+    hopeless_verdict_holds(trial, allows, max_steps)
+  }
+
   parallel.filled_by(
     trials.size,
     at => settle(trials[at].hosts, trials[at].failed, displaced[at], max_steps),
@@ -453,12 +506,15 @@ spec fn could_need(
 // The failed host's services, divided by whether any survivor may take them.
 data Displaced { movable: Map<Text, packing.Item>, stranded: Map<Text, Demand> }
 
+// `takers` are from `find_takers`, so only the claims use `allows`.
 fn displace(
   hosts: [Host],
   failed: Size,
   allows: readonly fn(service: Str, from: Host, to: Host) -> Bool,
+  takers: [List<Size>],
 ) -> Displaced {
   require failed < hosts.size
+  proved require are_takers(takers, hosts, failed, allows)
 
   spec services = hosts[failed].services
   claim maps.sum(result.movable, item => item.demand.cpu)
@@ -528,7 +584,7 @@ fn displace(
     }
 
     MapEntry { key: service, value: demand } = entry
-    allowed = allowed_survivors(hosts, failed, service, allows)
+    allowed = takers[at]
     if allowed.is_empty() {
       stranded[service] = demand
     } else {
@@ -539,22 +595,53 @@ fn displace(
   Displaced { movable, stranded }
 }
 
+// Returns the survivors that may take each of the failed host's services.
+fn find_takers(
+  hosts: [Host],
+  failed: Size,
+  allows: readonly fn(service: Str, from: Host, to: Host) -> Bool,
+  answers: Answers,
+) -> List<List<Size>> {
+  require failed < hosts.size
+  proved require answers.are_right(hosts, failed, allows)
+
+  claim are_takers(result, hosts, failed, allows)
+
+  // A search depends on their order too, so even that has to be the same with any `answers`.
+  claim identical(result, every_taker(hosts, failed, allows))
+
+  hosts[failed].services.entry_list()
+    .map(entry => allowed_survivors(hosts, failed, entry.key, allows, answers))
+}
+
 fn allowed_survivors(
   hosts: [Host],
   failed: Size,
   service: Str,
   allows: readonly fn(service: Str, from: Host, to: Host) -> Bool,
+  answers: Answers,
 ) -> List<Size> {
   require failed < hosts.size
+  proved require answers.are_right(hosts, failed, allows)
 
+  claim result == takers_among(hosts, failed, service, hosts.size, allows)
   claim every at in result { may_move(hosts, failed, service, at, allows) }
   claim every at in 0..hosts.size {
     result.has(at) or not may_move(hosts, failed, service, at, allows)
   }
 
+  answered = answers.allowed.get(service)
   var allowed = List<Size>()
   for at, host in hosts {
-    if at != failed and allows(service, hosts[failed], host) { allowed.push(at) }
+    invariant allowed == takers_among(hosts, failed, service, at, allows)
+
+    may_take = if answered is some(known) and at < answers.host_count {
+      known.has(at)
+    } else {
+      at != failed and allows(service, hosts[failed], host)
+    }
+
+    if may_take { allowed.push(at) }
   }
 
   allowed

@@ -6,7 +6,7 @@ part proofs/purchase
 
 import parallel
 import random
-import ./failover { ByHost, Host, Trial, Verdict, could_take, is_called_safe, is_hopeless }
+import ./failover { Answers, ByHost, Host, Trial, Verdict, could_take, is_called_safe, is_hopeless }
 import ./resources { Kind, Resources }
 
 pub const max_new_hosts = 8
@@ -85,9 +85,18 @@ pub fn plan(
     }
   }
 
+  // Every order's fleet begins with these hosts, so the rule is only asked about them once.
+  var answers = List<Answers>()
+  if not orders.is_empty() {
+    answers = List.filled_by(hosts.size, failed => failover.ask(upgraded, failed, allows))
+  }
+
   var suspects = Suspects.new(hosts.size)
-  best =
-    suspects.first_to_pass(Test { hosts: upgraded, models, max_steps, bar: :works }, orders, allows)
+  best = suspects.first_to_pass(
+    Test { hosts: upgraded, answers, models, max_steps, bar: :works },
+    orders,
+    allows,
+  )
 
   // One order that isn't ruled out is enough for doubt, and the dearest is the likeliest to be one.
   if best is some(found) {
@@ -95,7 +104,7 @@ pub fn plan(
   }
 
   doubted = suspects.first_to_pass(
-    Test { hosts: upgraded, models, max_steps, bar: :may_work },
+    Test { hosts: upgraded, answers, models, max_steps, bar: :may_work },
     orders.reversed(),
     allows,
   )
@@ -338,8 +347,8 @@ fn Bar.admits(self, verdict: Verdict) -> Bool {
 }
 
 // An order passes if the bar admits every failure's verdict. `hosts` are already upgraded, so the
-// loss of a new host, which is empty, is always safe.
-data Test { hosts: [Host], models: [Model], max_steps: Size, bar: Bar }
+// loss of a new host, which is empty, is always safe. `answers` are by failed host.
+data Test { hosts: [Host], answers: [Answers], models: [Model], max_steps: Size, bar: Bar }
 
 fn Test.fleet_with(self, order: Order) -> List<Host> { with_new_hosts(@hosts, @models, order) }
 
@@ -350,11 +359,14 @@ fn Test.sift(
   failed: Size,
   allows: readonly fn(service: Str, from: Host, to: Host) -> Bool,
 ) -> List<Order> {
+  proved require @has_right_answers(allows)
+
   claim every order in result { orders.has(order) }
   claim every order in orders { result.has(order) or @is_defeated(order, allows) }
 
   fleets = parallel.map(orders, order => @fleet_with(order))
-  verdicts = failover.judge(fleets.map(fleet => Trial { hosts: fleet, failed }), allows, @max_steps)
+  trials = fleets.map(fleet => Trial { hosts: fleet, failed, answers: @answers[failed] })
+  verdicts = failover.judge(trials, allows, @max_steps)
 
   var left = List<Order>()
   for at, order in orders {
@@ -388,7 +400,7 @@ fn Suspects.first_to_pass(
   orders: [Order],
   allows: readonly fn(service: Str, from: Host, to: Host) -> Bool,
 ) -> Order? {
-  proved require @positions.size == test.hosts.size
+  proved require @positions.size == test.hosts.size and test.has_right_answers(allows)
 
   claim @positions.size == test.hosts.size
   claim if result is some(order) { orders.has(order) and test.is_passed(order, allows) }
@@ -421,7 +433,7 @@ fn Suspects.find_culprit(
   order: Order,
   allows: readonly fn(service: Str, from: Host, to: Host) -> Bool,
 ) -> Size? {
-  proved require @positions.size == test.hosts.size
+  proved require @positions.size == test.hosts.size and test.has_right_answers(allows)
 
   claim @positions.size == test.hosts.size
   claim if result is none { test.is_passed(order, allows) } else { test.is_defeated(order, allows) }
@@ -435,7 +447,12 @@ fn Suspects.find_culprit(
 
     // The batches begin small, since the culprit is usually among the first.
     end = min(start + min(start + 1, batch_size), @positions.size)
-    trials = @positions[start..end].map(failed => Trial { hosts: fleet, failed })
+    trials = @positions[start..end].map(failed => Trial {
+      hosts: fleet,
+      failed,
+      answers: test.answers[failed],
+    })
+
     verdicts = failover.judge(trials, allows, test.max_steps)
     if verdicts.find_where(verdict => not test.bar.admits(verdict)) is some(at) {
       @positions.insert(0, @positions.remove(start + at))

@@ -1,5 +1,5 @@
-// Why the loop in `suggest` ends, why the best packing gives the smallest suggestion, and what
-// makes a failure hopeless.
+// Why the loop in `suggest` ends, why the best packing gives the smallest suggestion, what makes
+// a failure hopeless, and which hosts a search is given.
 part of failover
 
 // How much more a host could be given, before it had room for every service that it may take.
@@ -300,4 +300,57 @@ proof fn sent_fits_in_rooms(
       - if failed < count { hosts[failed].room(kind) } else { 0 }
 
   if count > 0 { sent_fits_in_rooms(hosts, failed, other, kind, count - 1) }
+}
+
+spec fn are_takers(
+  takers: [List<Size>],
+  hosts: [Host],
+  failed: Size,
+  allows: readonly fn(service: Str, from: Host, to: Host) -> Bool,
+) -> Bool {
+  lost = hosts.get(failed) else return false
+  takers.size == lost.services.size and every at, entry in lost.services.entry_list() {
+    (every to in takers[at] { may_move(hosts, failed, entry.key, to, allows) })
+      and every to in 0..hosts.size {
+        takers[at].has(to) or not may_move(hosts, failed, entry.key, to, allows)
+      }
+  }
+}
+
+spec fn every_taker(
+  hosts: [Host],
+  failed: Size,
+  allows: readonly fn(service: Str, from: Host, to: Host) -> Bool,
+) -> [[Size]] {
+  lost = hosts.get(failed) else return []
+  lost.services.entry_list()
+    .map(entry => takers_among(hosts, failed, entry.key, hosts.size, allows))
+}
+
+// The survivors among the first `count` hosts that may take the service, in rising order.
+spec fn takers_among(
+  hosts: [Host],
+  failed: Size,
+  service: Str,
+  count: Size,
+  allows: readonly fn(service: Str, from: Host, to: Host) -> Bool,
+) -> [Size] {
+  if count == 0 { return [] }
+  earlier = takers_among(hosts, failed, service, count - 1, allows)
+  if may_move(hosts, failed, service, count - 1, allows) { earlier + [count - 1] } else { earlier }
+}
+
+proof fn hopeless_verdict_holds(
+  trial: Trial,
+  allows: readonly fn(service: Str, from: Host, to: Host) -> Bool,
+  max_steps: Size,
+) {
+  require trial.failed < trial.hosts.size
+  require trial.answers.are_right(trial.hosts, trial.failed, allows)
+
+  claim if find_takers(trial.hosts, trial.failed, allows, trial.answers) returns takers
+      and displace(trial.hosts, trial.failed, allows, takers) returns displaced
+      and settle(trial.hosts, trial.failed, displaced, max_steps) returns :hopeless {
+    is_hopeless(trial.hosts, trial.failed, allows)
+  }
 }

@@ -21,6 +21,15 @@ spec fn Test.is_defeated(
   @bar is :works or is_doomed(extended(@hosts, @models, order), allows)
 }
 
+spec fn Test.has_right_answers(
+  self,
+  allows: readonly fn(service: Str, from: Host, to: Host) -> Bool,
+) -> Bool {
+  @answers.size <= @hosts.size and every failed, answers in @answers {
+    answers.host_count == @hosts.size and answers.are_right(@hosts, failed, allows)
+  }
+}
+
 proof fn new_hosts_are_safe(
   hosts: [Host],
   models: [Model],
