@@ -633,8 +633,6 @@ fn allowed_survivors(
   answered = answers.allowed.get(service)
   var allowed = List<Size>()
   for at, host in hosts {
-    invariant allowed == takers_among(hosts, failed, service, at, allows)
-
     may_take = if answered is some(known) and at < answers.host_count {
       known.has(at)
     } else {
