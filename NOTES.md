@@ -1,7 +1,7 @@
 # Notes
 
 ## Open questions
-None.
+- Should a season of three months be able to hide all growth? The ticket expects that of one that fills the history's first third, but its rule also misses one that only covers most of each of the first three runs. Its own service, doubled from January 28 to April 28, is forecast at 2,702, against 3,187 with no season. The rule is kept as written, and README.md warns of it.
 
 ## Rules that must always hold
 1. No load is lost or invented. What moves off a failed host, with anything that is stranded, is exactly that host's load, in whole millicores and megabytes.
@@ -54,7 +54,6 @@ None.
 - An order is ruled out if, in any one failure, the totals are short, a service fits nowhere even alone, or a search finishes without a fit. A search that runs out of steps rules nothing out.
 - An order is called the cheapest if every order with a lower price is ruled out. Doubt about one with the same price doesn't count.
 - To a placement rule, a new host has its model's name, and an upgraded host has its new capacity. A model may have the same name as a host.
-- A plan reuses a placement rule's answers about the fleet's own hosts, so a caller's rule has to give the same answer each time.
 - A plan for 1,000 hosts of 30 services and six models takes at most two minutes on four cores, even with a rule for every service. On fewer it may take longer, and doesn't give up early.
 - `--plan` changes neither the report nor the exit code, unless the plan's output is lost.
 - The same input always gives the same report.

@@ -38,9 +38,9 @@ A rule may also give a limit, `max_cpu_millicores` or `max_memory_mb`, which is 
 
 Names are matched exactly. So that a capital letter can't free a service from its rule, the run is refused if a rule names `db` and the history has `DB`, or a rule names `spot` and a host or a model has `Spot`.
 
-**The history** ([example](example/history.csv)) is CSV with the columns `date`, `host`, `service`, `cpu_millicores` and `memory_mb`, or `-` for standard input. A date is `2026-11-27` or an RFC 3339 time, and rows may be in any order. A row is the service's whole demand on that host, so add up its replicas first: of several rows for a day, only the highest counts.
+**The history** ([example](example/history.csv)) is CSV with the columns `date`, `host`, `service`, `cpu_millicores` and `memory_mb`, or `-` for standard input. A date is `2026-11-27` or an RFC 3339 time, and rows may be in any order. A row is the service's whole demand on that host, so add up its replicas first: of several rows for a day, only the highest counts. Cells may be quoted, but a line break inside one is refused, even in the header, since two stray quotes would hide the rows between them.
 
-**The forecast** supposes that any day of the history may come again, larger by as much as the service will have grown by `--until`. So include last year's seasonal peak, since one that isn't in the history can't be foreseen. A host's forecast is the sum of its services' peaks. Growth is a straight line through the median day of each half of the history. NOTES.md has the exact rules.
+**The forecast** supposes that any day of the history may come again, larger by as much as the service will have grown by `--until`. So include last year's seasonal peak, since one that isn't in the history can't be foreseen. A host's forecast is the sum of its services' peaks. Growth is a straight line through the median day of each half of the history. A long season can hide growth from the halves, so with samples on at least 120 days, the line takes the median slope between eight equal runs of those days, if that's steeper. That's a guess, and its limits are in the table below. NOTES.md has the exact rules.
 
 **Growth isn't projected from a short or mostly idle history.** That's one whose first and last days are fewer than 28 days apart, or whose later median is below a hundredth of its highest sample. The forecast for that resource is then its highest sample. If that leaves out a rise, a line under the table names the host's services, and the exit code doesn't change:
 
@@ -54,17 +54,31 @@ A forecast that's above its limit is cut to it, for each resource and on each ho
 
     Growth stops at a limit on alder: api, db
 
-**The forecast can still be too low, with no warning,** in these cases. Each example has a year of history, and is forecast to a year after its peak.
+If any of a service's samples on a host is above its limit, in either resource, it's named there too, whether or not it grows. Check that the limit is right, and is in millicores or megabytes:
+
+    Already above a limit on alder: db
+
+**When a service moves, give its old rows its new host's name.** Each host is forecast from its own rows, so otherwise the seasonal peak stays behind, and the service counts on both hosts. If it ran on both at once, add up those days' rows, and if that leaves the old host with no history, make it a spare. A service is named for a host if its last day there is at least 7 days before its last day on another:
+
+    History stops early on alder (a peak doesn't follow a move): web
+
+The four kinds of line come in the order shown here, and none changes the exit code.
+
+**The forecast can still be too low, with no warning,** in these cases. Each example has a year of history, unless it says otherwise, and is forecast to a year after its peak.
 
 | Case | Why | Example |
 |-|-|-|
-| Over tenfold growth since the peak | A day whose usual demand was below a tenth of the later median is taken for a load test before a launch, and is only scaled from half of that median | From 10 by 5 a day, tripled on day 10: 1,885, where 5,655 is needed |
-| A season of a month or more, before the service doubled | The season is taken for what was usual then | From 100 by 5 a day, tripled for days 30 to 59: 3,381 for 6,660 |
+| An early season, with samples on fewer than 120 days | It lifts the first half's median, and there are too few days for runs | From 1,000 by 2 a day, doubled for the first 35 of 119 days: 2,136, where 3,596 is needed |
+| A season that fills the history's first third | It lifts the medians of the first three runs. A quarter of the history is enough, if it covers most of each | From 1,000 by 3 a day, doubled from January to April: 2,714 for 4,904. Doubled from January 28 to April 28: 2,702 for 4,892 |
+| Over tenfold growth since the peak | A day whose usual demand was below a tenth of the later median is taken for a load test before a launch, and is only scaled from half of that median | From 10 by 5 a day, tripled on day 10: 1,885 for 5,655 |
+| A season of a month or more, before the service doubled | The season is taken for what was usual then | From 100 by 5 a day, tripled for days 30 to 59: 3,580 for 6,660 |
 | A peak with little history around it, before the service doubled | What was usual is judged from later days, or from the peak itself | The same growth, tripled on the first day: 3,300 for 5,775. Tripled on day 30, with a sample every 30 days: 2,054 for 6,225 |
 | Growth in the peaks alone | It doesn't move the medians | A weekly job that went from 4,000 to 8,000 stays at 8,000 |
 | Growth in the last few months | Nor does that | A service that doubled in the last 80 days stays at double |
 
-It can also be too high. Four weeks of history are projected however far off `--until` is, and a load test counts as a seasonal peak once the usual demand around it is a tenth of the later median.
+It can also be too high. Four weeks of history are projected however far off `--until` is, and a load test counts as a seasonal peak once the usual demand around it is a tenth of the later median. One old row is enough to have a single week's rise projected: a week that goes from 1,000 to 1,060, with a row of 1,000 a year before, gives 8,972 a year later. And a job that doesn't grow can seem to: one that alternates between 100 and 1,000 for 30 days can be forecast at 46,640.
+
+**Two kinds of damaged input aren't noticed,** and can pass an unsafe cluster. A history that's cut off inside its last number is accepted, so `16000` may count as `160`. And an invisible character, such as a zero-width space, makes a different label, so a service that avoids `spot` may move to a host that seems to have it.
 
 **Placing services is bin packing,** so in a nearly full cluster the search may run out of steps. That can happen with five hosts of 15 services each, or with fewer if the services are alike. The report then says so. Its suggestion is still enough, but less may do. It only says that none may do if the totals allow that: each survivor can carry its own forecast, and together they have room for the services that move. A verdict of safe is always backed by a placement that fits.
 
@@ -99,19 +113,20 @@ A host whose own forecast is above its capacity is first upgraded by the differe
 
 **A search that runs out of steps rules no order out,** though the fleet's totals, or a service that fits nowhere, still do. So the plan may say that a cheaper order may do, or that none was found but one may exist. That's usual in a large fleet whose spare room is in pieces too small to use.
 
-For 1,000 hosts with 30 services each and six models, this is what `--plan` added on four cores, with the default `--steps`. It used about 120 MB. slow/plan_timings.py measures the times on your machine.
+For 1,000 hosts with 30 services each and six models, this is what `--plan` added on a few machines of four cores, with the default `--steps`. It used up to about 140 MB. slow/plan_timings.py measures the times on your machine.
 
 | Case | Seconds |
 |-|-|
 | One large host is enough, or the totals rule out every order | under 2 |
-| All 3,003 orders are searched, and none works | 28 to 36 |
-| Every host has the same load, and many orders nearly work | 40 to 75 |
+| All 3,003 orders are searched, and none works | 12 to 36 |
+| Every host has the same load, and many orders nearly work | 23 to 75 |
+| The same, with a rule of eight labels for every service | 43, on the fastest of those machines |
 
-The searches use every core. On just one, the last two cases took about 95 and 190 seconds.
+The searches use every core. On just one, the second and third cases took about 95 and 190 seconds. Placement rules add about as much time to a plan as they do to the report.
 
 ## The library
 
-Copy src/headroom/ into your program. `forecast.peak` gives a service's forecast. `forecast.predict` gives the same `peak`, along with `omits_rise`, which says whether a rise was left out for a short or mostly idle history. Both take optional limits, such as `forecast.Limits { cpu: 3000 }`, and `predict`'s `is_cut` says whether one lowered the forecast.
+Copy src/headroom/ into your program. `forecast.peak` gives a service's forecast. `forecast.predict` gives the same `peak`, along with `omits_rise`, which says whether a rise was left out for a short or mostly idle history. Both take optional limits, such as `forecast.Limits { cpu: 3000 }`, and `predict`'s `is_cut` says whether one lowered the forecast. Its `is_above_limit` says whether a sample is already above one.
 
 A placement rule is any function that only reads. It judges each move alone, so it can't limit how many services a host receives.
 
@@ -146,7 +161,7 @@ fn main() {
 }
 ```
 
-`purchase.plan` gives the command's plan under your rule. `purchase.carry_out` returns the fleet once that's done, which is also how the rule sees it: upgraded, and with each new host under its model's name. The library takes any number of models, but the number of orders to try grows quickly beyond six.
+`purchase.plan` gives the command's plan under your rule. `purchase.carry_out` returns the fleet once that's done, which is also how the rule sees it: upgraded, and with each new host under its model's name. A plan reuses the rule's answers, so they mustn't change from one call to the next. The library takes any number of models, but the number of orders to try grows quickly beyond six.
 
 ## What's proved
 
@@ -166,6 +181,7 @@ fn main() {
 - A service's forecast is never below any of the samples that it was made from, whatever its limits.
 - A limit never raises a forecast, or changes that of the other resource. A forecast that's at or below its limit stays as it is. One that's above is cut to the limit, or to the highest sample if that's higher.
 - A forecast has `is_cut` exactly when it's lower than it would be without limits, or would be refused as too large without them. A service that has both limits is never refused as too large.
+- A forecast has `is_above_limit` exactly when one of its samples is above a limit, in either resource.
 - A forecast has `omits_rise` exactly when a rise was found in either resource, and then wasn't projected. Finding the rise, and judging a history short or mostly idle, are only tested.
 
 The rules about limits are proved of `forecast.predict`, which the command uses. That `forecast.peak` gives the same peak is only tested. So is this: when a limit brings a forecast that was too large back into range, nothing is cut further than it should be.
@@ -174,8 +190,9 @@ The rules about moves and plans cover the placement rule that the command passes
 
 **The command:**
 - Each row that the CSV reader finds is either refused, which ends the run, or counted: its host's forecast for its service is at least as high, in both resources.
+- A line of the history is refused if the CSV reader is still inside a row from the line before.
 - A host runs just the services that have rows for it. Each is forecast from all of its samples, under its own rule's limits and no others, and each amount in a sample is a row's, from the same day.
-- Each host that's passed to the report names exactly those of its services whose forecasts have `omits_rise`, and those whose forecasts have `is_cut`.
+- Each host that's passed to the report names exactly those of its services whose forecasts have `omits_rise`, and likewise for `is_cut` and `is_above_limit`. It names a service as stopping early exactly when another host has a sample of it at least 7 days after the last one here.
 - In a run that's accepted, no service with a rule differs only in the case of A to Z from one in the history, and no label in a rule from a host's or a model's.
 - The hosts are the fleet file's, each once, with its names, capacities and labels.
 - The plan that's passed to the report is the library's, for those hosts, the same `--steps`, and the file's models, of which no two share a name.
@@ -186,8 +203,8 @@ The rules about moves and plans cover the placement rule that the command passes
 
 **Only tested:**
 - That every line of the history gets to the CSV reader, how both files and their dates are parsed, and that good input is accepted and each kind of bad input refused.
-- The forecast's growth, and that the order of the rows doesn't matter. test/fleets.py compares the built program with a plain model, on histories with growth, gaps and rows out of order, and on 3,000 services at the edges of the forecast's rules. It does so with and without limits. That a fleet with none gets the same answers as before there were limits rests on these tests.
+- The forecast's growth, and that the order of the rows doesn't matter. test/fleets.py compares the built program with a plain model, on histories with growth, gaps and rows out of order, on 3,000 services at the edges of the forecast's rules, and on 400 with long seasons. It does so with and without limits. That the runs' slope lowers no forecast, and that the rules about limits change nothing for a fleet with none, rest on these tests.
 - That the search finishes for a handful of hosts and services, and finds some tight fits among more. The proofs would allow one that always ran out of steps.
 - That checking again, with the suggested capacity added to the hosts, gives the same answer as the library's own fresh search.
 - That planning ends, and finds an order if one works. The proofs would allow a plan that was always in doubt. Also only tested are which order is chosen on a tie or when there's doubt, the list of services that fit nowhere, and that the command plans under the fleet file's rules. test/plans.py compares the printed plans with a plain model, and carries them out and checks again.
-- The printed report, including its lines about growth and limits, and that it never says that none may do when the totals rule that out. test/fleets.py reads all of it back, for fleets of up to 1,000 hosts.
+- The printed report, including its lines under the table, and that it never says that none may do when the totals rule that out. test/fleets.py reads all of it back, for fleets of up to 1,000 hosts.
