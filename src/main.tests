@@ -19,7 +19,7 @@ fn run_with_rows(rows: Str, options: Str = "") -> CommandResult {
   run_command("fleet.json - --until 2027-01-31 {options}".trim(), input: "{header}{rows}")
 }
 
-// Checks a fleet of the test's own. Each of `hosts` and `models` is a JSON object.
+// Checks a fleet of the test's own, which is made by `host` and `model`.
 fn run_fleet(
   hosts: [Text],
   rows: Str,
@@ -27,23 +27,31 @@ fn run_fleet(
   rules: Str = `{}`,
   models: [Text] = [],
 ) -> CommandResult {
+  write_fleet(hosts, rules, models)
+  run_command("fleet.json - {options}", input: "{header}{rows}")
+}
+
+fn write_fleet(hosts: [Text], rules: Str = `{}`, models: [Text] = []) {
   on_offer = if models.is_empty() { "" } else { ", \"models\": [{models.join(", ")}]" }
   scenarios.write_file(
     "fleet.json",
     "\{\"hosts\": [{hosts.join(", ")}], \"rules\": {rules}{on_offer}}",
   )
-  run_command("fleet.json - {options}", input: "{header}{rows}")
 }
 
-// A host with 4,096 MB, which needn't have any history.
-fn host(name: Str, cpu: Int, labels: Str = "[]") -> Text {
-  capacity = "\"cpu_millicores\": {cpu}, \"memory_mb\": 4096"
-  "\{\"name\": \"{name}\", {capacity}, \"labels\": {labels}, \"spare\": true}"
+// A host's entry in the fleet file.
+fn host(name: Str, cpu: Int, memory: Int, labels: Str = "[]", spare: Bool = false) -> Text {
+  entry(name, cpu, memory, labels, if spare { `, "spare": true` } else { "" })
 }
 
+// A model's entry in the fleet file.
 fn model(name: Str, cpu: Int, memory: Int, price: Int, labels: Str = "[]") -> Text {
+  entry(name, cpu, memory, labels, ", \"price\": {price}")
+}
+
+fn entry(name: Str, cpu: Int, memory: Int, labels: Str, more: Str) -> Text {
   capacity = "\"cpu_millicores\": {cpu}, \"memory_mb\": {memory}"
-  "\{\"name\": \"{name}\", {capacity}, \"labels\": {labels}, \"price\": {price}}"
+  "\{\"name\": \"{name}\", {capacity}, \"labels\": {labels}{more}}"
 }
 
 // A row for a day that's counted from 2026-01-01, which is day 0.
@@ -124,7 +132,8 @@ test "a fast-growing service keeps its seasonal peak" with scenarios {
     """
 
   with_tool(() => {
-    expect run_fleet([host("alder", 4000), host("birch", 4000)], rows, "--until 2027-01-31")
+    hosts = [host("alder", 4000, 4096), host("birch", 4000, 4096, spare: true)]
+    expect run_fleet(hosts, rows, "--until 2027-01-31")
       == CommandResult { exit_code: 1, stdout: expected }
   })
 }
@@ -152,7 +161,7 @@ test "a season from March to May doesn't hide a year's growth" with scenarios {
     """
 
   with_tool(() => {
-    hosts = [sized("a", 16_000, 8192), spare("b", 3000, 8192)]
+    hosts = [host("a", 16_000, 8192), host("b", 3000, 8192, spare: true)]
     expect run_fleet(hosts, rows.join(""), "--until 2027-12-31")
       == CommandResult { exit_code: 1, stdout: expected }
   })
@@ -186,7 +195,7 @@ test "growth is found behind a season in 120 days, but not in 119 or a late step
     """
 
   with_tool(() => {
-    hosts = ["a", "b", "c"].map(name => sized(name, 16_000, 32_768))
+    hosts = ["a", "b", "c"].map(name => host(name, 16_000, 32_768))
     expect run_fleet(hosts, rows, "--until 2027-06-30")
       == CommandResult { exit_code: 0, stdout: expected }
   })
@@ -217,7 +226,7 @@ test "a day's own floor reaches 28 days, and down to a tenth of the later median
     """
 
   with_tool(() => {
-    hosts = [host("alder", 30_000), host("birch", 30_000)]
+    hosts = [host("alder", 30_000, 4096), host("birch", 30_000, 4096, spare: true)]
     expect run_fleet(hosts, rows, "--until 2027-01-04 --moves")
       == CommandResult { exit_code: 0, stdout: expected }
   })
@@ -259,7 +268,8 @@ test "a short history's rise is left out, and the report says where" with scenar
     """
 
   with_tool(() => {
-    expect run_fleet([host("birch", 4000), host("alder", 4000)], rows, "--until 2027-11-30 --moves")
+    hosts = [host("birch", 4000, 4096), host("alder", 4000, 4096)]
+    expect run_fleet(hosts, rows, "--until 2027-11-30 --moves")
       == CommandResult { exit_code: 0, stdout: expected }
   })
 }
@@ -297,7 +307,7 @@ test "a resource is mostly idle below a hundredth, and the other one still grows
     """
 
   with_tool(() => {
-    hosts = [host("alder", 20_000), host("birch", 20_000)]
+    hosts = [host("alder", 20_000, 4096), host("birch", 20_000, 4096, spare: true)]
     expect run_fleet(hosts, rows, "--until 2027-03-27 --moves")
       == CommandResult { exit_code: 1, stdout: expected }
   })
@@ -315,16 +325,9 @@ test "moves, a stranded service and an overload of both resources are all shown"
     """
 
   with_tool(() => {
-    scenarios.write_file(
-      "fleet.json",
-      """
-        \{"rules": \{"db": \{"needs": ["ssd"]}}, "hosts": [
-          \{"name": "a", "cpu_millicores": 99, "memory_mb": 9999, "labels": ["ssd"]},
-          \{"name": "b", "cpu_millicores": 10, "memory_mb": 10, "spare": true}]}
-        """,
-    )
-
-    ran = run_with_rows("2027-01-01,a,web,11,2010\n2027-01-01,a,db,1,0\n", "--moves")
+    hosts = [host("a", 99, 9999, `["ssd"]`), host("b", 10, 10, spare: true)]
+    rows = "2027-01-01,a,web,11,2010\n2027-01-01,a,db,1,0\n"
+    ran = run_fleet(hosts, rows, "--until 2027-01-31 --moves", `{"db": {"needs": ["ssd"]}}`)
     expect ran.exit_code == 1 and ran.stdout.contains(expected)
   })
 }
@@ -345,7 +348,7 @@ test "a search that ran out of steps doesn't call its suggestion the smallest" w
 
 test "I'm not told that none may do when the totals are short" with scenarios {
   // Without birch, 4,000 millicores have to fit in 4,000. Without cedar, it's in 3,900.
-  hosts = [host("alder", 1900), host("birch", 2000), host("cedar", 2100)]
+  hosts = [host("alder", 1900, 4096), host("birch", 2000, 4096), host("cedar", 2100, 4096)]
   services = [
     "alder,a1,200", "alder,a2,200", "alder,a3,500", "birch,b1,900", "birch,b2,600", "cedar,c1,700",
     "cedar,c2,900",
@@ -430,9 +433,9 @@ test "a stray space doesn't free a service from its rule" with scenarios {
 
 test "a capital letter in a label doesn't free a service from its rule" with scenarios {
   hosts = [
-    host("alder", 8000, `["ssd"]`),
-    host("birch", 8000, `["Spot"]`),
-    host("cedar", 100, `["spot"]`),
+    host("alder", 8000, 4096, `["ssd"]`),
+    host("birch", 8000, 4096, `["Spot"]`),
+    host("cedar", 100, 4096, `["spot"]`, spare: true),
   ]
   rows = "2026-01-01,alder,db,1000,512\n2026-01-01,birch,web,1000,512\n"
 
@@ -444,7 +447,7 @@ test "a capital letter in a label doesn't free a service from its rule" with sce
 }
 
 test "nor does one in a model's label" with scenarios {
-  hosts = [host("alder", 8000), host("birch", 8000, `["spot"]`)]
+  hosts = [host("alder", 8000, 4096), host("birch", 8000, 4096, `["spot"]`)]
   rows = "2026-11-27,alder,db,1000,1024\n2026-11-27,birch,web,1000,1024\n"
   models = [model("cheap", 8000, 16_384, 400, `["Spot"]`)]
 
@@ -457,7 +460,7 @@ test "nor does one in a model's label" with scenarios {
 }
 
 test "nor does one in a service's name" with scenarios {
-  hosts = [host("alder", 8000), host("birch", 8000)]
+  hosts = [host("alder", 8000, 4096), host("birch", 8000, 4096)]
   rows = "2026-01-01,alder,db,1000,512\n2026-01-01,birch,DB,1000,512\n"
 
   with_tool(() => {
@@ -467,7 +470,10 @@ test "nor does one in a service's name" with scenarios {
 }
 
 test "spellings that no rule names stay separate" with scenarios {
-  hosts = [host("alder", 8000, `["ssd", "Rack"]`), host("birch", 8000, `["ssd", "rack"]`)]
+  hosts = [
+    host("alder", 8000, 4096, `["ssd", "Rack"]`),
+    host("birch", 8000, 4096, `["ssd", "rack"]`),
+  ]
   rows = ["alder,db,1000,512", "alder,Web,300,128", "birch,web,500,256"]
     .map(row => "2026-01-01,{row}\n")
     .join("")
@@ -506,8 +512,7 @@ test "no line of the history is skipped, however it ends" with scenarios {
 
 // Checks a history that has a column of notes, for a host and a spare of 4,000 millicores.
 fn run_with_notes(rows: [Str], ending: Str) -> CommandResult {
-  hosts = [sized("a", 4000, 8192), spare("b", 4000, 8192)]
-  scenarios.write_file("fleet.json", "\{\"hosts\": [{hosts.join(", ")}]}")
+  write_fleet([host("a", 4000, 8192), host("b", 4000, 8192, spare: true)])
   input = "{header.trim()},note{ending}{rows.join(ending)}{ending}"
   run_command("fleet.json - --until 2027-12-31", input: input)
 }
@@ -567,15 +572,6 @@ test "bad input exits with 2, and prints no report" with scenarios {
   })
 }
 
-// A host that has to have some history.
-fn sized(name: Str, cpu: Int, memory: Int, labels: Str = "[]") -> Text {
-  "\{\"name\": \"{name}\", \"cpu_millicores\": {cpu}, \"memory_mb\": {memory}, \"labels\": {labels}}"
-}
-
-fn spare(name: Str, cpu: Int, memory: Int) -> Text {
-  "\{\"name\": \"{name}\", \"cpu_millicores\": {cpu}, \"memory_mb\": {memory}, \"spare\": true}"
-}
-
 // Returns what --plan adds to the report after a blank line, and checks that it changes nothing
 // else. Each of `services` is a row without its date.
 fn planned(
@@ -594,7 +590,7 @@ fn planned(
 }
 
 test "two small hosts are bought if they cost less than a large one" with scenarios {
-  hosts = [sized("alder", 8000, 16_384), sized("birch", 8000, 16_384), sized("cedar", 8000, 16_384)]
+  hosts = [host("alder", 8000, 16_384), host("birch", 8000, 16_384), host("cedar", 8000, 16_384)]
   models = [model("large", 8000, 16_384, 3000), model("small", 4000, 8192, 1200)]
   services = [
     "alder,api,3500,4096", "alder,web,3400,4096", "birch,db,4000,8192", "birch,queue,2500,2048",
@@ -612,7 +608,7 @@ test "two small hosts are bought if they cost less than a large one" with scenar
 }
 
 test "new hosts obey the rules, and give a stranded service a home" with scenarios {
-  hosts = [sized("alder", 8000, 16_384, `["ssd"]`), sized("birch", 8000, 16_384)]
+  hosts = [host("alder", 8000, 16_384, `["ssd"]`), host("birch", 8000, 16_384)]
   models = [
     model("cheap", 8000, 16_384, 400, `["spot"]`),
     model("plain", 4000, 8192, 1200),
@@ -635,11 +631,7 @@ test "new hosts obey the rules, and give a stranded service a home" with scenari
 }
 
 test "an upgrade alone may be the whole plan" with scenarios {
-  hosts = [
-    sized("alder", 4000, 8192),
-    sized("birch", 16_000, 32_768),
-    sized("cedar", 16_000, 32_768),
-  ]
+  hosts = [host("alder", 4000, 8192), host("birch", 16_000, 32_768), host("cedar", 16_000, 32_768)]
   models = [model("small", 4000, 8192, 1200)]
   services = [
     "alder,api,2500,5120", "alder,web,2000,4096", "birch,db,6000,16384", "cedar,cache,2000,8192",
@@ -656,7 +648,7 @@ test "an upgrade alone may be the whole plan" with scenarios {
 }
 
 test "a tie goes to the fewest hosts, and then to the first model" with scenarios {
-  hosts = [sized("alder", 8000, 16_384), sized("birch", 3000, 16_384), sized("cedar", 8000, 16_384)]
+  hosts = [host("alder", 8000, 16_384), host("birch", 3000, 16_384), host("cedar", 8000, 16_384)]
   models = [
     model("half", 3000, 8192, 600),
     model("zinc", 6000, 16_384, 1200),
@@ -682,7 +674,7 @@ test "a tie goes to the fewest hosts, and then to the first model" with scenario
 }
 
 test "services that fit nowhere are named" with scenarios {
-  hosts = [sized("birch", 8000, 65_536), sized("alder", 8000, 16_384, `["gpu"]`)]
+  hosts = [host("birch", 8000, 65_536), host("alder", 8000, 16_384, `["gpu"]`)]
   models = [model("small", 4000, 8192, 1200), model("tiny-gpu", 1000, 8192, 900, `["gpu"]`)]
   services = [
     "birch,web,1000,1024", "birch,db,2000,32768", "birch,cache,500,20000", "alder,train,3000,4096",
@@ -702,7 +694,7 @@ test "services that fit nowhere are named" with scenarios {
 }
 
 test "there may be no order, though each service fits on a model" with scenarios {
-  hosts = [sized("alder", 9000, 16_384)]
+  hosts = [host("alder", 9000, 16_384)]
   models = [model("tiny", 1000, 2048, 100)]
   services = [
     "alder,job1,1000,1024", "alder,job2,1000,1024", "alder,job3,1000,1024", "alder,job4,1000,1024",
@@ -719,10 +711,7 @@ test "there may be no order, though each service fits on a model" with scenarios
 }
 
 test "an order isn't called the cheapest if a search ran out of steps" with scenarios {
-  hosts = [
-    sized("alder", 16_000, 16_384),
-    `{"name": "birch", "cpu_millicores": 7000, "memory_mb": 16384, "spare": true}`,
-  ]
+  hosts = [host("alder", 16_000, 16_384), host("birch", 7000, 16_384, spare: true)]
   models = [model("seven", 7000, 16_384, 1000), model("eight", 8000, 16_384, 1300)]
   services = [
     "alder,a,3000,100", "alder,b,3000,100", "alder,c,2000,100", "alder,d,2000,100",
@@ -743,7 +732,8 @@ test "an order isn't called the cheapest if a search ran out of steps" with scen
 
 test "a safe cluster needs no new host" with scenarios {
   with_tool(() => {
-    expect planned([host("a", 9), host("b", 9)], [model("m", 9, 9, 1)], ["a,web,9,9"])
+    hosts = [host("a", 9, 4096), host("b", 9, 4096, spare: true)]
+    expect planned(hosts, [model("m", 9, 9, 1)], ["a,web,9,9"])
       == "Plan for every failure:\n  No new host is needed.\n"
   })
 }
@@ -755,26 +745,26 @@ test "a search that runs out of steps doesn't say that no order exists" with sce
   models = [model("m", 1000, 0, 1)]
 
   with_tool(() => {
-    expect planned([host("a", 9000)], models, rows, options: "--steps 0")
+    expect planned([host("a", 9000, 4096)], models, rows, options: "--steps 0")
       == "No order was found. The search ran out of steps, so one may exist.\n"
-    expect planned([host("a", 9000)], models, rows)
+    expect planned([host("a", 9000, 4096)], models, rows)
       == "No order of up to 8 hosts makes every failure safe.\n"
   })
 }
 
 test "--plan is refused without models, and a bad model is refused without --plan" with scenarios {
   with_tool(() => {
-    expect run_fleet([host("a", 1)], "", "--until 2027-12-31 --plan")
+    expect run_fleet([host("a", 1, 4096, spare: true)], "", "--until 2027-12-31 --plan")
       == refused(`--plan needs at least one model in the fleet file's "models"`)
 
     twice = [model("m", 1, 1, 1), model("m", 2, 2, 2)]
-    expect run_fleet([host("a", 1)], "", "--until 2027-12-31", models: twice)
+    expect run_fleet([host("a", 1, 4096, spare: true)], "", "--until 2027-12-31", models: twice)
       == refused("the fleet lists model m twice")
   })
 }
 
 test "a promoted standby's growth stops at its limit" with scenarios {
-  hosts = [sized("alder", 8000, 16_384), sized("birch", 6000, 16_384)]
+  hosts = [host("alder", 8000, 16_384), host("birch", 6000, 16_384)]
   rules = `{"db": {"max_cpu_millicores": 3000}}`
   rows = """
     2026-01-15,alder,db,500,4096
@@ -814,7 +804,7 @@ test "a promoted standby's growth stops at its limit" with scenarios {
 }
 
 test "a limit applies on each host, and two demands still add up after a move" with scenarios {
-  hosts = [sized("alder", 16_000, 8192), sized("birch", 16_000, 6000)]
+  hosts = [host("alder", 16_000, 8192), host("birch", 16_000, 6000)]
   rules = `{"cache": {"max_memory_mb": 4096}}`
   rows = """
     2026-06-01,alder,cache,1000,2000
@@ -850,7 +840,7 @@ test "a limit applies on each host, and two demands still add up after a move" w
 }
 
 test "a forecast that's exactly at its limit isn't cut" with scenarios {
-  hosts = [sized("alder", 4000, 8192), sized("birch", 4000, 8192)]
+  hosts = [host("alder", 4000, 8192), host("birch", 4000, 8192)]
   rules = """
     \{"api": \{"max_cpu_millicores": 1547, "max_memory_mb": 2547},
      "web": \{"max_cpu_millicores": 1000000000, "max_memory_mb": 1024}}
@@ -882,7 +872,7 @@ test "a forecast that's exactly at its limit isn't cut" with scenarios {
 }
 
 test "the lines about limits follow those about growth, in the fleet's order" with scenarios {
-  hosts = [sized("cedar", 12_000, 16_384), sized("alder", 12_000, 16_384)]
+  hosts = [host("cedar", 12_000, 16_384), host("alder", 12_000, 16_384)]
   rules = """
     \{"web": \{"max_cpu_millicores": 1546},
      "api": \{"max_cpu_millicores": 2000, "max_memory_mb": 2183},
@@ -924,7 +914,7 @@ test "the lines about limits follow those about growth, in the fleet's order" wi
 }
 
 test "a plan uses the cut forecast" with scenarios {
-  hosts = [sized("alder", 3500, 8192, `["ssd"]`), sized("birch", 4000, 8192)]
+  hosts = [host("alder", 3500, 8192, `["ssd"]`), host("birch", 4000, 8192)]
   models = [
     model("small", 4000, 8192, 1200, `["ssd"]`),
     model("large", 16_000, 32_768, 4000, `["ssd"]`),
@@ -967,7 +957,7 @@ test "a plan uses the cut forecast" with scenarios {
 }
 
 test "a forecast that would be too large is cut, and not refused" with scenarios {
-  hosts = [sized("alder", 1_000_000_000, 8192), sized("birch", 1_000_000_000, 8192)]
+  hosts = [host("alder", 1_000_000_000, 8192), host("birch", 1_000_000_000, 8192)]
   rules = `{"batch": {"max_cpu_millicores": 900000000}}`
   rows = """
     2026-06-01,alder,batch,400000000,1024
@@ -997,7 +987,7 @@ test "a forecast that would be too large is cut, and not refused" with scenarios
 }
 
 test "a limit below what's been seen doesn't pass a cluster that's already short" with scenarios {
-  hosts = [sized("alder", 8000, 8192), sized("birch", 6000, 8192)]
+  hosts = [host("alder", 8000, 8192), host("birch", 6000, 8192)]
   rules = `{"db": {"max_cpu_millicores": 3000}, "web": {"max_memory_mb": 512}}`
   rows = """
     2026-06-01,alder,db,3000,1024
@@ -1032,7 +1022,7 @@ test "a limit below what's been seen doesn't pass a cluster that's already short
 }
 
 test "a limit that's written in cores doesn't look as if it held" with scenarios {
-  hosts = [sized("a", 4000, 8192), spare("b", 4000, 8192)]
+  hosts = [host("a", 4000, 8192), host("b", 4000, 8192, spare: true)]
   rules = `{"db": {"max_cpu_millicores": 3}}`
   rows = List
     .filled_by(365, day => row_on(day, "a,db", if day < 181 { 500 } else { 2000 }, 100))
@@ -1061,7 +1051,7 @@ test "a limit that's written in cores doesn't look as if it held" with scenarios
 }
 
 test "a limit that's too large, or for a service with no history, is refused" with scenarios {
-  hosts = [sized("alder", 4000, 8192), sized("birch", 4000, 8192)]
+  hosts = [host("alder", 4000, 8192), host("birch", 4000, 8192)]
   rows = "2026-12-15,alder,db,1000,1024\n2026-12-15,birch,web,1000,1024\n"
 
   with_tool(() => {
@@ -1073,7 +1063,7 @@ test "a limit that's too large, or for a service with no history, is refused" wi
 }
 
 test "a service that moved is named on the host where it left its peak" with scenarios {
-  hosts = [sized("a", 16_000, 8192), sized("b", 8000, 8192), spare("c", 16_000, 8192)]
+  hosts = [host("a", 16_000, 8192), host("b", 8000, 8192), host("c", 16_000, 8192, spare: true)]
   rows = """
     2026-11-01,a,web,2000,100
     2026-11-27,a,web,6000,100
@@ -1109,7 +1099,7 @@ test "a service that moved is named on the host where it left its peak" with sce
 
 test "a history stops early by seven days and not six, and only beside another host's"
     with scenarios {
-  hosts = ["c", "a", "b"].map(name => sized(name, 8000, 8192))
+  hosts = ["c", "a", "b"].map(name => host(name, 8000, 8192))
   rows = """
     2026-12-31,b,web,500,100
     2026-12-25,a,web,500,100
@@ -1145,7 +1135,7 @@ test "a history stops early by seven days and not six, and only beside another h
 }
 
 test "each kind of line under the table comes in its turn" with scenarios {
-  hosts = [sized("b", 16_000, 8192), sized("a", 16_000, 8192)]
+  hosts = [host("b", 16_000, 8192), host("a", 16_000, 8192)]
   rules = """
     \{"db": \{"max_cpu_millicores": 3000},
      "api": \{"max_memory_mb": 512},
