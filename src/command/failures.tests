@@ -22,6 +22,37 @@ test "moves, a stranded service and an overload of both resources are all shown"
   })
 }
 
+test "399 MB is suggested as smaller than 100 millicores" with scenarios {
+  hosts = [
+    host("a", 4000, 8192),
+    host("b", 1900, 8192, spare: true),
+    host("c", 4000, 1601, spare: true),
+  ]
+
+  expected = """
+    Forecast peak demand up to 2027-11-30
+    host  millicores  capacity     MB  capacity
+    a          2,000     4,000  2,000     8,192
+    b              0     1,900      0     8,192
+    c              0     4,000      0     1,601
+
+    If a fails: UNSAFE
+      c is overloaded by 399 MB
+      The smallest capacity that prevents the overload:
+        add 399 MB to c
+    If b fails: safe
+    If c fails: safe
+
+    Unsafe failures: 1 of 3.
+
+    """
+
+  with_tool(() => {
+    expect run_fleet(hosts, "2026-11-27,a,web,2000,2000\n", "--until 2027-11-30")
+      == CommandResult { exit_code: 1, stdout: expected }
+  })
+}
+
 test "a search that ran out of steps doesn't call its suggestion the smallest" with scenarios {
   // Any two of alder's three services are too much for one survivor.
   rows = ["alder,x,5000", "alder,y,5000", "alder,z,5000", "birch,db,0", "cedar,web,0"]
@@ -92,5 +123,40 @@ test "the smallest capacity is still given when a second check needs more" with 
   with_tool(() => {
     survivors = "2027-01-01,birch,db,4000,0\n2027-01-01,cedar,web,4000,0\n"
     expect run_with_rows(rows + survivors, "--steps 0").stdout.contains(expected)
+  })
+}
+
+test "spares are given more than the smallest capacity if a second check needs it" with scenarios {
+  hosts = [
+    host("a", 32_000, 32_768),
+    host("b", 4000, 24_576, spare: true),
+    host("c", 4000, 16_384, spare: true),
+  ]
+  rows = "2026-11-27,a,x,7000,12000\n2026-11-27,a,y,5000,0\n2026-11-27,a,z,8000,0\n"
+
+  expected = """
+    Forecast peak demand up to 2027-11-30
+    host  millicores  capacity      MB  capacity
+    a         20,000    32,000  12,000    32,768
+    b              0     4,000       0    24,576
+    c              0     4,000       0    16,384
+
+    If a fails: UNSAFE
+      b is overloaded by 8,000 millicores
+      c is overloaded by 4,000 millicores
+      Those amounts are the smallest capacity that prevents the overload.
+      With just those, a second check would miss the moves that fit. It finds a fit with this:
+        add 9,000 millicores to b
+        add 4,000 millicores to c
+    If b fails: safe
+    If c fails: safe
+
+    Unsafe failures: 1 of 3.
+
+    """
+
+  with_tool(() => {
+    expect run_fleet(hosts, rows, "--until 2027-11-30 --steps 0")
+      == CommandResult { exit_code: 1, stdout: expected }
   })
 }

@@ -1,7 +1,7 @@
 // How the command projects a service's growth.
 import server/scenarios { CommandResult }
 import /src/main { with_tool }
-import ./helpers { host, row_on, run_fleet }
+import ./helpers { host, model, row_on, run_fleet }
 
 test "a fast-growing service keeps its seasonal peak" with scenarios {
   var amounts = List.filled_by(365, day => 100 + 5 * day)
@@ -60,6 +60,36 @@ test "a season from March to May doesn't hide a year's growth" with scenarios {
     hosts = [host("a", 16_000, 8192), host("b", 3000, 8192, spare: true)]
     expect run_fleet(hosts, rows.join(""), "--until 2027-12-31")
       == CommandResult { exit_code: 1, stdout: expected }
+  })
+}
+
+test "a season from January 28 to April 28 hides growth, as README.md warns" with scenarios {
+  hosts = [host("a", 16_000, 8192), host("b", 4000, 8192, spare: true)]
+  models = [model("m", 4000, 8192, 1200)]
+  rows = List.filled_by(365, day => {
+    factor = if 27 <= day <= 117 { 2 } else { 1 }
+    row_on(day, "a,web", factor * (1000 + 3 * day), 100)
+  })
+
+  expected = """
+    Forecast peak demand up to 2027-12-31
+    host  millicores  capacity   MB  capacity
+    a          2,702    16,000  100     8,192
+    b              0     4,000    0     8,192
+
+    If a fails: safe
+    If b fails: safe
+
+    The cluster survives the loss of any one host.
+
+    Plan for every failure:
+      No new host is needed.
+
+    """
+
+  with_tool(() => {
+    expect run_fleet(hosts, rows.join(""), "--until 2027-12-31 --plan", models: models)
+      == CommandResult { exit_code: 0, stdout: expected }
   })
 }
 

@@ -16,6 +16,21 @@ test "bad input exits with 2, and prints no report" with scenarios {
   })
 }
 
+test "a host with no history, a late sample and a repeated model are each refused" with scenarios {
+  hosts = [host("a", 4000, 8192), host("b", 4000, 8192)]
+  rows = "2026-11-27,a,db,1,1\n2026-11-27,b,web,1,1\n"
+  twice = [model("m", 1, 1, 1), model("m", 2, 2, 2)]
+
+  with_tool(() => {
+    expect run_fleet(hosts, "2026-11-27,a,db,1,1\n", "--until 2027-11-30")
+      == refused(`host b has no history. If it runs nothing, give it "spare": true`)
+    expect run_fleet(hosts, rows, "--until 2026-11-26")
+      == refused("the history has a sample from 2026-11-27, which is after --until")
+    expect run_fleet(hosts, rows, "--until 2027-11-30", models: twice)
+      == refused("the fleet lists model m twice")
+  })
+}
+
 test "a limit that's too large, or for a service with no history, is refused" with scenarios {
   hosts = [host("alder", 4000, 8192), host("birch", 4000, 8192)]
   rows = "2026-12-15,alder,db,1000,1024\n2026-12-15,birch,web,1000,1024\n"
@@ -134,6 +149,39 @@ test "no line of the history is skipped, however it ends" with scenarios {
 
     // A history has no comments, so a row can't be hidden as one.
     expect run_with_rows(rows.join(between) + "\n# 2027-01-01,alder,y,1,1").exit_code == 2
+  })
+}
+
+test "columns may be in any order, and a time counts toward its day in UTC" with scenarios {
+  // These are on January 28 and January 1 in UTC, which is a day too short for growth.
+  history = """
+    service,memory_mb,host,cpu_millicores,date
+    db,100,a,1000,2026-01-29T01:00:00+02:00
+    db,700,a,200,2026-01-01T23:59:59Z
+    db,100,a,900,2026-01-01
+
+    """
+
+  expected = """
+    Forecast peak demand up to 2027-12-31
+    host  millicores  capacity   MB  capacity
+    a          1,000     4,000  700     8,192
+    b              0     1,000    0       700
+
+    Growth isn't projected on a (short or mostly idle history): db
+
+    If a fails: safe
+      db moves to b (1,000 millicores, 700 MB)
+    If b fails: safe
+
+    The cluster survives the loss of any one host.
+
+    """
+
+  with_tool(() => {
+    write_fleet([host("a", 4000, 8192), host("b", 1000, 700, spare: true)])
+    expect run_command("fleet.json - --until 2027-12-31 --moves", input: history)
+      == CommandResult { exit_code: 0, stdout: expected }
   })
 }
 

@@ -226,6 +226,39 @@ test "a search that runs out of steps doesn't say that no order exists" with sce
   })
 }
 
+test "a lone host strands every service, and its plan is in doubt with no steps" with scenarios {
+  rows = List.filled_by(9, at => "2026-11-27,a,job{at + 1},600,10\n").join("")
+  models = [model("m", 1000, 1024, 100)]
+
+  expected = """
+    Forecast peak demand up to 2027-11-30
+    host  millicores  capacity  MB  capacity
+    a          5,400     9,000  90     8,192
+
+    If a fails: UNSAFE
+      job1 is stranded (600 millicores, 10 MB): no survivor may take it
+      job2 is stranded (600 millicores, 10 MB): no survivor may take it
+      job3 is stranded (600 millicores, 10 MB): no survivor may take it
+      job4 is stranded (600 millicores, 10 MB): no survivor may take it
+      job5 is stranded (600 millicores, 10 MB): no survivor may take it
+      job6 is stranded (600 millicores, 10 MB): no survivor may take it
+      job7 is stranded (600 millicores, 10 MB): no survivor may take it
+      job8 is stranded (600 millicores, 10 MB): no survivor may take it
+      job9 is stranded (600 millicores, 10 MB): no survivor may take it
+
+    Unsafe failures: 1 of 1.
+
+    No order was found. The search ran out of steps, so one may exist.
+
+    """
+
+  with_tool(() => {
+    options = "--until 2027-11-30 --plan --steps 0"
+    expect run_fleet([host("a", 9000, 8192)], rows, options, models: models)
+      == CommandResult { exit_code: 1, stdout: expected }
+  })
+}
+
 test "--plan is refused without models, and a bad model is refused without --plan" with scenarios {
   with_tool(() => {
     expect run_fleet([host("a", 1, 4096, spare: true)], "", "--until 2027-12-31 --plan")
