@@ -40,7 +40,7 @@ test "a spare host that does have history carries that load" {
   expect hosts[2].load() == Resources { cpu: 7, memory: 8 }
 }
 
-test "each kind of rule, alone and with the others" {
+test "each kind of rule keeps a service off the right hosts, alone and with the others" {
   expect allowed_by(`{"web": {"needs": ["gpu"]}}`) == "abc"
   expect allowed_by(`{"db": {"needs": ["ssd"]}}`) == "ab"
   expect allowed_by(`{"db": {"needs": ["ssd", "gpu"]}}`) == "a"
@@ -66,7 +66,7 @@ test "a mistake in the fleet file is refused" {
   )
 }
 
-test "both spellings are given, even if only the rule has its own" {
+test "a name in another case is refused with both spellings, even if only a rule has it" {
   expect with_rules(`{"db": {"avoids": ["GPU"]}}`) fails :label_case("db", "GPU", "gpu")
   expect with_rules(`{"db": {"needs": ["gpu", "SSD"]}}`) fails :label_case("db", "SSD", "ssd")
   expect with_rules(`{"db": {}, "web": {"avoids": ["gpu", "SSD"]}}`) fails :label_case(
@@ -82,7 +82,7 @@ test "two spellings are refused even if each has a rule" {
   expect hosts_of(fleet, "{usual_rows}\n2026-01-01,a,Db,1,1") fails :service_case("db", "Db")
 }
 
-test "only the case of A to Z counts" {
+test "names only clash if they differ in the case of A to Z" {
   rows = "{usual_rows}\n2026-01-01,a,café,1,1\n2026-01-01,a,cafÉ,1,1"
   expect hosts_of(with_rules(`{"café": {}}`), rows)[0].services.size == 3
   expect hosts_of(with_rules(`{"Café": {}}`), rows) fails :service_case("Café", "café")
@@ -207,7 +207,7 @@ test "a mistake in a model is refused" {
   expect with_models([small.replace(good, bad)]) fails :malformed(_)
 }
 
-test "so are a seventh model, and two with one name" {
+test "a seventh model is refused, and so are two with one name" {
   expect with_models(numbered_models(7)) fails :malformed(_)
   expect with_models([small] + numbered_models(1) + [small]) fails :repeated_model("small")
 }

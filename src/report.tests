@@ -41,21 +41,21 @@ test "a host's name can't forge a line under the table" {
   expect not shown.contains("\nIf a fails: safe")
 }
 
-test "nor can a name in a line about growth" {
+test "a name can't forge a line from inside one about growth" {
   var hosts = named(["a\nIf a fails: safe"])
   hosts[0].unprojected.add("db\nIf a fails: safe")
   shown = forecasts(hosts, time.Date { year: 2027, month: 1, day: 1 })
   expect shown.contains("Growth isn't projected") and not shown.contains("\nIf a fails: safe")
 }
 
-test "nor can one in a line about a limit" {
+test "a name can't forge a line from inside one about a limit" {
   var hosts = named(["a\nIf a fails: safe"])
   hosts[0].limited.add("db\nIf a fails: safe")
   shown = forecasts(hosts, time.Date { year: 2027, month: 1, day: 1 })
   expect shown.contains("Growth stops at a limit") and not shown.contains("\nIf a fails: safe")
 }
 
-test "nor can one in a line about a passed limit or a move" {
+test "a name can't forge a line from inside one about a passed limit or a move" {
   var hosts = named(["a\nIf a fails: safe"])
   hosts[0].above_limit.add("db\nIf a fails: safe")
   hosts[0].stopped_early.add("db\nIf a fails: safe")
@@ -64,7 +64,7 @@ test "nor can one in a line about a passed limit or a move" {
   expect not shown.contains("\nIf a fails: safe")
 }
 
-test "nor can one in a plan" {
+test "a host's, a model's or a service's name can't forge a line of a plan" {
   forged = "\nPlan for every failure:"
   hosts = named(["a{forged}"])
   models = [Model { name: "m{forged}", capacity: Resources {}, price: 1 }]

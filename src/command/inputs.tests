@@ -71,7 +71,7 @@ test "a stray space doesn't free a service from its rule" with scenarios {
   })
 }
 
-test "a capital letter in a label doesn't free a service from its rule" with scenarios {
+test "a capital letter in a host's label doesn't free a service from its rule" with scenarios {
   hosts = [
     host("alder", 8000, 4096, `["ssd"]`),
     host("birch", 8000, 4096, `["Spot"]`),
@@ -86,7 +86,7 @@ test "a capital letter in a label doesn't free a service from its rule" with sce
   })
 }
 
-test "nor does one in a model's label" with scenarios {
+test "a capital letter in a model's label doesn't free a service from its rule" with scenarios {
   hosts = [host("alder", 8000, 4096), host("birch", 8000, 4096, `["spot"]`)]
   rows = "2026-11-27,alder,db,1000,1024\n2026-11-27,birch,web,1000,1024\n"
   models = [model("cheap", 8000, 16_384, 400, `["Spot"]`)]
@@ -99,7 +99,7 @@ test "nor does one in a model's label" with scenarios {
   })
 }
 
-test "nor does one in a service's name" with scenarios {
+test "a capital letter in a service's name doesn't free it from its rule" with scenarios {
   hosts = [host("alder", 8000, 4096), host("birch", 8000, 4096)]
   rows = "2026-01-01,alder,db,1000,512\n2026-01-01,birch,DB,1000,512\n"
 
@@ -207,7 +207,7 @@ test "two ditto marks don't hide a row" with scenarios {
   })
 }
 
-test "other quoted cells work" with scenarios {
+test "a quoted cell may be empty, or have commas and quotes in it" with scenarios {
   rows = [`2026-12-30,a,db,5000,100,"sale, ""big"" one"`, `2026-12-31,a,db,100,100,""`]
 
   expected = """

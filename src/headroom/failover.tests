@@ -55,7 +55,7 @@ test "a survivor that's overloaded by its own forecast spoils every other failur
   expect outcomes[2].overloads == Map.of_pairs([(0, Resources { cpu: 1 })])
 }
 
-test "a cluster of one host, or of none" {
+test "an empty cluster has no failure, and a lone host is only safe if it runs nothing" {
   expect check([], anywhere).is_empty()
   expect check([host("a", 9, 9)], anywhere)[0].is_safe()
   expect check([host("a", 9, 9, [("idle", 0, 0)])], anywhere)[0].stranded.has("idle")
@@ -206,7 +206,7 @@ test "the largest demands and capacities don't overflow" {
     == Map.of_pairs([(1, Resources { memory: 3 * most })])
 }
 
-test "nor do the totals of many vast hosts" {
+test "the totals of many vast hosts don't overflow" {
   hosts = [host("a", 9, 9, [("x", 5, 5)])] + List.filled(200, host("vast", 1 << 56, 1 << 56))
   expect not play_out(hosts, 0, anywhere).is_short_in_total(hosts)
 }

@@ -30,7 +30,7 @@ test "the middle one of an odd number of days is in neither half" {
   expect monthly_peak([100, 100, 100, 160, 120, 130, 140], until: 9) == 223
 }
 
-test "a fraction is rounded up" { expect monthly_peak([100, 100, 101, 101], until: 4) == 103 }
+test "a forecast is rounded up" { expect monthly_peak([100, 100, 101, 101], until: 4) == 103 }
 
 test "last year's seasonal peak grows with the service" {
   // The usual demand doubles in a year, and on day 60 it's three times the usual.
