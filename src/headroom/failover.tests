@@ -1,15 +1,5 @@
 import random
-
-fn host(name: Str, cpu: Size, memory: Size, services: [(Str, Int, Int)] = []) -> Host {
-  var made = Host { name, capacity: Resources { cpu, memory } }
-  for service in services {
-    made.services[service.0] = Demand { cpu: service.1, memory: service.2 }
-  }
-
-  made
-}
-
-fn anywhere(_service: Str, _from: Host, _to: Host) -> Bool { true }
+import ./helpers { anywhere, by_label, host }
 
 fn destinations(outcome: Outcome) -> List<Text> {
   outcome.moves.map((service, move) => "{service} to {move.to}")
@@ -89,8 +79,6 @@ fn random_cluster(seed: Int, host_count: Size, service_count: Size) -> List<Host
 
   hosts
 }
-
-fn by_label(service: Str, _from: Host, to: Host) -> Bool { not to.labels.has("no {service}") }
 
 fn with_added(take hosts: List<Host>, added: ByHost) -> List<Host> {
   for at, amount in added {

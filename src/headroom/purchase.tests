@@ -1,14 +1,6 @@
 import random
+import ./helpers { anywhere, by_label, host }
 import ./resources { Demand }
-
-fn host(name: Str, cpu: Size, memory: Size, services: [(Str, Int, Int)] = []) -> Host {
-  var made = Host { name, capacity: Resources { cpu, memory } }
-  for service in services {
-    made.services[service.0] = Demand { cpu: service.1, memory: service.2 }
-  }
-
-  made
-}
 
 fn model(name: Str, cpu: Size, memory: Size, price: Price, labels: [Text] = []) -> Model {
   Model { name, capacity: Resources { cpu, memory }, labels: Set.of(labels), price }
@@ -63,10 +55,6 @@ test "orders go by price, then by size, and then by the most of the earlier mode
   ]
   expect ranked_orders(priced([2, 2, 1]))[..11] == expected
 }
-
-fn anywhere(_service: Str, _from: Host, _to: Host) -> Bool { true }
-
-fn by_label(service: Str, _from: Host, to: Host) -> Bool { not to.labels.has("no {service}") }
 
 fn buys(order: Order, is_cheapest: Bool = true) -> Advice {
   :found(Plan { upgrades: Map(), order, is_cheapest })
@@ -170,7 +158,8 @@ fn random_market(seed: Int) -> Market {
   market
 }
 
-// The plain model, from the ticket's words. It counts how many of each model are bought.
+// The plain model, of the rules for a plan in README.md and NOTES.md.
+// It counts how many of each model are bought.
 fn model_mixes(model_count: Size, most: Int) -> List<List<Int>> {
   max_depth 10
 
