@@ -3,23 +3,23 @@
 // A name that doesn't match between this file and the history is refused. It's most likely a typo
 // or a partial export, and to skip it would hide a load or a rule, and pass an unsafe cluster.
 import json { Json }
-import time
 import ./headroom/failover { Host }
 import ./headroom/forecast { Limit, Limits }
 import ./headroom/purchase { Model, Price }
 import ./headroom/resources { Resources }
-import ./history { History }
+import ./history
 import ./names { Name, Spellings, Trimmed, differ_in_case }
+import ./problem { Problem }
 
-// A service may have moved, if its history goes on for this many days more on another host.
-const min_days_early = 7
-
-pub type Fleet { hosts: List<HostEntry>, rules: Map<Text, Rule> = Map(), models: ModelEntries = [] }
-  where not hosts.is_empty(), "needs at least one host"
+pub type Fleet {
+  pub readonly hosts: List<HostEntry>,
+  pub readonly rules: Map<Text, Rule> = Map(),
+  models: ModelEntries = [],
+} where not hosts.is_empty(), "needs at least one host"
 
 Fleet is Json
 
-data HostEntry {
+pub data HostEntry {
   name: Name,
   cpu_millicores: Size,
   memory_mb: Size,
@@ -46,43 +46,6 @@ data Rule {
 }
 
 Rule is Json { null_is_none = false }
-
-pub type Problem =
-  | malformed(Text)
-  | repeated_host(Text)
-  | repeated_model(Text)
-  | no_models
-  | unknown_label(service: Text, label: Text)
-  | label_case(service: Text, label: Text, other: Text)
-  | model_label_case(service: Text, label: Text, other: Text)
-  | unknown_host(Text)
-  | unknown_service(Text)
-  | service_case(service: Text, other: Text)
-  | no_history(Text)
-  | history_is_later(time.Date)
-  | forecast_too_large(host: Text, service: Text)
-
-pub Problem is Shown {
-  fn text(self) -> Text {
-    match self {
-      :malformed(reason) => "the fleet file is invalid: {reason}"
-      :repeated_host(host) => "the fleet lists host {host} twice"
-      :repeated_model(model) => "the fleet lists model {model} twice"
-      :no_models => "--plan needs at least one model in the fleet file's \"models\""
-      :unknown_label(service, label) => "{service} avoids the label {label}, which no host has"
-      :label_case(service, label, other) => "the rule for {service} has the label {label}, and a host has {other}, which differs only in case"
-      :model_label_case(service, label, other) => "the rule for {service} has the label {label}, and a model has {other}, which differs only in case"
-      :unknown_host(host) => "the history has host {host}, which isn't in the fleet"
-      :unknown_service(service) => "there's a rule for {service}, which isn't in the history"
-      :service_case(service, other) =>
-        "there's a rule for {service}, and the history has {other}, which differs only in case"
-      :no_history(host) => "host {host} has no history. If it runs nothing, give it \"spare\": true"
-      :history_is_later(date) => "the history has a sample from {date}, which is after --until"
-      :forecast_too_large(host, service) =>
-        "the forecast for {service} on {host} is above {resources.max_demand.with_commas()}"
-    }
-  }
-}
 
 pub fn Fleet.parse(source: [u8]) -> Fleet fails Problem {
   claim if succeeds {
@@ -195,8 +158,8 @@ pub fn Fleet.allows(self, service: Str, host: Host) -> Bool {
     and not (rule.one_per_host and host.services.has(service))
 }
 
-fn Fleet.limits_for(self, service: Str) -> Limits {
-  // The claims on `forecast_hosts` read the limits through this, so it needs its own.
+pub fn Fleet.limits_for(self, service: Str) -> Limits {
+  // The claims on `Cluster.new` read the limits through this, so it needs its own.
   claim result.cpu == @rules.get(service)?.max_cpu_millicores
   claim result.memory == @rules.get(service)?.max_memory_mb
 
@@ -228,164 +191,7 @@ pub fn Fleet.models_on_offer(self) -> List<Model> {
   })
 }
 
-// Whether these are the file's hosts, in its order and with its names, capacities and labels.
-pub spec fn Fleet.describes(self, hosts: [Host]) -> Bool {
-  hosts.size == @hosts.size and every at, entry in @hosts { is_listed_as(hosts[at], entry) }
-}
-
-spec fn is_listed_as(host: Host, entry: HostEntry) -> Bool {
-  host.name == entry.name
-    and host.capacity.cpu == entry.cpu_millicores
-    and host.capacity.memory == entry.memory_mb
-    and (every label in entry.labels { host.labels.has(label) })
-    and every label in host.labels { entry.labels.any(listed => listed == label) }
-}
-
-spec fn Fleet.has_forecasts(self, host: Host, samples: history.Samples, until: time.Date) -> Bool {
-  services = samples.get(host.name)
-    else return host.services.is_empty()
-      and host.unprojected.is_empty()
-      and host.limited.is_empty()
-      and host.above_limit.is_empty()
-      and host.stopped_early.is_empty()
-
-  (every service, _ in host.services { services.has(service) })
-    and (every service in host.unprojected { services.has(service) })
-    and (every service in host.limited { services.has(service) })
-    and (every service in host.above_limit { services.has(service) })
-    and (every service in host.stopped_early { services.has(service) })
-    and every service, seen in services {
-      @has_forecast(host, service, seen, until)
-        and host.stopped_early.has(service) == stops_early(service, seen, samples)
-    }
-}
-
-// Whether some host has a sample of the service that's at least a week later than all of `seen`.
-spec fn stops_early(service: Str, seen: [forecast.Sample], samples: history.Samples) -> Bool {
-  any _, services in samples {
-    services.get(service) is some(elsewhere) and any later in elsewhere {
-      every sample in seen { sample.date.day_number() + 7 <= later.date.day_number() }
-    }
-  }
-}
-
-spec fn Fleet.has_forecast(
-  self,
-  host: Host,
-  service: Str,
-  seen: [forecast.Sample],
-  until: time.Date,
-) -> Bool {
-  host.services.get(service) is some(demand)
-    and forecast.covers(demand, seen)
-    and forecast.predict(seen, until, @limits_for(service)) returns predicted
-    and demand == predicted.peak
-    and host.unprojected.has(service) == predicted.omits_rise
-    and host.limited.has(service) == predicted.is_cut
-    and host.above_limit.has(service) == predicted.is_above_limit
-}
-
-// Whether this is the row's host, with a forecast for the row's service that's at least as high.
-pub spec fn provides_for(host: Host, entry: history.Entry) -> Bool {
-  host.name == entry.host
-    and host.services.get(entry.service) is some(demand)
-    and demand.cpu >= entry.sample.demand.cpu
-    and demand.memory >= entry.sample.demand.memory
-}
-
-// Returns the hosts in the file's order, each with the forecasts of its services in order of name.
-pub fn Fleet.forecast_hosts(self, measured: History, until: time.Date) -> List<Host> fails Problem {
-  claim if succeeds { @describes(result) }
-
-  // A host runs just the services that have samples on it, and each is forecast from all of those,
-  // under its own rule's limits. It's listed as unprojected exactly if that forecast leaves out a
-  // rise, as limited exactly if it was cut, as above a limit exactly if a sample is, and as
-  // stopped early exactly if another host has a sample that's a week or more after its last.
-  claim if succeeds {
-    every host in result { @has_forecasts(host, measured.samples, until) }
-  }
-
-  // No row of the history is left out of its host's forecast.
-  claim if succeeds {
-    every entry in measured.entries {
-      any host in result { provides_for(host, entry) }
-    }
-  }
-
-  // No rule misses a service because of a capital letter.
-  claim if succeeds {
-    every ruled, _ in @rules {
-      every host in result {
-        every service, _ in host.services { not differ_in_case(ruled, service) }
-      }
-    }
-  }
-
-  @check_names(measured.samples)
-  last_days = history.find_last_days(measured.samples)
-  @hosts.map(entry => @forecast_host(entry, measured.samples, last_days, until))
-}
-
-fn Fleet.forecast_host(
-  self,
-  entry: HostEntry,
-  samples: history.Samples,
-  last_days: history.LastDays,
-  until: time.Date,
-) -> Host fails Problem {
-  proved require history.are_last_days(last_days, samples)
-
-  claim if succeeds {
-    is_listed_as(result, entry) and @has_forecasts(result, samples, until)
-  }
-
-  var host = Host {
-    name: entry.name,
-    capacity: Resources { cpu: entry.cpu_millicores, memory: entry.memory_mb },
-    labels: Set.of(entry.labels),
-  }
-
-  services = samples.get(entry.name) else return host
-  names = services.keys().sorted()
-  prove every service, _ in services { names.has(service) }
-  for at, service in names {
-    invariant every done, _ in host.services { services.has(done) }
-    invariant every done in host.unprojected { names[..at].has(done) }
-    invariant every done in host.limited { names[..at].has(done) }
-    invariant every done in host.above_limit { names[..at].has(done) }
-    invariant every done in host.stopped_early { names[..at].has(done) }
-    invariant every done in names[..at] {
-      services.get(done) is some(seen)
-        and host.stopped_early.has(done) == stops_early(done, seen, samples)
-    }
-
-    invariant every done in names[..at] {
-      services.get(done) is some(seen) and @has_forecast(host, done, seen, until)
-    }
-
-    if services[service].first_where(sample => sample.date > until) is some(late) {
-      fail Problem.history_is_later(late.date)
-    }
-
-    predicted = forecast.predict(services[service], until, @limits_for(service)) catch _ {
-      fail Problem.forecast_too_large(entry.name, service)
-    }
-
-    host.services[service] = predicted.peak
-    if predicted.omits_rise { host.unprojected.add(service) }
-    if predicted.is_cut { host.limited.add(service) }
-    if predicted.is_above_limit { host.above_limit.add(service) }
-
-    cutoff = last_days[service] - min_days_early
-    if services[service].all(sample => sample.date.day_number() <= cutoff) {
-      host.stopped_early.add(service)
-    }
-  }
-
-  host
-}
-
-fn Fleet.check_names(self, samples: history.Samples) fails Problem {
+pub fn Fleet.check_names(self, samples: history.Samples) fails Problem {
   claim if succeeds {
     every host, _ in samples {
       any entry in @hosts { entry.name == host }

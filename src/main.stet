@@ -5,10 +5,12 @@ import cli
 import io
 import system
 import time
+import ./cluster { Cluster, describes, provides_for }
 import ./fleet { Fleet }
-import ./headroom/failover { Host }
+import ./headroom/failover
 import ./headroom/purchase
 import ./history { History }
+import ./problem { Problem }
 import ./report
 
 // Checks whether a cluster would survive the loss of any one host at its forecast peak.
@@ -25,36 +27,34 @@ Options is cli.Cli {
   fleet as "FLEET", history as "HISTORY", until as "--until DATE"
 }
 
-data Cluster { fleet: Fleet, hosts: List<Host> }
-
 fn read_cluster(options: Options) -> Cluster {
   // The hosts are the fleet file's, and every row that's read reaches its host's forecast.
   claim if succeeds {
     any Fleet.parse(_) returned parsed { identical(result.fleet, parsed) }
   }
 
-  claim if succeeds { result.fleet.describes(result.hosts) }
+  claim if succeeds { describes(result.fleet, result.hosts) }
   claim if succeeds {
     any read_history(_) returned measured {
       every entry in measured.entries {
-        any host in result.hosts { fleet.provides_for(host, entry) }
+        any host in result.hosts { provides_for(host, entry) }
       }
     }
   }
 
   // Nothing is added to the forecasts afterward, and they're made from the history that was read.
   claim if succeeds {
-    any Fleet.forecast_hosts(_, _, _) returned hosts { identical(result.hosts, hosts) }
+    any Cluster.new(_, _, _) returned made { identical(result, made) }
   }
 
-  claim before Fleet.forecast_hosts(_, measured, until) {
+  claim before Cluster.new(_, measured, until) {
     last read_history returned was_read and identical(was_read, measured) and until == options.until
   }
 
   listed = Fleet.parse(io.read(options.fleet.path()))
-  if options.plan and listed.models_on_offer().is_empty() { fail fleet.Problem.no_models }
+  if options.plan and listed.models_on_offer().is_empty() { fail Problem.no_models }
   measured = read_history(options.history)
-  Cluster { hosts: listed.forecast_hosts(measured, options.until), fleet: listed }
+  Cluster.new(listed, measured, options.until)
 }
 
 fn read_history(file: cli.FileOrDash) -> History {
@@ -172,7 +172,7 @@ fn main() -> u8 {
   cluster = read_cluster(options) catch e {
     return match e {
       io.Error(reason) => report_error(2, "{reason}")
-      fleet.Problem(problem) => report_error(2, "{problem}")
+      Problem(problem) => report_error(2, "{problem}")
       history.Invalid(invalid) => report_error(2, "the history is invalid: {invalid.message}")
     }
   }
