@@ -1,5 +1,6 @@
 // Forecasts each of a fleet's hosts from the history.
 import time
+import ./early_stops { LastDays, goes_on_elsewhere }
 import ./fleet { Fleet, HostEntry }
 import ./headroom/failover { Host }
 import ./headroom/forecast
@@ -7,9 +8,6 @@ import ./headroom/resources { Resources }
 import ./history { History }
 import ./names { differ_in_case }
 import ./problem { Problem }
-
-// A service may have moved, if its history goes on for this many days more on another host.
-const min_days_early = 7
 
 // `hosts` are in the fleet file's order, each with the forecasts of its services in order of name.
 pub data Cluster { fleet: Fleet, hosts: List<Host> }
@@ -45,7 +43,7 @@ pub fn Cluster.new(take fleet: Fleet, measured: History, until: time.Date) -> Cl
   }
 
   fleet.check_names(measured.samples)
-  last_days = history.find_last_days(measured.samples)
+  last_days = LastDays.of(measured.samples)
   hosts = fleet.hosts.map(entry => forecast_host(fleet, entry, measured.samples, last_days, until))
   Cluster { fleet, hosts }
 }
@@ -54,10 +52,10 @@ fn forecast_host(
   fleet: Fleet,
   entry: HostEntry,
   samples: history.Samples,
-  last_days: history.LastDays,
+  last_days: LastDays,
   until: time.Date,
 ) -> Host fails Problem {
-  proved require history.are_last_days(last_days, samples)
+  proved require last_days.are_right(samples)
 
   claim if succeeds {
     is_listed_as(result, entry) and has_forecasts(fleet, result, samples, until)
@@ -80,7 +78,7 @@ fn forecast_host(
     invariant every done in host.stopped_early { names[..at].has(done) }
     invariant every done in names[..at] {
       services.get(done) is some(seen)
-        and host.stopped_early.has(done) == stops_early(done, seen, samples)
+        and host.stopped_early.has(done) == goes_on_elsewhere(done, seen, samples)
     }
 
     invariant every done in names[..at] {
@@ -99,11 +97,7 @@ fn forecast_host(
     if predicted.omits_rise { host.unprojected.add(service) }
     if predicted.is_cut { host.limited.add(service) }
     if predicted.is_above_limit { host.above_limit.add(service) }
-
-    cutoff = last_days[service] - min_days_early
-    if services[service].all(sample => sample.date.day_number() <= cutoff) {
-      host.stopped_early.add(service)
-    }
+    if last_days.stops_early(service, services[service]) { host.stopped_early.add(service) }
   }
 
   host
@@ -151,17 +145,8 @@ spec fn has_forecasts(
     and (every service in host.stopped_early { services.has(service) })
     and every service, seen in services {
       has_forecast(fleet, host, service, seen, until)
-        and host.stopped_early.has(service) == stops_early(service, seen, samples)
+        and host.stopped_early.has(service) == goes_on_elsewhere(service, seen, samples)
     }
-}
-
-// Whether some host has a sample of the service that's at least a week later than all of `seen`.
-spec fn stops_early(service: Str, seen: [forecast.Sample], samples: history.Samples) -> Bool {
-  any _, services in samples {
-    services.get(service) is some(elsewhere) and any later in elsewhere {
-      every sample in seen { sample.date.day_number() + 7 <= later.date.day_number() }
-    }
-  }
 }
 
 spec fn has_forecast(

@@ -69,39 +69,6 @@ fn History.add(edit self, host: Str, service: Str, sample: Sample) {
   @entries = proof_only(@entries + [Entry { host, service, sample }])
 }
 
-// For each service, the last day on which any host has a sample of it.
-pub type LastDays = Map<Text, time.DayNumber>
-
-pub spec fn are_last_days(days: LastDays, samples: Samples) -> Bool {
-  none_is_later = every _, services in samples {
-    every service, seen in services {
-      every sample in seen {
-        days.get(service) is some(day) and sample.date.day_number() <= day
-      }
-    }
-  }
-
-  none_is_later and every service, day in days {
-    any _, services in samples {
-      services.get(service) is some(seen) and any sample in seen { sample.date.day_number() == day }
-    }
-  }
-}
-
-pub fn find_last_days(samples: Samples) -> LastDays {
-  claim are_last_days(result, samples)
-
-  var days = LastDays()
-  for _, services in samples {
-    for service, seen in services {
-      last = seen.map(sample => sample.date.day_number()).max() else continue
-      days[service] = max(last, days.get(service) else last)
-    }
-  }
-
-  days
-}
-
 pub unique type Reader { rows: csv.LineReader, pub readonly history: History }
 
 pub fn Reader.new() -> Reader {
