@@ -1,16 +1,20 @@
 // Forecasts each of a fleet's hosts from the history.
 import time
-import ./early_stops { LastDays, goes_on_elsewhere }
+import ./early_stops { LastDays }
 import ./fleet { Fleet, HostEntry }
 import ./headroom/failover { Host }
 import ./headroom/forecast
 import ./headroom/resources { Resources }
-import ./history { History }
+import ./history { History, Samples }
 import ./names { differ_in_case }
+import ./notes { Kind, Notes, find_kinds, is_due, is_named }
 import ./problem { Problem }
 
-// `hosts` are in the fleet file's order, each with the forecasts of its services in order of name.
-pub data Cluster { fleet: Fleet, hosts: List<Host> }
+pub data Cluster {
+  fleet: Fleet,
+  hosts: List<Host>,   // in the fleet file's order, each with its services in order of name
+  notes: List<Notes>,  // for each host, what the lines under the table say of it
+}
 
 pub fn Cluster.new(take fleet: Fleet, measured: History, until: time.Date) -> Cluster
     fails Problem {
@@ -19,11 +23,11 @@ pub fn Cluster.new(take fleet: Fleet, measured: History, until: time.Date) -> Cl
   }
 
   // A host runs just the services that have samples on it, and each is forecast from all of those,
-  // under its own rule's limits. It's listed as unprojected exactly if that forecast leaves out a
-  // rise, as limited exactly if it was cut, as above a limit exactly if a sample is, and as
-  // stopped early exactly if another host has a sample that's a week or more after its last.
+  // under its own rule's limits. Each kind of line under the table names it exactly if that's due.
   claim if succeeds {
-    every host in result.hosts { has_forecasts(fleet, host, measured.samples, until) }
+    result.notes.size == result.hosts.size and every at, host in result.hosts {
+      has_forecasts(fleet, host, result.notes[at], measured.samples, until)
+    }
   }
 
   // No row of the history is left out of its host's forecast.
@@ -44,63 +48,59 @@ pub fn Cluster.new(take fleet: Fleet, measured: History, until: time.Date) -> Cl
 
   fleet.check_names(measured.samples)
   last_days = LastDays.of(measured.samples)
-  hosts = fleet.hosts.map(entry => forecast_host(fleet, entry, measured.samples, last_days, until))
-  Cluster { fleet, hosts }
+  made = fleet.hosts.map(entry => forecast_host(fleet, entry, measured.samples, last_days, until))
+  Cluster { fleet, hosts: made.map(each => each.host), notes: made.map(each => each.notes) }
 }
+
+data NotedHost { host: Host, notes: Notes }
 
 fn forecast_host(
   fleet: Fleet,
   entry: HostEntry,
-  samples: history.Samples,
+  samples: Samples,
   last_days: LastDays,
   until: time.Date,
-) -> Host fails Problem {
+) -> NotedHost fails Problem {
   proved require last_days.are_right(samples)
 
   claim if succeeds {
-    is_listed_as(result, entry) and has_forecasts(fleet, result, samples, until)
+    is_listed_as(result.host, entry)
+      and has_forecasts(fleet, result.host, result.notes, samples, until)
   }
 
+  var notes = Notes()
   var host = Host {
     name: entry.name,
     capacity: Resources { cpu: entry.cpu_millicores, memory: entry.memory_mb },
     labels: Set.of(entry.labels),
   }
 
-  services = samples.get(entry.name) else return host
+  services = samples.get(entry.name) else return NotedHost { host, notes }
   names = services.keys().sorted()
   prove every service, _ in services { names.has(service) }
   for at, service in names {
     invariant every done, _ in host.services { services.has(done) }
-    invariant every done in host.unprojected { names[..at].has(done) }
-    invariant every done in host.limited { names[..at].has(done) }
-    invariant every done in host.above_limit { names[..at].has(done) }
-    invariant every done in host.stopped_early { names[..at].has(done) }
+    invariant every done, _ in notes { names[..at].has(done) }
     invariant every done in names[..at] {
       services.get(done) is some(seen)
-        and host.stopped_early.has(done) == goes_on_elsewhere(done, seen, samples)
+        and has_forecast(fleet, host, notes, done, seen, samples, until)
     }
 
-    invariant every done in names[..at] {
-      services.get(done) is some(seen) and has_forecast(fleet, host, done, seen, until)
-    }
-
-    if services[service].first_where(sample => sample.date > until) is some(late) {
+    seen = services[service]
+    if seen.first_where(sample => sample.date > until) is some(late) {
       fail Problem.history_is_later(late.date)
     }
 
-    predicted = forecast.predict(services[service], until, fleet.limits_for(service)) catch _ {
+    predicted = forecast.predict(seen, until, fleet.limits_for(service)) catch _ {
       fail Problem.forecast_too_large(entry.name, service)
     }
 
     host.services[service] = predicted.peak
-    if predicted.omits_rise { host.unprojected.add(service) }
-    if predicted.is_cut { host.limited.add(service) }
-    if predicted.is_above_limit { host.above_limit.add(service) }
-    if last_days.stops_early(service, services[service]) { host.stopped_early.add(service) }
+    kinds = find_kinds(service, seen, predicted, last_days)
+    if not kinds.is_empty() { notes[service] = kinds }
   }
 
-  host
+  NotedHost { host, notes }
 }
 
 // Whether these are the file's hosts, in its order and with its names, capacities and labels.
@@ -128,39 +128,32 @@ pub spec fn provides_for(host: Host, entry: history.Entry) -> Bool {
 spec fn has_forecasts(
   fleet: Fleet,
   host: Host,
-  samples: history.Samples,
+  notes: Notes,
+  samples: Samples,
   until: time.Date,
 ) -> Bool {
-  services = samples.get(host.name)
-    else return host.services.is_empty()
-      and host.unprojected.is_empty()
-      and host.limited.is_empty()
-      and host.above_limit.is_empty()
-      and host.stopped_early.is_empty()
-
+  services = samples.get(host.name) else return host.services.is_empty() and notes.is_empty()
   (every service, _ in host.services { services.has(service) })
-    and (every service in host.unprojected { services.has(service) })
-    and (every service in host.limited { services.has(service) })
-    and (every service in host.above_limit { services.has(service) })
-    and (every service in host.stopped_early { services.has(service) })
+    and (every service, _ in notes { services.has(service) })
     and every service, seen in services {
-      has_forecast(fleet, host, service, seen, until)
-        and host.stopped_early.has(service) == goes_on_elsewhere(service, seen, samples)
+      has_forecast(fleet, host, notes, service, seen, samples, until)
     }
 }
 
 spec fn has_forecast(
   fleet: Fleet,
   host: Host,
+  notes: Notes,
   service: Str,
   seen: [forecast.Sample],
+  samples: Samples,
   until: time.Date,
 ) -> Bool {
   host.services.get(service) is some(demand)
     and forecast.covers(demand, seen)
     and forecast.predict(seen, until, fleet.limits_for(service)) returns predicted
     and demand == predicted.peak
-    and host.unprojected.has(service) == predicted.omits_rise
-    and host.limited.has(service) == predicted.is_cut
-    and host.above_limit.has(service) == predicted.is_above_limit
+    and every kind: Kind {
+      is_named(notes, service, kind) == is_due(kind, service, seen, predicted, samples)
+    }
 }

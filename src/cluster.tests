@@ -1,4 +1,4 @@
-import ./fleet { hosts_of, usual_rows, with_rules }
+import ./fleet { cluster_of, hosts_of, usual_rows, with_rules }
 import ./headroom/resources { Demand }
 
 test "each host gets its own services' forecasts" {
@@ -40,9 +40,10 @@ test "a limit cuts just its own service and resource, on each host where they're
     (`{"db": {"max_memory_mb": 1290}}`, Demand { cpu: 400, memory: 1290 }),
   )
 
-  hosts = hosts_of(with_rules(rules), growing_rows)
+  Cluster { hosts, notes, .. } = cluster_of(with_rules(rules), growing_rows)
   expect hosts[0].services["db"] == expected
   expect hosts[0].services["web"] == Demand { cpu: 400, memory: 1300 }
   expect hosts[1].services["db"] == Demand { cpu: 130, memory: 1030 }
-  expect hosts.map(host => host.limited.keys().join(" ")) == ["db", "", ""]
+  expect notes.map(named => named.keys().join(" ")) == ["db", "", ""]
+  expect notes[0]["db"] == [:is_cut]
 }

@@ -13,12 +13,14 @@ pub const usual_rows = "2026-01-01,b,web,3,4\n2026-01-01,b,db,1,2\n2026-01-01,a,
 
 pub fn with_rules(rules: Str) -> Fleet { Fleet.parse("\{{three_hosts}, \"rules\": {rules}}") }
 
-pub fn hosts_of(fleet: Fleet, rows: Str) -> List<Host> {
+pub fn cluster_of(fleet: Fleet, rows: Str) -> Cluster {
   var reader = history.Reader.new()
   reader.add_line("date,host,service,cpu_millicores,memory_mb")
   for line in rows.lines() { reader.add_line(line) }
-  Cluster.new(fleet, reader.finish(), time.Date { year: 2026, month: 1, day: 31 }).hosts
+  Cluster.new(fleet, reader.finish(), time.Date { year: 2026, month: 1, day: 31 })
 }
+
+pub fn hosts_of(fleet: Fleet, rows: Str) -> List<Host> { cluster_of(fleet, rows).hosts }
 
 // Returns the hosts that db may move onto.
 fn allowed_by(rules: Str) -> Text {

@@ -71,9 +71,11 @@ fn read_history(file: cli.FileOrDash) -> History {
 
 // Prints each failure as it's worked out, and then any plan. Returns how many are unsafe.
 fn print_report(cluster: Cluster, options: Options) -> Size {
-  // The forecasts are reported as they were made, with any cut and any rise that they leave out.
+  // The forecasts are reported as they were made, with the notes that were made of them.
   claim if succeeds {
-    any report.forecasts(hosts, _) returned _ { identical(hosts, cluster.hosts) }
+    any report.forecasts(hosts, notes, _) returned _ {
+      identical(hosts, cluster.hosts) and identical(notes, cluster.notes)
+    }
   }
 
   // Every host's failure is reported, once and in order, as `play_out` worked it out.
@@ -115,7 +117,7 @@ fn print_report(cluster: Cluster, options: Options) -> Size {
   }
 
   hosts = cluster.hosts
-  io.write_stdout(report.forecasts(hosts, options.until))
+  io.write_stdout(report.forecasts(hosts, cluster.notes, options.until))
 
   var unsafe_count: Size = 0
   for failed in 0..hosts.size {

@@ -5,8 +5,10 @@ import unicode
 import ./headroom/failover { Host, Outcome }
 import ./headroom/purchase { Advice, Model, Plan }
 import ./headroom/resources { Demand, Resources }
+import ./notes { Kind, Notes }
 
-pub fn forecasts(hosts: [Host], until: time.Date) -> Text {
+// Returns the table, and the lines under it. `notes` are by host.
+pub fn forecasts(hosts: [Host], notes: [Notes], until: time.Date) -> Text {
   var rows: List<List<Text>> = [["host", "millicores", "capacity", "MB", "capacity"]]
   for host in hosts {
     load = host.load()
@@ -15,41 +17,22 @@ pub fn forecasts(hosts: [Host], until: time.Date) -> Text {
   }
 
   aligned = unicode.format_table(rows, [:left, :right, :right, :right, :right])
-  "Forecast peak demand up to {until}\n{aligned}\n{notes(hosts)}"
+  "Forecast peak demand up to {until}\n{aligned}\n{note_lines(hosts, notes)}"
 }
 
-// Names the services whose forecasts may be too low, by the reason. It's empty if there are none.
-fn notes(hosts: [Host]) -> Text {
-  var lines = note_lines(
-    hosts,
-    host => host.unprojected,
-    "Growth isn't projected",
-    " (short or mostly idle history)",
-  )
-  lines += note_lines(hosts, host => host.limited, "Growth stops at a limit")
-  lines += note_lines(hosts, host => host.above_limit, "Already above a limit")
-  lines += note_lines(
-    hosts,
-    host => host.stopped_early,
-    "History stops early",
-    " (a peak doesn't follow a move)",
-  )
+// Returns a line for each kind and each host that has any services to name, and then a blank one.
+fn note_lines(hosts: [Host], notes: [Notes]) -> Text {
+  var lines = List<Text>()
+  for kind in Kind.all {
+    for at, host in hosts {
+      services =
+        notes[at].filter_map((service, kinds) => if kinds.has(kind) { service } else { none })
+      if services.is_empty() { continue }
+      lines.push("{kind.title} on {host.name}{kind.aside}: {services.sorted().join(", ")}")
+    }
+  }
 
   if lines.is_empty() { "" } else { "{printable(lines)}\n" }
-}
-
-// Returns a line for each host that has any services to name.
-fn note_lines(
-  hosts: [Host],
-  named: fn(Host) -> Set<Text>,
-  title: Str,
-  aside: Str = "",
-) -> List<Text> {
-  hosts.filter_map(host => {
-    services = named(host).keys().sorted()
-    if services.is_empty() { return none }
-    "{title} on {host.name}{aside}: {services.join(", ")}"
-  })
 }
 
 pub fn failure(hosts: [Host], outcome: Outcome, shows_moves: Bool) -> Text {

@@ -36,32 +36,19 @@ test "a service's name can't forge a line about a failure" {
   expect failure(named(["a", "b"]), stranding, shows_moves: true).lines().size == 3
 }
 
+const until = time.Date { year: 2027, month: 1, day: 1 }
+
 test "a host's name can't forge a line under the table" {
-  shown = forecasts(named(["a\nIf a fails: safe"]), time.Date { year: 2027, month: 1, day: 1 })
+  shown = forecasts(named(["a\nIf a fails: safe"]), [Notes()], until)
   expect not shown.contains("\nIf a fails: safe")
 }
 
-test "a name can't forge a line from inside one about growth" {
-  var hosts = named(["a\nIf a fails: safe"])
-  hosts[0].unprojected.add("db\nIf a fails: safe")
-  shown = forecasts(hosts, time.Date { year: 2027, month: 1, day: 1 })
-  expect shown.contains("Growth isn't projected") and not shown.contains("\nIf a fails: safe")
-}
-
-test "a name can't forge a line from inside one about a limit" {
-  var hosts = named(["a\nIf a fails: safe"])
-  hosts[0].limited.add("db\nIf a fails: safe")
-  shown = forecasts(hosts, time.Date { year: 2027, month: 1, day: 1 })
-  expect shown.contains("Growth stops at a limit") and not shown.contains("\nIf a fails: safe")
-}
-
-test "a name can't forge a line from inside one about a passed limit or a move" {
-  var hosts = named(["a\nIf a fails: safe"])
-  hosts[0].above_limit.add("db\nIf a fails: safe")
-  hosts[0].stopped_early.add("db\nIf a fails: safe")
-  shown = forecasts(hosts, time.Date { year: 2027, month: 1, day: 1 })
-  expect shown.contains("Already above a limit") and shown.contains("History stops early")
-  expect not shown.contains("\nIf a fails: safe")
+test "a name can't forge a line from inside any kind of line under the table" {
+  kind = each(Kind.all)
+  var notes = Notes()
+  notes["db\nIf a fails: safe"] = [kind]
+  shown = forecasts(named(["a\nIf a fails: safe"]), [notes], until)
+  expect shown.contains(kind.title) and not shown.contains("\nIf a fails: safe")
 }
 
 test "a host's, a model's or a service's name can't forge a line of a plan" {

@@ -12,17 +12,12 @@ import ./resources { Demand, Kind, Resources }
 // How long to search for a placement, in looks at one host for one service.
 pub const default_max_steps = 2_000_000
 
-// `services` has the forecast peak of each service that the host runs. The sets after it name
-// services for reports, and change no outcome.
+// `services` has the forecast peak of each service that the host runs.
 pub data Host {
   name: Text,
   capacity: Resources,
   labels: Set<Text> = Set(),
   services: Map<Text, Demand> = Map(),
-  unprojected: Set<Text> = Set(),    // the forecast leaves out a rise
-  limited: Set<Text> = Set(),        // the forecast was cut by a limit
-  above_limit: Set<Text> = Set(),    // a sample is already above a limit
-  stopped_early: Set<Text> = Set(),  // the history goes on for a week or more on another host
 }
 
 // The host's forecast, which supposes that all of its services peak together.
