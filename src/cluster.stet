@@ -9,6 +9,7 @@ import ./history { History, Samples }
 import ./names { differ_in_case }
 import ./notes { Kind, Notes, find_kinds, is_due, is_named }
 import ./problem { Problem }
+import ./rules { limits_for }
 
 pub data Cluster {
   fleet: Fleet,
@@ -91,7 +92,7 @@ fn forecast_host(
       fail Problem.history_is_later(late.date)
     }
 
-    predicted = forecast.predict(seen, until, fleet.limits_for(service)) catch _ {
+    predicted = forecast.predict(seen, until, limits_for(fleet.rules, service)) catch _ {
       fail Problem.forecast_too_large(entry.name, service)
     }
 
@@ -151,7 +152,7 @@ spec fn has_forecast(
 ) -> Bool {
   host.services.get(service) is some(demand)
     and forecast.covers(demand, seen)
-    and forecast.predict(seen, until, fleet.limits_for(service)) returns predicted
+    and forecast.predict(seen, until, limits_for(fleet.rules, service)) returns predicted
     and demand == predicted.peak
     and every kind: Kind {
       is_named(notes, service, kind) == is_due(kind, service, seen, predicted, samples)

@@ -3,17 +3,16 @@
 // A name that doesn't match between this file and the history is refused. It's most likely a typo
 // or a partial export, and to skip it would hide a load or a rule, and pass an unsafe cluster.
 import json { Json }
-import ./headroom/failover { Host }
-import ./headroom/forecast { Limit, Limits }
 import ./headroom/purchase { Model, Price }
 import ./headroom/resources { Resources }
 import ./history
 import ./names { Name, Spellings, Trimmed, differ_in_case }
 import ./problem { Problem }
+import ./rules { Rule, Rules }
 
 pub type Fleet {
   pub readonly hosts: List<HostEntry>,
-  pub readonly rules: Map<Text, Rule> = Map(),
+  pub readonly rules: Rules = Map(),
   models: ModelEntries = [],
 } where not hosts.is_empty(), "needs at least one host"
 
@@ -36,16 +35,6 @@ data ModelEntry {
 }
 
 type ModelEntries = List<ModelEntry> where it.size <= 6, "can't have more than six"
-
-data Rule {
-  needs: List<Text> = [],
-  avoids: List<Text> = [],
-  one_per_host: Bool = false,
-  max_cpu_millicores: Limit? = none,
-  max_memory_mb: Limit? = none,
-}
-
-Rule is Json { null_is_none = false }
 
 pub fn Fleet.parse(source: [u8]) -> Fleet fails Problem {
   claim if succeeds {
@@ -95,11 +84,11 @@ fn Fleet.check_labels(self) fails Problem {
   spellings = Spellings.of(labels)
   model_spellings = Spellings.of(model_labels)
   for service, rule in @rules {
-    if rule.case_clash(spellings) is some((label, other)) {
+    if case_clash(rule, spellings) is some((label, other)) {
       fail Problem.label_case(service, label, other)
     }
 
-    if rule.case_clash(model_spellings) is some((label, other)) {
+    if case_clash(rule, model_spellings) is some((label, other)) {
       fail Problem.model_label_case(service, label, other)
     }
 
@@ -113,58 +102,31 @@ fn Fleet.check_labels(self) fails Problem {
 spec fn Fleet.labels_agree(self) -> Bool {
   every _, rule in @rules {
     (every host in @hosts {
-      every label in host.labels { not rule.misses(label) }
+      every label in host.labels { not misses(rule, label) }
     })
       and every model in @models {
-        every label in model.labels { not rule.misses(label) }
+        every label in model.labels { not misses(rule, label) }
       }
   }
 }
 
 // Whether the rule names this label in another case.
-spec fn Rule.misses(self, label: Str) -> Bool {
-  (any named in @needs { differ_in_case(named, label) })
-    or any named in @avoids { differ_in_case(named, label) }
+spec fn misses(rule: Rule, label: Str) -> Bool {
+  (any named in rule.needs { differ_in_case(named, label) })
+    or any named in rule.avoids { differ_in_case(named, label) }
 }
 
 // Returns one of the rule's labels, and one of `labels` that differs from it only in case.
-fn Rule.case_clash(self, labels: Spellings) -> (Text, Text)? {
+fn case_clash(rule: Rule, labels: Spellings) -> (Text, Text)? {
   claim every label: Text {
-    if result is none and labels.has(label) { not @misses(label) }
+    if result is none and labels.has(label) { not misses(rule, label) }
   }
 
-  for label in @needs + @avoids {
+  for label in rule.needs + rule.avoids {
     if labels.other_than(label) is some(other) { return (label, other) }
   }
 
   none
-}
-
-// What the rules mean, as README.md's table gives it. Nothing else keeps a service off a host.
-pub spec fn Fleet.forbids(self, service: Str, host: Host) -> Bool {
-  rule = @rules.get(service) else return false
-  lacks_a_label = any label in rule.needs { not host.labels.has(label) }
-  has_avoided_label = any label in rule.avoids { host.labels.has(label) }
-  lacks_a_label or has_avoided_label or (rule.one_per_host and host.services.has(service))
-}
-
-// Whether the rules let `service` move onto `host`.
-pub fn Fleet.allows(self, service: Str, host: Host) -> Bool {
-  claim result == not @forbids(service, host)
-
-  rule = @rules.get(service) else return true
-  rule.needs.all(label => host.labels.has(label))
-    and not rule.avoids.any(label => host.labels.has(label))
-    and not (rule.one_per_host and host.services.has(service))
-}
-
-pub fn Fleet.limits_for(self, service: Str) -> Limits {
-  // The claims on `Cluster.new` read the limits through this, so it needs its own.
-  claim result.cpu == @rules.get(service)?.max_cpu_millicores
-  claim result.memory == @rules.get(service)?.max_memory_mb
-
-  rule = @rules.get(service) else return Limits {}
-  Limits { cpu: rule.max_cpu_millicores, memory: rule.max_memory_mb }
 }
 
 // Whether these are the file's models, in its order and as it describes them.

@@ -1,5 +1,7 @@
 import time
 import ./cluster { Cluster }
+import ./headroom/failover { Host }
+import ./rules { allows }
 
 const three_hosts = """
   "hosts": [
@@ -21,26 +23,6 @@ pub fn cluster_of(fleet: Fleet, rows: Str) -> Cluster {
 }
 
 pub fn hosts_of(fleet: Fleet, rows: Str) -> List<Host> { cluster_of(fleet, rows).hosts }
-
-// Returns the hosts that db may move onto.
-fn allowed_by(rules: Str) -> Text {
-  fleet = with_rules(rules)
-  hosts_of(fleet, usual_rows)
-    .filter(host => fleet.allows("db", host))
-    .map(host => host.name)
-    .join("")
-}
-
-test "each kind of rule keeps a service off the right hosts, alone and with the others" {
-  expect allowed_by(`{"web": {"needs": ["gpu"]}}`) == "abc"
-  expect allowed_by(`{"db": {"needs": ["ssd"]}}`) == "ab"
-  expect allowed_by(`{"db": {"needs": ["ssd", "gpu"]}}`) == "a"
-  expect allowed_by(`{"db": {"needs": ["tape"]}}`) == ""
-  expect allowed_by(`{"db": {"avoids": ["gpu"]}}`) == "bc"
-  expect allowed_by(`{"db": {"avoids": ["gpu", "ssd"]}}`) == "c"
-  expect allowed_by(`{"db": {"one_per_host": true}}`) == "ac"
-  expect allowed_by(`{"db": {"needs": ["ssd"], "avoids": ["gpu"], "one_per_host": true}}`) == ""
-}
 
 test "a mistake in the fleet file is refused" {
   entry = `{"name": "a", "cpu_millicores": 1, "memory_mb": 1}`
@@ -84,32 +66,6 @@ test "a history that doesn't match the fleet is refused" {
   expect hosts_of(fleet, "{usual_rows}\n2026-01-01,d,web,1,1") fails :unknown_host("d")
   expect hosts_of(fleet, "2026-01-01,a,web,1,1") fails :no_history("b")
   expect hosts_of(with_rules(`{"bd": {}}`), usual_rows) fails :unknown_service("bd")
-}
-
-test "a limit keeps a service off no host" {
-  expect allowed_by(`{"db": {"max_cpu_millicores": 1, "max_memory_mb": 1000000000}}`) == "abc"
-  expect allowed_by(`{"db": {"max_cpu_millicores": 1, "needs": ["gpu"]}}`) == "a"
-}
-
-test "a limit that isn't a whole number from 1 to a billion is refused, by its field's name" {
-  field = each("max_cpu_millicores", "max_memory_mb")
-  bad = each(
-    "0",
-    "-1",
-    "1000000001",
-    "99999999999999999999",
-    "2.5",
-    `"3000"`,
-    "null",
-    "true",
-    "[1]",
-  )
-  _ = with_rules("\{\"db\": \{\"{field}\": {bad}}}") catch problem {
-    expect problem is :malformed(reason) and reason.contains(field)
-    return
-  }
-
-  panic("it was accepted")
 }
 
 test "the name of a service with a limit is checked as for any rule" {
@@ -189,7 +145,9 @@ fn allowed_moves(files: Str) -> List<(Size, Size)>? {
   var moves = List<(Size, Size)>()
   for from, failed in hosts {
     for to, host in hosts {
-      if failed.services.any((service, _) => fleet.allows(service, host)) { moves.push((from, to)) }
+      if failed.services.any((service, _) => allows(fleet.rules, service, host)) {
+        moves.push((from, to))
+      }
     }
   }
 

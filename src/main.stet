@@ -12,6 +12,7 @@ import ./headroom/purchase
 import ./history { History }
 import ./problem { Problem }
 import ./report
+import ./rules
 
 // Checks whether a cluster would survive the loss of any one host at its forecast peak.
 data Options {
@@ -104,14 +105,15 @@ fn print_report(cluster: Cluster, options: Options) -> Size {
   // and a service is only reported as stranded if they forbid every survivor.
   claim before report.failure(_, outcome, _) {
     every service, move in outcome.moves {
-      move.to < cluster.hosts.size and not cluster.fleet.forbids(service, cluster.hosts[move.to])
+      move.to < cluster.hosts.size
+        and not rules.forbids(cluster.fleet.rules, service, cluster.hosts[move.to])
     }
   }
 
   claim before report.failure(_, outcome, _) {
     every service, _ in outcome.stranded {
       every at, host in cluster.hosts {
-        at == outcome.failed or cluster.fleet.forbids(service, host)
+        at == outcome.failed or rules.forbids(cluster.fleet.rules, service, host)
       }
     }
   }
@@ -124,7 +126,7 @@ fn print_report(cluster: Cluster, options: Options) -> Size {
     outcome = failover.play_out(
       hosts,
       failed,
-      (service, _, to) => cluster.fleet.allows(service, to),
+      (service, _, to) => rules.allows(cluster.fleet.rules, service, to),
       options.steps,
     )
 
@@ -153,7 +155,7 @@ fn print_plan(cluster: Cluster, options: Options) {
   advice = purchase.plan(
     cluster.hosts,
     models,
-    (service, _, to) => cluster.fleet.allows(service, to),
+    (service, _, to) => rules.allows(cluster.fleet.rules, service, to),
     options.steps,
   )
   io.write_stdout(report.advice(cluster.hosts, models, advice))
