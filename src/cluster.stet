@@ -6,6 +6,7 @@ import ./headroom/failover { Host }
 import ./headroom/forecast
 import ./headroom/resources { Resources }
 import ./history { History, Samples }
+import ./matching
 import ./names { differ_in_case }
 import ./notes { Kind, Notes, find_kinds, is_due, is_named }
 import ./problem { Problem }
@@ -47,7 +48,7 @@ pub fn Cluster.new(take fleet: Fleet, measured: History, until: time.Date) -> Cl
     }
   }
 
-  fleet.check_names(measured.samples)
+  matching.check_history(fleet, measured.samples)
   last_days = LastDays.of(measured.samples)
   made = fleet.hosts.map(entry => forecast_host(fleet, entry, measured.samples, last_days, until))
   Cluster { fleet, hosts: made.map(each => each.host), notes: made.map(each => each.notes) }

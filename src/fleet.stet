@@ -1,19 +1,16 @@
 // The fleet file, which lists the hosts, the services' rules and the models that can be bought.
-//
-// A name that doesn't match between this file and the history is refused. It's most likely a typo
-// or a partial export, and to skip it would hide a load or a rule, and pass an unsafe cluster.
 import json { Json }
 import ./headroom/purchase { Model, Price }
 import ./headroom/resources { Resources }
-import ./history
-import ./names { Name, Spellings, Trimmed, differ_in_case }
+import ./matching
+import ./names { Name, Trimmed }
 import ./problem { Problem }
-import ./rules { Rule, Rules }
+import ./rules { Rules }
 
 pub type Fleet {
   pub readonly hosts: List<HostEntry>,
   pub readonly rules: Rules = Map(),
-  models: ModelEntries = [],
+  pub readonly models: ModelEntries = [],
 } where not hosts.is_empty(), "needs at least one host"
 
 Fleet is Json
@@ -26,7 +23,7 @@ pub data HostEntry {
   spare: Bool = false,  // it's expected to have no history
 }
 
-data ModelEntry {
+pub data ModelEntry {
   name: Name,
   cpu_millicores: Size,
   memory_mb: Size,
@@ -46,7 +43,7 @@ pub fn Fleet.parse(source: [u8]) -> Fleet fails Problem {
   claim if succeeds { result.models.all_distinct(model => model.name) }
 
   // No rule misses a host's or a model's label because of a capital letter.
-  claim if succeeds { result.labels_agree() }
+  claim if succeeds { matching.labels_agree(result) }
 
   fleet = json.decode_strict<Fleet>(source) catch e { fail Problem.malformed("{e}") }
 
@@ -62,71 +59,8 @@ pub fn Fleet.parse(source: [u8]) -> Fleet fails Problem {
     model_names.add(model.name)
   }
 
-  fleet.check_labels()
+  matching.check_labels(fleet)
   fleet
-}
-
-fn Fleet.check_labels(self) fails Problem {
-  claim if succeeds { @labels_agree() }
-
-  var labels = Set<Text>()
-  for at, host in @hosts {
-    invariant every done in @hosts[..at] {
-      every label in done.labels { labels.has(label) }
-    }
-
-    labels.extend(host.labels)
-  }
-
-  var model_labels = Set<Text>()
-  for model in @models { model_labels.extend(model.labels) }
-
-  spellings = Spellings.of(labels)
-  model_spellings = Spellings.of(model_labels)
-  for service, rule in @rules {
-    if case_clash(rule, spellings) is some((label, other)) {
-      fail Problem.label_case(service, label, other)
-    }
-
-    if case_clash(rule, model_spellings) is some((label, other)) {
-      fail Problem.model_label_case(service, label, other)
-    }
-
-    for label in rule.avoids {
-      if labels.has(label) or model_labels.has(label) { continue }
-      fail Problem.unknown_label(service, label)
-    }
-  }
-}
-
-spec fn Fleet.labels_agree(self) -> Bool {
-  every _, rule in @rules {
-    (every host in @hosts {
-      every label in host.labels { not misses(rule, label) }
-    })
-      and every model in @models {
-        every label in model.labels { not misses(rule, label) }
-      }
-  }
-}
-
-// Whether the rule names this label in another case.
-spec fn misses(rule: Rule, label: Str) -> Bool {
-  (any named in rule.needs { differ_in_case(named, label) })
-    or any named in rule.avoids { differ_in_case(named, label) }
-}
-
-// Returns one of the rule's labels, and one of `labels` that differs from it only in case.
-fn case_clash(rule: Rule, labels: Spellings) -> (Text, Text)? {
-  claim every label: Text {
-    if result is none and labels.has(label) { not misses(rule, label) }
-  }
-
-  for label in rule.needs + rule.avoids {
-    if labels.other_than(label) is some(other) { return (label, other) }
-  }
-
-  none
 }
 
 // Whether these are the file's models, in its order and as it describes them.
@@ -151,42 +85,4 @@ pub fn Fleet.models_on_offer(self) -> List<Model> {
     labels: Set.of(entry.labels),
     price: entry.price,
   })
-}
-
-pub fn Fleet.check_names(self, samples: history.Samples) fails Problem {
-  claim if succeeds {
-    every host, _ in samples {
-      any entry in @hosts { entry.name == host }
-    }
-  }
-
-  claim if succeeds {
-    every ruled, _ in @rules {
-      every _, services in samples {
-        every service, _ in services { not differ_in_case(ruled, service) }
-      }
-    }
-  }
-
-  listed = Set.of(@hosts.map(entry => entry.name))
-  var running = Set<Text>()
-  for host, services in samples {
-    invariant every key, done in samples {
-      _rest.has(key) or every service, _ in done { running.has(service) }
-    }
-
-    if not listed.has(host) { fail Problem.unknown_host(host) }
-    running.extend(services.keys())
-  }
-
-  for entry in @hosts {
-    if not entry.spare and not samples.has(entry.name) { fail Problem.no_history(entry.name) }
-  }
-
-  spellings = Spellings.of(running)
-
-  for service, _ in @rules {
-    if spellings.other_than(service) is some(other) { fail Problem.service_case(service, other) }
-    if not running.has(service) { fail Problem.unknown_service(service) }
-  }
 }

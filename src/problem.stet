@@ -2,14 +2,16 @@
 import time
 import ./headroom/resources
 
+// What can have a label.
+pub type Owner = host | model
+
 pub type Problem =
   | malformed(Text)
   | repeated_host(Text)
   | repeated_model(Text)
   | no_models
   | unknown_label(service: Text, label: Text)
-  | label_case(service: Text, label: Text, other: Text)
-  | model_label_case(service: Text, label: Text, other: Text)
+  | label_case(service: Text, label: Text, owner: Owner, other: Text)
   | unknown_host(Text)
   | unknown_service(Text)
   | service_case(service: Text, other: Text)
@@ -25,8 +27,7 @@ pub Problem is Shown {
       :repeated_model(model) => "the fleet lists model {model} twice"
       :no_models => "--plan needs at least one model in the fleet file's \"models\""
       :unknown_label(service, label) => "{service} avoids the label {label}, which no host has"
-      :label_case(service, label, other) => "the rule for {service} has the label {label}, and a host has {other}, which differs only in case"
-      :model_label_case(service, label, other) => "the rule for {service} has the label {label}, and a model has {other}, which differs only in case"
+      :label_case(service, label, owner, other) => "the rule for {service} has the label {label}, and a {owner.name} has {other}, which differs only in case"
       :unknown_host(host) => "the history has host {host}, which isn't in the fleet"
       :unknown_service(service) => "there's a rule for {service}, which isn't in the history"
       :service_case(service, other) =>
