@@ -3,9 +3,7 @@
 // Hosts are named by their positions in the list that the caller passes.
 part proofs/failover
 
-import bitset { BitSet }
 import maps
-import parallel
 import ./packing
 import ./resources { Demand, Kind, Resources }
 
@@ -179,7 +177,7 @@ pub fn play_out(
     }
   }
 
-  displaced = displace(hosts, failed, allows, find_takers(hosts, failed, allows, Answers {}))
+  displaced = displace(hosts, failed, allows, find_takers(hosts, failed, allows))
   Placement { moves, is_best } = place(hosts, displaced.movable, Map(), max_steps)
   overloads = find_overloads(hosts, failed, moves, Map())
   suggested = suggest(hosts, failed, displaced.movable, overloads, max_steps)
@@ -197,166 +195,6 @@ pub fn play_out(
   Outcome { failed, moves, stranded: displaced.stranded, overloads, suggested, is_best }
 }
 
-pub type Verdict =
-  | safe
-  | hopeless  // no placement fits
-  | unsure    // the search ran out of steps without a fit
-
-// What a placement rule said of one failure: for each service, which of the first `host_count`
-// hosts may take it. They're kept as bits, since 1,000 hosts of 30 services have 30 million.
-pub data Answers { host_count: Size = 0, allowed: Map<Text, BitSet> = Map() }
-
-pub spec fn Answers.are_right(
-  self,
-  hosts: [Host],
-  failed: Size,
-  allows: readonly fn(service: Str, from: Host, to: Host) -> Bool,
-) -> Bool {
-  every service, known in @allowed {
-    every at in 0..@host_count {
-      known.has(at) == may_move(hosts, failed, service, at, allows)
-    }
-  }
-}
-
-// Asks the rule about each move that a failure could need. The answers stay right if more hosts are
-// added at the end.
-pub fn ask(
-  hosts: [Host],
-  failed: Size,
-  allows: readonly fn(service: Str, from: Host, to: Host) -> Bool,
-) -> Answers {
-  require failed < hosts.size
-
-  claim result.host_count == hosts.size and result.are_right(hosts, failed, allows)
-
-  var allowed = Map<Text, BitSet>()
-  for service, _ in hosts[failed].services {
-    allowed[service] = BitSet.of(allowed_survivors(hosts, failed, service, allows, Answers {}))
-  }
-
-  Answers { host_count: hosts.size, allowed }
-}
-
-// The failure of `hosts[failed]`. The rule isn't asked again for what's in `answers`.
-pub data Trial { hosts: [Host], failed: Size, answers: Answers = Answers {} }
-
-// Gives the verdict of `play_out` on each trial, without the further searches that a suggestion
-// takes. The searches share all of the cores, but `allows` is only called on the caller's thread.
-pub fn judge(
-  trials: [Trial],
-  allows: readonly fn(service: Str, from: Host, to: Host) -> Bool,
-  max_steps: Size = default_max_steps,
-) -> List<Verdict> {
-  proved require every trial in trials {
-    trial.answers.are_right(trial.hosts, trial.failed, allows)
-  }
-
-  claim result.size == trials.size
-  claim every at, trial in trials {
-    if play_out(trial.hosts, trial.failed, allows, max_steps) returns outcome {
-      (result[at] is :safe) == outcome.is_safe()
-    }
-  }
-
-  claim every at, trial in trials {
-    if result[at] is :hopeless { is_hopeless(trial.hosts, trial.failed, allows) }
-  }
-
-  displaced = trials.map(trial => {
-    takers = find_takers(trial.hosts, trial.failed, allows, trial.answers)
-    displace(trial.hosts, trial.failed, allows, takers)
-  })
-
-  prove every at, trial in trials {
-    if settle(trial.hosts, trial.failed, displaced[at], max_steps) returns :hopeless {
-      is_hopeless(trial.hosts, trial.failed, allows)
-    }
-  } by {
-    hopeless_verdict_holds(trial, allows, max_steps)
-  }
-
-  parallel.filled_by(
-    trials.size,
-    at => settle(trials[at].hosts, trials[at].failed, displaced[at], max_steps),
-  )
-}
-
-fn settle(hosts: [Host], failed: Size, displaced: Displaced, max_steps: Size) -> Verdict {
-  proved require every _, item in displaced.movable { not item.hosts.has(failed) }
-
-  claim every other: Map<Text, Size> {
-    if result is :hopeless and displaced.stranded.is_empty() and suits(displaced.movable, other) {
-      not all_fit(hosts, failed, displaced.movable, other)
-    }
-  }
-
-  if not displaced.stranded.is_empty() { return :hopeless }
-
-  Placement { moves, is_best } = place(hosts, displaced.movable, Map(), max_steps)
-  overloads = find_overloads(hosts, failed, moves, Map())
-  if overloads.is_empty() { return :safe }
-  prove every other: Map<Text, Size> {
-    if is_best and suits(displaced.movable, other) {
-      not all_fit(hosts, failed, displaced.movable, other)
-    }
-  } by {
-    overload_is_unavoidable(hosts, failed, displaced.movable, moves, overloads, other)
-  }
-
-  if is_best { :hopeless } else { :unsure }
-}
-
-// Whether `play_out` calls the failure safe, unless it panics.
-pub spec fn is_called_safe(
-  hosts: [Host],
-  failed: Size,
-  allows: readonly fn(service: Str, from: Host, to: Host) -> Bool,
-  max_steps: Size,
-) -> Bool {
-  if play_out(hosts, failed, allows, max_steps) returns outcome { outcome.is_safe() }
-}
-
-// Whether no way of moving the failed host's services would do, however long one searched.
-pub spec fn is_hopeless(
-  hosts: [Host],
-  failed: Size,
-  allows: readonly fn(service: Str, from: Host, to: Host) -> Bool,
-) -> Bool {
-  failed < hosts.size
-    and every other: Map<Text, Size> { not is_rescue(hosts, failed, other, allows) }
-}
-
-// Whether `other` sends every service to a survivor that the rule allows, and overloads none.
-spec fn is_rescue(
-  hosts: [Host],
-  failed: Size,
-  other: Map<Text, Size>,
-  allows: readonly fn(service: Str, from: Host, to: Host) -> Bool,
-) -> Bool {
-  lost = hosts.get(failed) else return false
-  all_move = every service, _ in lost.services {
-    other.get(service) is some(to) and may_move(hosts, failed, service, to, allows)
-  }
-
-  all_move and every at, host in hosts {
-    at == failed or every kind: Kind { sent_load(lost, other, at, kind) <= host.room(kind) }
-  }
-}
-
-// Whether the rule allows one of the services of `from` on `to`, and it would fit there alone.
-pub spec fn could_take(
-  to: Host,
-  from: Host,
-  service: Str,
-  allows: readonly fn(service: Str, from: Host, to: Host) -> Bool,
-) -> Bool {
-  from.services.get(service) is some(demand)
-    and demand.cpu <= to.room(:cpu)
-    and demand.memory <= to.room(:memory)
-    and allows(service, from, to)
-}
-
 // It's negative if the host's own forecast is above its capacity.
 pub spec fn Host.room(self, kind: Kind) -> Int { @capacity.part(kind) - @used(kind) }
 
@@ -369,7 +207,7 @@ pub spec fn Host.used(self, kind: Kind) -> Int {
 }
 
 // Whether `to` is a survivor that the rule allows for a service of the failed host.
-spec fn may_move(
+internal spec fn may_move(
   hosts: [Host],
   failed: Size,
   service: Str,
@@ -400,7 +238,7 @@ spec fn fits(host: Host, at: Int, moves: Map<Text, Move>, added: Resources) -> B
   cpu_over(host, at, moves) <= added.cpu and memory_over(host, at, moves) <= added.memory
 }
 
-spec fn is_excess(host: Host, at: Int, moves: Map<Text, Move>, excess: Resources) -> Bool {
+internal spec fn is_excess(host: Host, at: Int, moves: Map<Text, Move>, excess: Resources) -> Bool {
   excess.cpu == max(cpu_over(host, at, moves), 0)
     and excess.memory == max(memory_over(host, at, moves), 0)
 }
@@ -444,7 +282,7 @@ spec fn is_allowed(
 }
 
 // How much of the host's load `other` sends to the host at position `to`.
-spec fn sent_load(host: Host, other: Map<Text, Size>, to: Size, kind: Kind) -> Int {
+internal spec fn sent_load(host: Host, other: Map<Text, Size>, to: Size, kind: Kind) -> Int {
   host.services.entry_list().sum(entry => part_if(other.get(entry.key) == to, entry.value, kind))
 }
 
@@ -480,7 +318,7 @@ spec fn moved_load(moves: Map<Text, Move>, to: Size, kind: Kind) -> Int {
   }
 }
 
-spec fn part_if(counts: Bool, demand: Demand, kind: Kind) -> Int {
+internal spec fn part_if(counts: Bool, demand: Demand, kind: Kind) -> Int {
   if counts { demand.part(kind) } else { 0 }
 }
 
@@ -499,10 +337,10 @@ spec fn could_need(
 }
 
 // The failed host's services, divided by whether any survivor may take them.
-data Displaced { movable: Map<Text, packing.Item>, stranded: Map<Text, Demand> }
+internal data Displaced { movable: Map<Text, packing.Item>, stranded: Map<Text, Demand> }
 
 // `takers` are from `find_takers`, so only the claims use `allows`.
-fn displace(
+internal fn displace(
   hosts: [Host],
   failed: Size,
   allows: readonly fn(service: Str, from: Host, to: Host) -> Bool,
@@ -595,29 +433,23 @@ fn find_takers(
   hosts: [Host],
   failed: Size,
   allows: readonly fn(service: Str, from: Host, to: Host) -> Bool,
-  answers: Answers,
 ) -> List<List<Size>> {
   require failed < hosts.size
-  proved require answers.are_right(hosts, failed, allows)
 
   claim are_takers(result, hosts, failed, allows)
-
-  // A search depends on their order too, so even that has to be the same with any `answers`.
   claim identical(result, every_taker(hosts, failed, allows))
 
   hosts[failed].services.entry_list()
-    .map(entry => allowed_survivors(hosts, failed, entry.key, allows, answers))
+    .map(entry => allowed_survivors(hosts, failed, entry.key, allows))
 }
 
-fn allowed_survivors(
+internal fn allowed_survivors(
   hosts: [Host],
   failed: Size,
   service: Str,
   allows: readonly fn(service: Str, from: Host, to: Host) -> Bool,
-  answers: Answers,
 ) -> List<Size> {
   require failed < hosts.size
-  proved require answers.are_right(hosts, failed, allows)
 
   claim result == takers_among(hosts, failed, service, hosts.size, allows)
   claim every at in result { may_move(hosts, failed, service, at, allows) }
@@ -625,25 +457,18 @@ fn allowed_survivors(
     result.has(at) or not may_move(hosts, failed, service, at, allows)
   }
 
-  answered = answers.allowed.get(service)
   var allowed = List<Size>()
   for at, host in hosts {
-    may_take = if answered is some(known) and at < answers.host_count {
-      known.has(at)
-    } else {
-      at != failed and allows(service, hosts[failed], host)
-    }
-
-    if may_take { allowed.push(at) }
+    if at != failed and allows(service, hosts[failed], host) { allowed.push(at) }
   }
 
   allowed
 }
 
-data Placement { moves: Map<Text, Move>, is_best: Bool }
+internal data Placement { moves: Map<Text, Move>, is_best: Bool }
 
 // Places the services as if each host had been given what's in `added`.
-fn place(
+internal fn place(
   hosts: [Host],
   movable: Map<Text, packing.Item>,
   added: ByHost,
@@ -731,7 +556,12 @@ fn place(
 }
 
 // Returns how far the survivors would be above their capacities, even with what's in `added`.
-fn find_overloads(hosts: [Host], failed: Size, moves: Map<Text, Move>, added: ByHost) -> ByHost {
+internal fn find_overloads(
+  hosts: [Host],
+  failed: Size,
+  moves: Map<Text, Move>,
+  added: ByHost,
+) -> ByHost {
   claim every at, excess in result { at < hosts.size and at != failed and not excess.is_zero() }
   claim if added.is_empty() {
     every at, host in hosts {

@@ -62,7 +62,7 @@ test "the suggestion trades a millicore for four megabytes" {
 }
 
 // A cluster that's about as full as it can be and still lose a host.
-fn random_cluster(seed: Int, host_count: Size, service_count: Size) -> List<Host> {
+pub fn random_cluster(seed: Int, host_count: Size, service_count: Size) -> List<Host> {
   var rng = random.new(seed), hosts = List<Host>()
   for number in 0..host_count {
     var made = host("h{number}", 0, 0)
@@ -109,7 +109,7 @@ test "checking again with the suggested capacity finds no overload, however shor
 
 // The plain model: moves the services in every allowed way, and returns the least capacity that
 // would then have to be added.
-fn model_least_added(hosts: [Host], failed: Size, waiting: [Text]) -> Int {
+pub fn model_least_added(hosts: [Host], failed: Size, waiting: [Text]) -> Int {
   max_depth 10
 
   service = waiting.first() else return model_shortage(hosts, failed)
@@ -162,28 +162,6 @@ test "a search that's cut short never calls worse moves the best" {
         == model_least_added(hosts, outcome.failed, hosts[outcome.failed].services.keys())
     }
   }
-}
-
-test "a verdict alone agrees with the outcome, and is only hopeless if nothing fits" {
-  max_steps = each(0, 120)
-  var seen = Set<Verdict>()
-  for seed in 0..150 {
-    hosts = random_cluster(seed, 2 + seed % 3, 6)
-    verdicts =
-      judge(List.filled_by(hosts.size, failed => Trial { hosts, failed }), by_label, max_steps)
-    for failed, outcome in check(hosts, by_label, max_steps) {
-      verdict = verdicts[failed]
-      expect (verdict is :safe) == outcome.is_safe()
-      expect (verdict is :unsure) == (outcome.stranded.is_empty() and not outcome.is_best)
-      if verdict is :hopeless and outcome.stranded.is_empty() {
-        expect model_least_added(hosts, failed, hosts[failed].services.keys()) > 0
-      }
-
-      seen.add(verdict)
-    }
-  }
-
-  expect seen.size == 3
 }
 
 test "the largest demands and capacities don't overflow" {

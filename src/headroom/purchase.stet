@@ -6,8 +6,9 @@ part proofs/purchase
 
 import parallel
 import random
-import ./failover { Answers, ByHost, Host, Trial, Verdict, could_take, is_called_safe, is_hopeless }
+import ./failover { ByHost, Host }
 import ./resources { Kind, Resources }
+import ./verdicts { Answers, Trial, Verdict, ask, could_take, is_called_safe, is_hopeless, judge }
 
 pub const max_new_hosts = 8
 
@@ -88,7 +89,7 @@ pub fn plan(
   // Every order's fleet begins with these hosts, so the rule is only asked about them once.
   var answers = List<Answers>()
   if not orders.is_empty() {
-    answers = List.filled_by(hosts.size, failed => failover.ask(upgraded, failed, allows))
+    answers = List.filled_by(hosts.size, failed => ask(upgraded, failed, allows))
   }
 
   var suspects = Suspects.new(hosts.size)
@@ -366,11 +367,11 @@ fn Test.sift(
 
   fleets = parallel.map(orders, order => @fleet_with(order))
   trials = fleets.map(fleet => Trial { hosts: fleet, failed, answers: @answers[failed] })
-  verdicts = failover.judge(trials, allows, @max_steps)
+  judged = judge(trials, allows, @max_steps)
 
   var left = List<Order>()
   for at, order in orders {
-    if @bar.admits(verdicts[at]) { left.push(order) }
+    if @bar.admits(judged[at]) { left.push(order) }
   }
 
   left
@@ -453,8 +454,8 @@ fn Suspects.find_culprit(
       answers: test.answers[failed],
     })
 
-    verdicts = failover.judge(trials, allows, test.max_steps)
-    if verdicts.find_where(verdict => not test.bar.admits(verdict)) is some(at) {
+    judged = judge(trials, allows, test.max_steps)
+    if judged.find_where(verdict => not test.bar.admits(verdict)) is some(at) {
       @positions.insert(0, @positions.remove(start + at))
       return @positions[0]
     }

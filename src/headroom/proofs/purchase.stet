@@ -44,7 +44,7 @@ proof fn new_hosts_are_safe(
   claim every failed in hosts.size..fleet.size {
     is_called_safe(fleet, failed, allows, max_steps)
   } by {
-    failover.idle_loss_is_safe(fleet, failed, allows, max_steps)
+    verdicts.idle_loss_is_safe(fleet, failed, allows, max_steps)
   }
 }
 
@@ -76,7 +76,7 @@ proof fn unmet_need_dooms(
 
   claim is_doomed(extended(hosts, models, order), allows)
 
-  failover.misfit_is_hopeless(
+  verdicts.misfit_is_hopeless(
     extended(hosts, models, order),
     need.misfit.host,
     need.misfit.service,
@@ -112,6 +112,6 @@ proof fn shortfall_dooms(
   spec spare = hosts.sum(host => host.room(kind))
   if hosts.find_where(lost => bought(order, models, kind) < lost.capacity.part(kind) - spare)
       is some(failed) {
-    failover.shortfall_is_hopeless(fleet, failed, kind, allows)
+    verdicts.shortfall_is_hopeless(fleet, failed, kind, allows)
   }
 }
