@@ -177,7 +177,9 @@ pub fn play_out(
     }
   }
 
-  displaced = displace(hosts, failed, allows, find_takers(hosts, failed, allows))
+  takers = find_takers(hosts, failed, allows)
+  displaced = displace(hosts[failed], takers)
+  proof displacing_obeys(hosts, failed, takers, allows)
   Placement { moves, is_best } = place(hosts, displaced.movable, Map(), max_steps)
   overloads = find_overloads(hosts, failed, moves, Map())
   suggested = suggest(hosts, failed, displaced.movable, overloads, max_steps)
@@ -339,17 +341,12 @@ spec fn could_need(
 // The failed host's services, divided by whether any survivor may take them.
 internal data Displaced { movable: Map<Text, packing.Item>, stranded: Map<Text, Demand> }
 
-// `takers` are from `find_takers`, so only the claims use `allows`.
-internal fn displace(
-  hosts: [Host],
-  failed: Size,
-  allows: readonly fn(service: Str, from: Host, to: Host) -> Bool,
-  takers: [List<Size>],
-) -> Displaced {
-  require failed < hosts.size
-  proved require are_takers(takers, hosts, failed, allows)
+// `takers` has the survivors that may take each of the host's services, as `find_takers` gives
+// them.
+internal fn displace(lost: Host, takers: [List<Size>]) -> Displaced {
+  proved require takers.size == lost.services.size
 
-  spec services = hosts[failed].services
+  spec services = lost.services
   claim maps.sum(result.movable, item => item.demand.cpu)
       + maps.sum(result.stranded, demand => demand.cpu)
     == maps.sum(services, demand => demand.cpu)
@@ -357,38 +354,34 @@ internal fn displace(
       + maps.sum(result.stranded, demand => demand.memory)
     == maps.sum(services, demand => demand.memory)
   claim every service, _ in services { result.movable.has(service) != result.stranded.has(service) }
-  claim every service, item in result.movable {
-    services.get(service) == item.demand
-      and every at in item.hosts { may_move(hosts, failed, service, at, allows) }
-  }
+  claim every service, item in result.movable { services.get(service) == item.demand }
+  claim every service, demand in result.stranded { services.get(service) == demand }
 
-  claim every service, demand in result.stranded {
-    services.get(service) == demand
-      and every at in 0..hosts.size { not may_move(hosts, failed, service, at, allows) }
-  }
-
-  claim every to in 0..hosts.size {
-    every kind: Kind {
-      most_load(result.movable, to, kind) <= allowed_load(hosts, failed, to, kind, allows)
+  // A service is stranded if it has no takers, and otherwise may go to just those.
+  claim every at, entry in services.entry_list() {
+    if result.movable.get(entry.key) is some(item) {
+      item.hosts == takers[at] and not takers[at].is_empty()
+    } else {
+      takers[at].is_empty()
     }
   }
 
-  claim every service, item in result.movable {
-    not item.hosts.is_empty() and every at in 0..hosts.size {
-      item.hosts.has(at) or not may_move(hosts, failed, service, at, allows)
+  claim every to: Size {
+    every kind: Kind {
+      most_load(result.movable, to, kind) <= takeable_load(lost, takers, services.size, to, kind)
     }
   }
 
   claim every other: Map<Text, Size> {
-    every to in 0..hosts.size {
+    every to: Size {
       every kind: Kind {
-        sent_items(result.movable, other, to, kind) <= sent_load(hosts[failed], other, to, kind)
+        sent_items(result.movable, other, to, kind) <= sent_load(lost, other, to, kind)
       }
     }
   }
 
   var movable = Map<Text, packing.Item>(), stranded = Map<Text, Demand>()
-  entries = hosts[failed].services.entry_list()
+  entries = lost.services.entry_list()
   for at, entry in entries {
     invariant every later in entries[at..] {
       not movable.has(later.key) and not stranded.has(later.key)
@@ -399,16 +392,14 @@ internal fn displace(
     invariant maps.sum(movable, item => item.demand.memory)
         + maps.sum(stranded, left => left.memory)
       == entries[..at].sum(done => done.value.memory)
-    invariant every to in 0..hosts.size {
+    invariant every to: Size {
       every kind: Kind {
-        most_load(movable, to, kind) <= entries[..at].sum(
-          done => part_if(may_move(hosts, failed, done.key, to, allows), done.value, kind)
-        )
+        most_load(movable, to, kind) <= takeable_load(lost, takers, at, to, kind)
       }
     }
 
     invariant every other: Map<Text, Size> {
-      every to in 0..hosts.size {
+      every to: Size {
         every kind: Kind {
           sent_items(movable, other, to, kind)
             <= entries[..at].sum(done => part_if(other.get(done.key) == to, done.value, kind))

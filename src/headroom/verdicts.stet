@@ -42,10 +42,14 @@ pub fn judge(
     if result[at] is :hopeless { is_hopeless(trial.hosts, trial.failed, allows) }
   }
 
-  displaced = trials.map(trial => {
-    takers = trial.recall_takers(allows)
-    displace(trial.hosts, trial.failed, allows, takers)
-  })
+  displaced = trials.map(trial => displace(trial.hosts[trial.failed], trial.recall_takers(allows)))
+  prove every at, trial in trials {
+    every _, item in displaced[at].movable { not item.hosts.has(trial.failed) }
+  } by {
+    if trial.recall_takers(allows) returns takers {
+      failover.displacing_obeys(trial.hosts, trial.failed, takers, allows)
+    }
+  }
 
   prove every at, trial in trials {
     if settle(trial.hosts, trial.failed, displaced[at], max_steps) returns :hopeless {

@@ -204,3 +204,74 @@ internal spec fn takers_among(
   earlier = takers_among(hosts, failed, service, count - 1, allows)
   if may_move(hosts, failed, service, count - 1, allows) { earlier + [count - 1] } else { earlier }
 }
+
+// How much of the load of the host's first `count` services has the host `to` among its takers.
+spec fn takeable_load(lost: Host, takers: [List<Size>], count: Int, to: Size, kind: Kind) -> Int {
+  if count <= 0 or count > takers.size or count > lost.services.size { return 0 }
+  takeable_load(lost, takers, count - 1, to, kind)
+    + part_if(takers[count - 1].has(to), lost.services.entry_list()[count - 1].value, kind)
+}
+
+proof fn takeable_is_allowed(
+  hosts: [Host],
+  failed: Size,
+  takers: [List<Size>],
+  count: Size,
+  to: Size,
+  kind: Kind,
+  allows: readonly fn(service: Str, from: Host, to: Host) -> Bool,
+) {
+  require are_takers(takers, hosts, failed, allows) and count <= takers.size and to < hosts.size
+  decreases count
+
+  claim takeable_load(hosts[failed], takers, count, to, kind)
+    == hosts[failed].services.entry_list()[..count]
+      .sum(entry => part_if(may_move(hosts, failed, entry.key, to, allows), entry.value, kind))
+
+  if count > 0 {
+    takeable_is_allowed(hosts, failed, takers, count - 1, to, kind, allows)
+  }
+}
+
+// `displace` only sees the takers. If they came from the rule, then what it returns obeys the rule.
+internal proof fn displacing_obeys(
+  hosts: [Host],
+  failed: Size,
+  takers: [List<Size>],
+  allows: readonly fn(service: Str, from: Host, to: Host) -> Bool,
+) {
+  require are_takers(takers, hosts, failed, allows)
+
+  claim if displace(hosts[failed], takers) returns displaced {
+    every service, item in displaced.movable {
+      not item.hosts.is_empty()
+        and (every at in item.hosts { may_move(hosts, failed, service, at, allows) })
+        and every at in 0..hosts.size {
+          item.hosts.has(at) or not may_move(hosts, failed, service, at, allows)
+        }
+    }
+  }
+
+  claim if displace(hosts[failed], takers) returns displaced {
+    every service, _ in displaced.stranded {
+      every at in 0..hosts.size { not may_move(hosts, failed, service, at, allows) }
+    }
+  }
+
+  claim if displace(hosts[failed], takers) returns displaced {
+    every to in 0..hosts.size {
+      every kind: Kind {
+        most_load(displaced.movable, to, kind) <= allowed_load(hosts, failed, to, kind, allows)
+      }
+    }
+  }
+
+  prove every to in 0..hosts.size {
+    every kind: Kind {
+      takeable_load(hosts[failed], takers, takers.size, to, kind)
+        == allowed_load(hosts, failed, to, kind, allows)
+    }
+  } by {
+    takeable_is_allowed(hosts, failed, takers, takers.size, to, kind, allows)
+  }
+}

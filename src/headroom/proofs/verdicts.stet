@@ -55,7 +55,7 @@ proof fn hopeless_verdict_holds(
   require trial.answers.are_right(trial.hosts, trial.failed, allows)
 
   claim if trial.recall_takers(allows) returns takers
-      and displace(trial.hosts, trial.failed, allows, takers) returns displaced
+      and displace(trial.hosts[trial.failed], takers) returns displaced
       and settle(trial.hosts, trial.failed, displaced, max_steps) returns :hopeless {
     is_hopeless(trial.hosts, trial.failed, allows)
   }
