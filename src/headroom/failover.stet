@@ -1,6 +1,8 @@
 // Plays out the failure of a host, by moving its services onto the survivors.
 //
-// Hosts are named by their positions in the list that the caller passes.
+// Hosts are named by their positions in the list that the caller passes. Begin with `play_out`,
+// whose helpers follow it. The spec functions that its claims name come last, since they're part of
+// what it promises. Those that only its proof needs are in proofs/failover.stet.
 part proofs/failover
 
 import maps
@@ -197,145 +199,41 @@ pub fn play_out(
   Outcome { failed, moves, stranded: displaced.stranded, overloads, suggested, is_best }
 }
 
-// It's negative if the host's own forecast is above its capacity.
-pub spec fn Host.room(self, kind: Kind) -> Int { @capacity.part(kind) - @used(kind) }
+// Returns the survivors that may take each of the failed host's services.
+fn find_takers(
+  hosts: [Host],
+  failed: Size,
+  allows: readonly fn(service: Str, from: Host, to: Host) -> Bool,
+) -> List<List<Size>> {
+  require failed < hosts.size
 
-pub spec fn Host.used(self, kind: Kind) -> Int {
-  if kind is :cpu {
-    maps.sum(@services, demand => demand.cpu)
-  } else {
-    maps.sum(@services, demand => demand.memory)
-  }
+  claim are_takers(result, hosts, failed, allows)
+  claim identical(result, every_taker(hosts, failed, allows))
+
+  hosts[failed].services.entry_list()
+    .map(entry => allowed_survivors(hosts, failed, entry.key, allows))
 }
 
-// Whether `to` is a survivor that the rule allows for a service of the failed host.
-internal spec fn may_move(
+internal fn allowed_survivors(
   hosts: [Host],
   failed: Size,
   service: Str,
-  to: Int,
   allows: readonly fn(service: Str, from: Host, to: Host) -> Bool,
-) -> Bool {
-  failed < hosts.size
-    and 0 <= to < hosts.size
-    and to != failed
-    and allows(service, hosts[failed], hosts[to])
-}
+) -> List<Size> {
+  require failed < hosts.size
 
-// How far the host at position `at` is above its capacity after the moves. It's negative if there's
-// room to spare.
-spec fn cpu_over(host: Host, at: Int, moves: Map<Text, Move>) -> Int {
-  maps.sum(host.services, demand => demand.cpu)
-    + maps.sum(moves, move => if move.to == at { move.demand.cpu } else { 0 })
-    - host.capacity.cpu
-}
-
-spec fn memory_over(host: Host, at: Int, moves: Map<Text, Move>) -> Int {
-  maps.sum(host.services, demand => demand.memory)
-    + maps.sum(moves, move => if move.to == at { move.demand.memory } else { 0 })
-    - host.capacity.memory
-}
-
-spec fn fits(host: Host, at: Int, moves: Map<Text, Move>, added: Resources) -> Bool {
-  cpu_over(host, at, moves) <= added.cpu and memory_over(host, at, moves) <= added.memory
-}
-
-internal spec fn is_excess(host: Host, at: Int, moves: Map<Text, Move>, excess: Resources) -> Bool {
-  excess.cpu == max(cpu_over(host, at, moves), 0)
-    and excess.memory == max(memory_over(host, at, moves), 0)
-}
-
-// How far the host would be above its capacity if it received `load`.
-spec fn lack(host: Host, kind: Kind, load: Int) -> Int {
-  own = if kind is :cpu {
-    maps.sum(host.services, demand => demand.cpu)
-  } else {
-    maps.sum(host.services, demand => demand.memory)
+  claim result == takers_among(hosts, failed, service, hosts.size, allows)
+  claim every at in result { may_move(hosts, failed, service, at, allows) }
+  claim every at in 0..hosts.size {
+    result.has(at) or not may_move(hosts, failed, service, at, allows)
   }
 
-  max(own + load - host.capacity.part(kind), 0)
-}
-
-// How much of the failed host's load the rule allows on the host at position `to`.
-spec fn allowed_load(
-  hosts: [Host],
-  failed: Size,
-  to: Int,
-  kind: Kind,
-  allows: readonly fn(service: Str, from: Host, to: Host) -> Bool,
-) -> Int {
-  host = hosts.get(failed) else return 0
-  host.services.entry_list()
-    .sum(entry => part_if(may_move(hosts, failed, entry.key, to, allows), entry.value, kind))
-}
-
-// Whether `other` sends each service to a survivor that the rule allows, unless there's none.
-spec fn is_allowed(
-  hosts: [Host],
-  failed: Size,
-  other: Map<Text, Size>,
-  allows: readonly fn(service: Str, from: Host, to: Host) -> Bool,
-) -> Bool {
-  host = hosts.get(failed) else return false
-  every service, _ in host.services {
-    (other.get(service) is some(to) and may_move(hosts, failed, service, to, allows))
-      or every at in 0..hosts.size { not may_move(hosts, failed, service, at, allows) }
+  var allowed = List<Size>()
+  for at, host in hosts {
+    if at != failed and allows(service, hosts[failed], host) { allowed.push(at) }
   }
-}
 
-// How much of the host's load `other` sends to the host at position `to`.
-internal spec fn sent_load(host: Host, other: Map<Text, Size>, to: Size, kind: Kind) -> Int {
-  host.services.entry_list().sum(entry => part_if(other.get(entry.key) == to, entry.value, kind))
-}
-
-// The weight of the capacity that a survivor would need, if the services moved as `other` says.
-spec fn needed_on(hosts: [Host], failed: Size, other: Map<Text, Size>, at: Int) -> Int {
-  if at == failed or failed >= hosts.size or not (0 <= at < hosts.size) { return 0 }
-  lacked_weight(
-    hosts[at],
-    sent_load(hosts[failed], other, at, :cpu),
-    sent_load(hosts[failed], other, at, :memory),
-  )
-}
-
-spec fn lacked_weight(host: Host, cpu: Int, memory: Int) -> Int {
-  packing.weight(lack(host, :cpu, cpu), lack(host, :memory, memory))
-}
-
-spec fn weight_on(amounts: ByHost, at: Int) -> Int {
-  amount = amounts.get(at) else return 0
-  packing.weight(amount.cpu, amount.memory)
-}
-
-// The most that any placement of these items could put on the host at position `to`.
-spec fn most_load(movable: Map<Text, packing.Item>, to: Size, kind: Kind) -> Int {
-  maps.sum(movable, item => part_if(item.hosts.has(to), item.demand, kind))
-}
-
-spec fn moved_load(moves: Map<Text, Move>, to: Size, kind: Kind) -> Int {
-  if kind is :cpu {
-    maps.sum(moves, move => if move.to == to { move.demand.cpu } else { 0 })
-  } else {
-    maps.sum(moves, move => if move.to == to { move.demand.memory } else { 0 })
-  }
-}
-
-internal spec fn part_if(counts: Bool, demand: Demand, kind: Kind) -> Int {
-  if counts { demand.part(kind) } else { 0 }
-}
-
-// Whether each amount is for a survivor, and is no more than some placement would leave it short.
-spec fn could_need(
-  hosts: [Host],
-  failed: Size,
-  movable: Map<Text, packing.Item>,
-  amounts: ByHost,
-) -> Bool {
-  every at, amount in amounts {
-    at < hosts.size and at != failed and not amount.is_zero() and every kind: Kind {
-      amount.part(kind) <= lack(hosts[at], kind, most_load(movable, at, kind))
-    }
-  }
+  allowed
 }
 
 // The failed host's services, divided by whether any survivor may take them.
@@ -417,43 +315,6 @@ internal fn displace(lost: Host, takers: [List<Size>]) -> Displaced {
   }
 
   Displaced { movable, stranded }
-}
-
-// Returns the survivors that may take each of the failed host's services.
-fn find_takers(
-  hosts: [Host],
-  failed: Size,
-  allows: readonly fn(service: Str, from: Host, to: Host) -> Bool,
-) -> List<List<Size>> {
-  require failed < hosts.size
-
-  claim are_takers(result, hosts, failed, allows)
-  claim identical(result, every_taker(hosts, failed, allows))
-
-  hosts[failed].services.entry_list()
-    .map(entry => allowed_survivors(hosts, failed, entry.key, allows))
-}
-
-internal fn allowed_survivors(
-  hosts: [Host],
-  failed: Size,
-  service: Str,
-  allows: readonly fn(service: Str, from: Host, to: Host) -> Bool,
-) -> List<Size> {
-  require failed < hosts.size
-
-  claim result == takers_among(hosts, failed, service, hosts.size, allows)
-  claim every at in result { may_move(hosts, failed, service, at, allows) }
-  claim every at in 0..hosts.size {
-    result.has(at) or not may_move(hosts, failed, service, at, allows)
-  }
-
-  var allowed = List<Size>()
-  for at, host in hosts {
-    if at != failed and allows(service, hosts[failed], host) { allowed.push(at) }
-  }
-
-  allowed
 }
 
 internal data Placement { moves: Map<Text, Move>, is_best: Bool }
@@ -561,8 +422,9 @@ internal fn find_overloads(
   }
 
   claim every at, excess in result {
-    excess.cpu == max(cpu_over(hosts[at], at, moves) - amount_for(added, at).cpu, 0)
-      and excess.memory == max(memory_over(hosts[at], at, moves) - amount_for(added, at).memory, 0)
+    excess.cpu == max(over(hosts[at], at, moves, :cpu) - amount_for(added, at).cpu, 0)
+      and excess.memory
+        == max(over(hosts[at], at, moves, :memory) - amount_for(added, at).memory, 0)
   }
 
   var overloads = Map<Size, Resources>()
@@ -574,6 +436,13 @@ internal fn find_overloads(
   }
 
   overloads
+}
+
+fn received(moves: Map<Text, Move>, host: Size) -> Resources {
+  Resources {
+    cpu: Size(maps.sum(moves, move => if move.to == host { move.demand.cpu } else { 0 })),
+    memory: Size(maps.sum(moves, move => if move.to == host { move.demand.memory } else { 0 })),
+  }
 }
 
 // Adding just the overloads is enough for the placement that was found. But it leaves an exact fit,
@@ -640,9 +509,116 @@ fn top_up(edit added: ByHost, missing: ByHost) {
   for at, amount in missing { added[at] = amount_for(added, at).plus(amount) }
 }
 
-fn received(moves: Map<Text, Move>, host: Size) -> Resources {
-  Resources {
-    cpu: Size(maps.sum(moves, move => if move.to == host { move.demand.cpu } else { 0 })),
-    memory: Size(maps.sum(moves, move => if move.to == host { move.demand.memory } else { 0 })),
+// ---- What the claims on `play_out` mean ----
+
+pub spec fn Host.used(self, kind: Kind) -> Int {
+  if kind is :cpu {
+    maps.sum(@services, demand => demand.cpu)
+  } else {
+    maps.sum(@services, demand => demand.memory)
   }
+}
+
+// It's negative if the host's own forecast is above its capacity.
+pub spec fn Host.room(self, kind: Kind) -> Int { @capacity.part(kind) - @used(kind) }
+
+// Whether `to` is a survivor that the rule allows for a service of the failed host.
+internal spec fn may_move(
+  hosts: [Host],
+  failed: Size,
+  service: Str,
+  to: Int,
+  allows: readonly fn(service: Str, from: Host, to: Host) -> Bool,
+) -> Bool {
+  failed < hosts.size
+    and 0 <= to < hosts.size
+    and to != failed
+    and allows(service, hosts[failed], hosts[to])
+}
+
+// How much load the moves bring to the host at position `to`.
+spec fn moved_load(moves: Map<Text, Move>, to: Size, kind: Kind) -> Int {
+  if kind is :cpu {
+    maps.sum(moves, move => if move.to == to { move.demand.cpu } else { 0 })
+  } else {
+    maps.sum(moves, move => if move.to == to { move.demand.memory } else { 0 })
+  }
+}
+
+// How far the host at position `at` is above its capacity after the moves. It's negative if there's
+// room to spare.
+spec fn over(host: Host, at: Size, moves: Map<Text, Move>, kind: Kind) -> Int {
+  moved_load(moves, at, kind) - host.room(kind)
+}
+
+spec fn fits(host: Host, at: Size, moves: Map<Text, Move>, added: Resources) -> Bool {
+  over(host, at, moves, :cpu) <= added.cpu and over(host, at, moves, :memory) <= added.memory
+}
+
+internal spec fn is_excess(
+  host: Host,
+  at: Size,
+  moves: Map<Text, Move>,
+  excess: Resources,
+) -> Bool {
+  excess.cpu == max(over(host, at, moves, :cpu), 0)
+    and excess.memory == max(over(host, at, moves, :memory), 0)
+}
+
+// How far the host would be above its capacity if it received `load`.
+spec fn lack(host: Host, kind: Kind, load: Int) -> Int { max(load - host.room(kind), 0) }
+
+// How much of the failed host's load the rule allows on the host at position `to`.
+spec fn allowed_load(
+  hosts: [Host],
+  failed: Size,
+  to: Int,
+  kind: Kind,
+  allows: readonly fn(service: Str, from: Host, to: Host) -> Bool,
+) -> Int {
+  host = hosts.get(failed) else return 0
+  host.services.entry_list()
+    .sum(entry => part_if(may_move(hosts, failed, entry.key, to, allows), entry.value, kind))
+}
+
+// Whether `other` sends each service to a survivor that the rule allows, unless there's none.
+spec fn is_allowed(
+  hosts: [Host],
+  failed: Size,
+  other: Map<Text, Size>,
+  allows: readonly fn(service: Str, from: Host, to: Host) -> Bool,
+) -> Bool {
+  host = hosts.get(failed) else return false
+  every service, _ in host.services {
+    (other.get(service) is some(to) and may_move(hosts, failed, service, to, allows))
+      or every at in 0..hosts.size { not may_move(hosts, failed, service, at, allows) }
+  }
+}
+
+// How much of the host's load `other` sends to the host at position `to`.
+internal spec fn sent_load(host: Host, other: Map<Text, Size>, to: Size, kind: Kind) -> Int {
+  host.services.entry_list().sum(entry => part_if(other.get(entry.key) == to, entry.value, kind))
+}
+
+// The weight of the capacity that a survivor would need, if the services moved as `other` says.
+spec fn needed_on(hosts: [Host], failed: Size, other: Map<Text, Size>, at: Int) -> Int {
+  if at == failed or failed >= hosts.size or not (0 <= at < hosts.size) { return 0 }
+  lacked_weight(
+    hosts[at],
+    sent_load(hosts[failed], other, at, :cpu),
+    sent_load(hosts[failed], other, at, :memory),
+  )
+}
+
+spec fn lacked_weight(host: Host, cpu: Int, memory: Int) -> Int {
+  packing.weight(lack(host, :cpu, cpu), lack(host, :memory, memory))
+}
+
+spec fn weight_on(amounts: ByHost, at: Int) -> Int {
+  amount = amounts.get(at) else return 0
+  packing.weight(amount.cpu, amount.memory)
+}
+
+internal spec fn part_if(counts: Bool, demand: Demand, kind: Kind) -> Int {
+  if counts { demand.part(kind) } else { 0 }
 }

@@ -158,6 +158,8 @@ fn Trial.recall_survivors(
   allowed
 }
 
+// ---- What the claims here and in purchase.stet mean ----
+
 pub spec fn Answers.are_right(
   self,
   hosts: [Host],

@@ -2,6 +2,25 @@
 // hosts a search is given.
 part of failover
 
+// The most that any placement of these items could put on the host at position `to`.
+spec fn most_load(movable: Map<Text, packing.Item>, to: Size, kind: Kind) -> Int {
+  maps.sum(movable, item => part_if(item.hosts.has(to), item.demand, kind))
+}
+
+// Whether each amount is for a survivor, and is no more than some placement would leave it short.
+spec fn could_need(
+  hosts: [Host],
+  failed: Size,
+  movable: Map<Text, packing.Item>,
+  amounts: ByHost,
+) -> Bool {
+  every at, amount in amounts {
+    at < hosts.size and at != failed and not amount.is_zero() and every kind: Kind {
+      amount.part(kind) <= lack(hosts[at], kind, most_load(movable, at, kind))
+    }
+  }
+}
+
 // How much more a host could be given, before it had room for every service that it may take.
 spec fn left_to_add(
   hosts: [Host],
@@ -36,9 +55,7 @@ proof fn less_is_left(
 }
 
 spec fn is_room(host: Host, room: Resources) -> Bool {
-  room.cpu == max(host.capacity.cpu - maps.sum(host.services, demand => demand.cpu), 0)
-    and room.memory
-      == max(host.capacity.memory - maps.sum(host.services, demand => demand.memory), 0)
+  room.cpu == max(host.room(:cpu), 0) and room.memory == max(host.room(:memory), 0)
 }
 
 // Whether `other` gives each item one of its hosts.
