@@ -8,7 +8,7 @@ import parallel
 import random
 import ./failover { ByHost, Host }
 import ./resources { Kind, Resources }
-import ./verdicts { Answers, Trial, Verdict, ask, could_take, is_called_safe, is_hopeless, judge }
+import ./verdicts { Answers, Failure, Verdict, ask, could_take, is_called_safe, is_hopeless, judge }
 
 pub const max_new_hosts = 8
 
@@ -94,7 +94,7 @@ pub fn plan(
 
   var suspects = Suspects.new(hosts.size)
   best = suspects.first_to_pass(
-    Test { hosts: upgraded, answers, models, max_steps, bar: :works },
+    Screening { hosts: upgraded, answers, models, max_steps, pass_mark: :works },
     orders,
     allows,
   )
@@ -105,7 +105,7 @@ pub fn plan(
   }
 
   doubted = suspects.first_to_pass(
-    Test { hosts: upgraded, answers, models, max_steps, bar: :may_work },
+    Screening { hosts: upgraded, answers, models, max_steps, pass_mark: :may_work },
     orders.reversed(),
     allows,
   )
@@ -338,23 +338,33 @@ fn makes_up(order: Order, models: [Model], shortfall: Resources) -> Bool {
     and order.sum(model => models[model].capacity.memory) >= shortfall.memory
 }
 
-type Bar = works | may_work
+// What a screening asks of each failure's verdict.
+type PassMark =
+  | works     // it's safe, as for the order to buy
+  | may_work  // it isn't hopeless, as for an order that leaves the plan in doubt
 
-fn Bar.admits(self, verdict: Verdict) -> Bool {
+fn PassMark.admits(self, verdict: Verdict) -> Bool {
   match self {
     :works => verdict is :safe
     :may_work => verdict is not :hopeless
   }
 }
 
-// An order passes if the bar admits every failure's verdict. `hosts` are already upgraded, so the
-// loss of a new host, which is empty, is always safe. `answers` are by failed host.
-data Test { hosts: [Host], answers: [Answers], models: [Model], max_steps: Size, bar: Bar }
+// What every order is put through. Each `Failure` is the loss of one host from one order's fleet,
+// and the order passes if all of their verdicts meet the pass mark. `hosts` are already upgraded,
+// so the loss of a new host, which is empty, is always safe. `answers` are by failed host.
+data Screening {
+  hosts: [Host],
+  answers: [Answers],
+  models: [Model],
+  max_steps: Size,
+  pass_mark: PassMark,
+}
 
-fn Test.fleet_with(self, order: Order) -> List<Host> { with_new_hosts(@hosts, @models, order) }
+fn Screening.fleet_with(self, order: Order) -> List<Host> { with_new_hosts(@hosts, @models, order) }
 
 // Returns the orders that this one failure doesn't defeat.
-fn Test.sift(
+fn Screening.sift(
   self,
   orders: [Order],
   failed: Size,
@@ -366,12 +376,12 @@ fn Test.sift(
   claim every order in orders { result.has(order) or @is_defeated(order, allows) }
 
   fleets = parallel.map(orders, order => @fleet_with(order))
-  trials = fleets.map(fleet => Trial { hosts: fleet, failed, answers: @answers[failed] })
-  judged = judge(trials, allows, @max_steps)
+  failures = fleets.map(fleet => Failure { hosts: fleet, failed, answers: @answers[failed] })
+  judged = judge(failures, allows, @max_steps)
 
   var left = List<Order>()
   for at, order in orders {
-    if @bar.admits(judged[at]) { left.push(order) }
+    if @pass_mark.admits(judged[at]) { left.push(order) }
   }
 
   left
@@ -397,16 +407,16 @@ fn Suspects.new(count: Size) -> Suspects {
 // What defeats one order usually defeats the next, so most orders take just one search.
 fn Suspects.first_to_pass(
   edit self,
-  test: Test,
+  screening: Screening,
   orders: [Order],
   allows: readonly fn(service: Str, from: Host, to: Host) -> Bool,
 ) -> Order? {
-  proved require @positions.size == test.hosts.size and test.has_right_answers(allows)
+  proved require @positions.size == screening.hosts.size and screening.has_right_answers(allows)
 
-  claim @positions.size == test.hosts.size
-  claim if result is some(order) { orders.has(order) and test.is_passed(order, allows) }
+  claim @positions.size == screening.hosts.size
+  claim if result is some(order) { orders.has(order) and screening.is_passed(order, allows) }
   claim if result is none {
-    every order in orders { test.is_defeated(order, allows) }
+    every order in orders { screening.is_defeated(order, allows) }
   }
 
   var start = 0
@@ -415,10 +425,12 @@ fn Suspects.first_to_pass(
     var left = copy orders[start..end]
     while not left.is_empty() {
       invariant every order in left { orders.has(order) }
-      invariant every order in orders[..end] { left.has(order) or test.is_defeated(order, allows) }
+      invariant every order in orders[..end] {
+        left.has(order) or screening.is_defeated(order, allows)
+      }
 
-      failed = @find_culprit(test, left[0], allows) else return left[0]
-      left = test.sift(left[1..], failed, allows)
+      failed = @find_culprit(screening, left[0], allows) else return left[0]
+      left = screening.sift(left[1..], failed, allows)
     }
 
     start = end
@@ -430,32 +442,36 @@ fn Suspects.first_to_pass(
 // Returns a host whose failure defeats the order, if there is one, and tries it first from then on.
 fn Suspects.find_culprit(
   edit self,
-  test: Test,
+  screening: Screening,
   order: Order,
   allows: readonly fn(service: Str, from: Host, to: Host) -> Bool,
 ) -> Size? {
-  proved require @positions.size == test.hosts.size and test.has_right_answers(allows)
+  proved require @positions.size == screening.hosts.size and screening.has_right_answers(allows)
 
-  claim @positions.size == test.hosts.size
-  claim if result is none { test.is_passed(order, allows) } else { test.is_defeated(order, allows) }
+  claim @positions.size == screening.hosts.size
+  claim if result is none {
+    screening.is_passed(order, allows)
+  } else {
+    screening.is_defeated(order, allows)
+  }
 
-  fleet = test.fleet_with(order)
+  fleet = screening.fleet_with(order)
   var start = 0
   while start < @positions.size {
-    invariant test.bar is :may_work or every failed in @positions[..start] {
-      is_called_safe(fleet, failed, allows, test.max_steps)
+    invariant screening.pass_mark is :may_work or every failed in @positions[..start] {
+      is_called_safe(fleet, failed, allows, screening.max_steps)
     }
 
     // The batches begin small, since the culprit is usually among the first.
     end = min(start + min(start + 1, batch_size), @positions.size)
-    trials = @positions[start..end].map(failed => Trial {
+    failures = @positions[start..end].map(failed => Failure {
       hosts: fleet,
       failed,
-      answers: test.answers[failed],
+      answers: screening.answers[failed],
     })
 
-    judged = judge(trials, allows, test.max_steps)
-    if judged.find_where(verdict => not test.bar.admits(verdict)) is some(at) {
+    judged = judge(failures, allows, screening.max_steps)
+    if judged.find_where(verdict => not screening.pass_mark.admits(verdict)) is some(at) {
       @positions.insert(0, @positions.remove(start + at))
       return @positions[0]
     }

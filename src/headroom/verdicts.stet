@@ -17,51 +17,52 @@ pub type Verdict =
   | hopeless  // no placement fits
   | unsure    // the search ran out of steps without a fit
 
-// The failure of `hosts[failed]`. The rule isn't asked again for what's in `answers`.
-pub data Trial { hosts: [Host], failed: Size, answers: Answers = Answers {} }
+// The loss of `hosts[failed]`, to be judged. The rule isn't asked again for what's in `answers`.
+pub data Failure { hosts: [Host], failed: Size, answers: Answers = Answers {} }
 
-// Gives the verdict of `play_out` on each trial, without the further searches that a suggestion
+// Gives the verdict of `play_out` on each failure, without the further searches that a suggestion
 // takes. The searches share all of the cores, but `allows` is only called on the caller's thread.
 pub fn judge(
-  trials: [Trial],
+  failures: [Failure],
   allows: readonly fn(service: Str, from: Host, to: Host) -> Bool,
   max_steps: Size = default_max_steps,
 ) -> List<Verdict> {
-  proved require every trial in trials {
-    trial.answers.are_right(trial.hosts, trial.failed, allows)
+  proved require every failure in failures {
+    failure.answers.are_right(failure.hosts, failure.failed, allows)
   }
 
-  claim result.size == trials.size
-  claim every at, trial in trials {
-    if play_out(trial.hosts, trial.failed, allows, max_steps) returns outcome {
+  claim result.size == failures.size
+  claim every at, failure in failures {
+    if play_out(failure.hosts, failure.failed, allows, max_steps) returns outcome {
       (result[at] is :safe) == outcome.is_safe()
     }
   }
 
-  claim every at, trial in trials {
-    if result[at] is :hopeless { is_hopeless(trial.hosts, trial.failed, allows) }
+  claim every at, failure in failures {
+    if result[at] is :hopeless { is_hopeless(failure.hosts, failure.failed, allows) }
   }
 
-  displaced = trials.map(trial => displace(trial.hosts[trial.failed], trial.recall_takers(allows)))
-  prove every at, trial in trials {
-    every _, item in displaced[at].movable { not item.hosts.has(trial.failed) }
+  displaced =
+    failures.map(failure => displace(failure.hosts[failure.failed], failure.recall_takers(allows)))
+  prove every at, failure in failures {
+    every _, item in displaced[at].movable { not item.hosts.has(failure.failed) }
   } by {
-    if trial.recall_takers(allows) returns takers {
-      failover.displacing_obeys(trial.hosts, trial.failed, takers, allows)
+    if failure.recall_takers(allows) returns takers {
+      failover.displacing_obeys(failure.hosts, failure.failed, takers, allows)
     }
   }
 
-  prove every at, trial in trials {
-    if settle(trial.hosts, trial.failed, displaced[at], max_steps) returns :hopeless {
-      is_hopeless(trial.hosts, trial.failed, allows)
+  prove every at, failure in failures {
+    if settle(failure.hosts, failure.failed, displaced[at], max_steps) returns :hopeless {
+      is_hopeless(failure.hosts, failure.failed, allows)
     }
   } by {
-    hopeless_verdict_holds(trial, allows, max_steps)
+    hopeless_verdict_holds(failure, allows, max_steps)
   }
 
   parallel.filled_by(
-    trials.size,
-    at => settle(trials[at].hosts, trials[at].failed, displaced[at], max_steps),
+    failures.size,
+    at => settle(failures[at].hosts, failures[at].failed, displaced[at], max_steps),
   )
 }
 
@@ -114,7 +115,7 @@ pub fn ask(
 }
 
 // Returns what `failover.find_takers` would, but only asks the rule what isn't in the answers.
-fn Trial.recall_takers(
+fn Failure.recall_takers(
   self,
   allows: readonly fn(service: Str, from: Host, to: Host) -> Bool,
 ) -> List<List<Size>> {
@@ -129,7 +130,7 @@ fn Trial.recall_takers(
   @hosts[@failed].services.entry_list().map(entry => @recall_survivors(entry.key, allows))
 }
 
-fn Trial.recall_survivors(
+fn Failure.recall_survivors(
   self,
   service: Str,
   allows: readonly fn(service: Str, from: Host, to: Host) -> Bool,

@@ -7,7 +7,7 @@ test "a verdict alone agrees with the outcome, and is only hopeless if nothing f
   for seed in 0..150 {
     hosts = random_cluster(seed, 2 + seed % 3, 6)
     verdicts =
-      judge(List.filled_by(hosts.size, failed => Trial { hosts, failed }), by_label, max_steps)
+      judge(List.filled_by(hosts.size, failed => Failure { hosts, failed }), by_label, max_steps)
     for failed, outcome in check(hosts, by_label, max_steps) {
       verdict = verdicts[failed]
       expect (verdict is :safe) == outcome.is_safe()

@@ -1,27 +1,27 @@
 // Why an order that's passed over can't work.
 part of purchase
 
-// The plan relies on the first test for the order that passes, and on the second for those that
-// don't.
-spec fn Test.is_passed(
+// The plan relies on the first screening for the order that passes, and on the second for those
+// that don't.
+spec fn Screening.is_passed(
   self,
   order: [Size],
   allows: readonly fn(service: Str, from: Host, to: Host) -> Bool,
 ) -> Bool {
-  @bar is :may_work or every failed in 0..@hosts.size {
+  @pass_mark is :may_work or every failed in 0..@hosts.size {
     is_called_safe(extended(@hosts, @models, order), failed, allows, @max_steps)
   }
 }
 
-spec fn Test.is_defeated(
+spec fn Screening.is_defeated(
   self,
   order: [Size],
   allows: readonly fn(service: Str, from: Host, to: Host) -> Bool,
 ) -> Bool {
-  @bar is :works or is_doomed(extended(@hosts, @models, order), allows)
+  @pass_mark is :works or is_doomed(extended(@hosts, @models, order), allows)
 }
 
-spec fn Test.has_right_answers(
+spec fn Screening.has_right_answers(
   self,
   allows: readonly fn(service: Str, from: Host, to: Host) -> Bool,
 ) -> Bool {

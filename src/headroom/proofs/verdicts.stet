@@ -47,17 +47,17 @@ proof fn overload_is_unavoidable(
 }
 
 proof fn hopeless_verdict_holds(
-  trial: Trial,
+  failure: Failure,
   allows: readonly fn(service: Str, from: Host, to: Host) -> Bool,
   max_steps: Size,
 ) {
-  require trial.failed < trial.hosts.size
-  require trial.answers.are_right(trial.hosts, trial.failed, allows)
+  require failure.failed < failure.hosts.size
+  require failure.answers.are_right(failure.hosts, failure.failed, allows)
 
-  claim if trial.recall_takers(allows) returns takers
-      and displace(trial.hosts[trial.failed], takers) returns displaced
-      and settle(trial.hosts, trial.failed, displaced, max_steps) returns :hopeless {
-    is_hopeless(trial.hosts, trial.failed, allows)
+  claim if failure.recall_takers(allows) returns takers
+      and displace(failure.hosts[failure.failed], takers) returns displaced
+      and settle(failure.hosts, failure.failed, displaced, max_steps) returns :hopeless {
+    is_hopeless(failure.hosts, failure.failed, allows)
   }
 }
 
