@@ -16,6 +16,13 @@ const min_history_days = 28
 const run_count = 8
 const min_days_for_runs = 120
 
+// A history is mostly idle if its later median is below a hundredth of its highest sample.
+const idle_divisor = 100
+
+// A day's floor is from a tenth to a half of the later median.
+const lowest_floor_divisor = 10
+const highest_floor_divisor = 2
+
 pub data Sample { date: time.Date, demand: Demand }
 
 pub type Limit = Int where 1 <= it <= max_demand
@@ -153,23 +160,19 @@ fn estimate(points: [Point], until: time.DayNumber) -> Estimate {
   claim result.highest <= result.amount
 
   // The caller is told exactly when a rise is found, and then isn't projected.
-  claim result.omits_rise == (find_growth returned [_, ..] and Growth.highest_by never called)
+  claim result.omits_rise == (find_growth returned some(_) and Growth.highest_by never called)
 
   // A point that's later than `until` would shrink, but it still counts as it was measured.
   var highest: Amount = 0
   for point in points { highest = max(highest, point.amount) }
 
   peaks = daily_peaks(points)
-  lines = find_growth(peaks)
-  growth = lines.first() else return Estimate { highest, amount: highest }
+  growth = find_growth(peaks) else return Estimate { highest, amount: highest }
   if is_short(peaks) or growth.is_mostly_idle(highest) {
     return Estimate { highest, amount: highest, omits_rise: true }
   }
 
-  // The steeper line gives the higher amount, unless `until` is before the point that they share.
-  var amount: Int = highest
-  for line in lines { amount = max(amount, line.highest_by(until, peaks)) }
-  Estimate { highest, amount }
+  Estimate { highest, amount: max(Int(highest), growth.highest_by(until, peaks)) }
 }
 
 // `peaks` are in order of day.
@@ -195,21 +198,38 @@ fn Slope.between(early: Point, late: Point) -> Slope {
 
 fn Slope.is_below(self, other: Slope) -> Bool { @rise * other.days < other.rise * @days }
 
-// A rising line through the middle of the history's later half. It's made from medians, so that a
-// seasonal peak or an outage doesn't tilt it.
-data Growth { late: Point, slope: Slope } where slope.rise > 0
+// How a history rose. It's made from medians, so that a seasonal peak or an outage doesn't tilt it.
+data Growth {
+  late: Point,      // the middle of the history's later half
+  halves: Slope,    // from the middle of the earlier half to `late`, which may not be a rise
+  steepest: Slope,  // that slope, or the runs' if it's steeper
+} where steepest.rise > 0
 
-// Returns the line with the halves' slope, and the one with the runs' slope if that's steeper. It
-// leaves out one that's flat or falling, since a decline isn't safe to count on.
-fn find_growth(peaks: [Point]) -> List<Growth> {
+// Returns none if the history is flat or falling, since a decline isn't safe to count on.
+fn find_growth(peaks: [Point]) -> Growth? {
   half = peaks.size / 2
-  if half == 0 { return [] }
-  early = middle(peaks[..half])
+  if half == 0 { return none }
   late = middle(peaks[peaks.size - half..])
+  halves = Slope.between(middle(peaks[..half]), late)
+  steepest = if slope_of_runs(peaks) is some(runs) and halves.is_below(runs) {
+    runs
+  } else {
+    halves
+  }
 
-  var slopes: List<Slope> = [Slope.between(early, late)]
-  if slope_of_runs(peaks) is some(slope) and slopes[0].is_below(slope) { slopes.push(slope) }
-  slopes.filter(slope => slope.rise > 0).map(slope => Growth { late, slope })
+  if steepest.rise > 0 { Growth { late, halves, steepest } } else { none }
+}
+
+// If the usual day is this far below the busiest, the medians only measure what's used while idle.
+fn Growth.is_mostly_idle(self, highest: Amount) -> Bool { idle_divisor * @late.amount < highest }
+
+// Returns the highest peak to expect up to `until`.
+fn Growth.highest_by(self, until: time.DayNumber, peaks: [Point]) -> Int {
+  highest = Line { late: @late, slope: @steepest }.highest_by(until, peaks)
+  if @halves == @steepest or @halves.rise <= 0 { return highest }
+
+  // If `until` is before the point that the two lines share, the halves' line may give more.
+  max(highest, Line { late: @late, slope: @halves }.highest_by(until, peaks))
 }
 
 // Returns the median slope between pairs of runs. A long season can lift the median of a whole
@@ -235,32 +255,32 @@ fn middle(points: [Point]) -> Point {
   Point { day: points[at].day, amount: points.map(point => point.amount).sorted()[at] }
 }
 
-// If the usual day is this far below the busiest, the medians only measure what's used while idle.
-fn Growth.is_mostly_idle(self, highest: Amount) -> Bool { 100 * @late.amount < highest }
+// A rising line through the middle of the history's later half, which gives the usual demand.
+data Line { late: Point, slope: Slope } where slope.rise > 0
 
-// A level is an amount times twice the slope's days, which keeps the line and half a median whole.
-fn Growth.line_level(self, day: time.DayNumber) -> Int {
-  2 * (@late.amount * @slope.days + @slope.rise * (day - @late.day))
+// A level is an amount times `highest_floor_divisor` and the slope's days, which keeps the line and
+// the highest floor whole.
+fn Line.level_on(self, day: time.DayNumber) -> Int {
+  highest_floor_divisor * (@late.amount * @slope.days + @slope.rise * (day - @late.day))
 }
 
-// The level of half of the later median, which is the highest that a floor can be.
-fn Growth.half_level(self) -> Int { @late.amount * @slope.days }
+fn Line.highest_floor_level(self) -> Int { @late.amount * @slope.days }
 
 // The least that a day's usual demand is taken to be, since the line may be near zero there.
 // `nearby` is the median around that day. If that's very low, the service had barely started, and
 // to divide by it would scale up a load test without limit.
-fn Growth.floor_level(self, nearby: Amount) -> Int {
-  is_own_floor = 10 * nearby >= @late.amount and 2 * nearby <= @late.amount
-  if is_own_floor { 2 * nearby * @slope.days } else { @half_level() }
+fn Line.floor_level(self, nearby: Amount) -> Int {
+  is_own_floor = highest_floor_divisor * nearby <= @late.amount <= lowest_floor_divisor * nearby
+  if is_own_floor { highest_floor_divisor * nearby * @slope.days } else { @highest_floor_level() }
 }
 
 // Scales each day's peak from the usual demand then to that at `until`, and returns the highest.
-fn Growth.highest_by(self, until: time.DayNumber, peaks: [Point]) -> Int {
-  at_end = max(@line_level(until), @half_level())
+fn Line.highest_by(self, until: time.DayNumber, peaks: [Point]) -> Int {
+  at_end = max(@level_on(until), @highest_floor_level())
   var highest = 0, window = Window {}
   for point in peaks {
-    var usual = @line_level(point.day)
-    if usual < @half_level() {
+    var usual = @level_on(point.day)
+    if usual < @highest_floor_level() {
       usual = max(usual, @floor_level(window.median_around(point.day, peaks)))
     }
 
