@@ -11,10 +11,11 @@ import time
 
 sys.path.insert(0, str(pathlib.Path(__file__).resolve().parent.parent / "test"))
 import plans
+import program
 
 
 def measure(title, fleet):
-    with plans.start_program(fleet, "--plan") as process:
+    with program.start(fleet, "--plan") as process:
         next(line for line in process.stdout if line.startswith("Unsafe failures"))
         started = time.monotonic()
         lines = process.stdout.read().splitlines()[1:]

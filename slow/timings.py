@@ -11,11 +11,12 @@ import time
 
 sys.path.insert(0, str(pathlib.Path(__file__).resolve().parent.parent / "test"))
 import fleets
+import program
 
 
 def measure(title, fleet, peaks):
     started = time.monotonic()
-    fleets.run_program(fleet)
+    program.run(fleet, "--moves")
     seconds = time.monotonic() - started
     failures = fleets.check_report(fleet, peaks)
     unsafe_count = sum(not failure["is_safe"] for failure in failures.values())

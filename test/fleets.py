@@ -6,18 +6,16 @@ import datetime
 import fractions
 import functools
 import itertools
-import json
 import math
-import os
 import random
-import re
 import statistics
-import subprocess
+
+import program
+import report
+from program import UNTIL
 
 HEADER = "date,host,service,cpu_millicores,memory_mb\n"
-CAVEAT = "The search ran out of steps, so (less|less or none) may do"
 RESOURCES = ("cpu_millicores", "memory_mb")
-UNTIL = datetime.date(2027, 12, 31)
 
 
 def make_fleet(host_count, service_count, day_count, slack):
@@ -301,64 +299,16 @@ def total(amounts):
     return sum(cpu for cpu, _ in amounts), sum(memory for _, memory in amounts)
 
 
-def amount(text):
-    found = [re.search(rf"([\d,]+) {unit}", text) for unit in ("millicore", "MB")]
-    return tuple(int(match[1].replace(",", "")) if match else 0 for match in found)
-
-
-def run_program(fleet):
-    with open("fleet.json", "w") as out:
-        json.dump(fleet, out)
-    command = [os.environ["PROGRAM"], "fleet.json", "history.csv", "--until", str(UNTIL), "--moves"]
-    return subprocess.run(command, capture_output=True, text=True)
-
-
-def run(fleet):
-    """Returns the rows of the report's table, its lines about growth, and what it says of each failure."""
-    ran = run_program(fleet)
-    assert not ran.stderr, ran.stderr
-    forecasts, *growth, details, summary = ran.stdout.split("\n\n")
-
-    title, heading, *rows = forecasts.splitlines()
-    assert title == f"Forecast peak demand up to {UNTIL}"
-    assert heading.split() == ["host", "millicores", "capacity", "MB", "capacity"]
-    table = [(name, *map(int, rest)) for name, *rest in (r.replace(",", "").split() for r in rows)]
-
-    failures = {}
-    for line in details.splitlines():
-        if match := re.fullmatch(r"If (\w+) fails: (safe|UNSAFE)", line):
-            assert match[1] not in failures
-            failure = failures[match[1]] = {
-                "is_safe": match[2] == "safe", "is_smallest": False, "offers_overloads": False,
-                "moves": [], "stranded": [], "over": {}, "add": {},
-            }
-        elif match := re.fullmatch(r"  (\w+) moves to (\w+) \((.*)\)", line):
-            failure["moves"].append((match[1], match[2], amount(match[3])))
-        elif match := re.fullmatch(r"  (\w+) is stranded \((.*)\): no survivor may take it", line):
-            failure["stranded"].append((match[1], amount(match[2])))
-        elif match := re.fullmatch(r"  (\w+) is overloaded by (.*)", line):
-            failure["over"][match[1]] = amount(match[2])
-        elif match := re.fullmatch(r"    add (.*) to (\w+)", line):
-            failure["add"][match[2]] = amount(match[1])
-        elif line == "  The smallest capacity that prevents the overload:":
-            failure["is_smallest"] = True
-        elif line == "  Those amounts are the smallest capacity that prevents the overload.":
-            failure["is_smallest"] = failure["offers_overloads"] = True
-        elif match := re.fullmatch(rf"  Those amounts prevent the overload\. {CAVEAT}\.", line):
-            failure["offers_overloads"], failure["may_do"] = True, match[1]
-        elif line.startswith("  With just those, a second check would miss"):
-            assert failure["offers_overloads"]
-        else:
-            match = re.fullmatch(rf"  This capacity prevents the overload\. {CAVEAT}:", line)
-            assert match, line
-            failure["may_do"] = match[1]
-
-    assert list(failures) == [host["name"] for host in fleet["hosts"]]
-    unsafe_count = sum(not each["is_safe"] for each in failures.values())
-    assert (ran.returncode, summary) == (
-        (1, f"Unsafe failures: {unsafe_count} of {len(failures)}.\n") if unsafe_count
+def read_report(fleet):
+    """Runs the program, and returns its report, once the summary and the exit code are seen to agree with it."""
+    output, exit_code = program.run(fleet, "--moves")
+    printed = report.parse(output)
+    assert list(printed.failures) == [host["name"] for host in fleet["hosts"]]
+    unsafe_count = sum(not each["is_safe"] for each in printed.failures.values())
+    assert (exit_code, printed.summary) == (
+        (1, f"Unsafe failures: {unsafe_count} of {len(printed.failures)}.\n") if unsafe_count
         else (0, "The cluster survives the loss of any one host.\n"))
-    return table, growth, failures
+    return printed
 
 
 def may_take(fleet, peaks, service, host):
@@ -396,7 +346,7 @@ def survivors_of(fleet, failed):
 
 def check_report(fleet, peaks, unprojected=(), limited=()):
     """Runs the program, checks all of its report, and returns what that says of each failure."""
-    table, growth, failures = run(fleet)
+    table, notes, failures, _ = read_report(fleet)
     loads = {name: total(services.values()) for name, services in peaks.items()}
     for row, host in zip(table, fleet["hosts"], strict=True):
         cpu, memory = loads[host["name"]]
@@ -413,7 +363,7 @@ def check_report(fleet, peaks, unprojected=(), limited=()):
         wording.format(host["name"], ", ".join(services))
         for wording, named in kinds.items() for host in fleet["hosts"]
         if (services := sorted(service for name, service in named if name == host["name"]))]
-    assert growth == (["\n".join(lines)] if lines else []), growth
+    assert notes == lines, notes
 
     for failed, failure in failures.items():
         survivors = survivors_of(fleet, failed)
@@ -470,7 +420,7 @@ def check_suggestions(fleet, failures):
             cpu, memory = failure["add"].get(host["name"], (0, 0))
             host["cpu_millicores"] += cpu
             host["memory_mb"] += memory
-        _, _, again = run(grown)
+        again = read_report(grown).failures
         assert not again[failed]["over"], f"{failed}: still overloaded with the suggested capacity"
         assert again[failed]["is_safe"] == (not failure["stranded"])
 

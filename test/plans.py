@@ -2,36 +2,23 @@
 """Runs the built program with --plan, carries out each plan, and checks the fleet again."""
 import copy
 import itertools
-import json
-import os
 import random
 import re
-import subprocess
 
 import fleets
+import program
+import report
 
 NO_ORDER = "No order of up to 8 hosts makes every failure safe."
 NOT_FOUND = "No order was found. The search ran out of steps, so one may exist."
 
 
-def start_program(fleet, *options):
-    with open("fleet.json", "w") as out:
-        json.dump(fleet, out)
-    command = [os.environ["PROGRAM"], "fleet.json", "history.csv", "--until", str(fleets.UNTIL), *options]
-    return subprocess.Popen(command, stdout=subprocess.PIPE, text=True)
-
-
-def run_program(fleet, *options):
-    with start_program(fleet, *options) as process:
-        return process.stdout.read(), process.wait()
-
-
 def run_plan(fleet, *options):
     """Returns the plan's lines, and checks that --plan changes nothing else."""
-    report, exit_code = run_program(fleet, *options)
-    output, plan_exit_code = run_program(fleet, "--plan", *options)
-    assert plan_exit_code == exit_code and output.startswith(report + "\n")
-    return output[len(report) + 1:].splitlines()
+    usual, exit_code = program.run(fleet, *options)
+    output, plan_exit_code = program.run(fleet, "--plan", *options)
+    assert plan_exit_code == exit_code and output.startswith(usual + "\n")
+    return output[len(usual) + 1:].splitlines()
 
 
 def with_new_hosts(fleet, counts):
@@ -49,7 +36,7 @@ def carry_out(fleet, lines):
     assert lines[0] == "Plan for every failure:", lines
     for line in lines[1:-1]:
         if match := re.fullmatch(r"  add (.*) to (\w+)", line):
-            cpu, memory = fleets.amount(match[1])
+            cpu, memory = report.parse_amount(match[1])
             hosts[match[2]]["cpu_millicores"] += cpu
             hosts[match[2]]["memory_mb"] += memory
         else:
@@ -59,7 +46,7 @@ def carry_out(fleet, lines):
 
 
 def check_carried_out(fleet, lines, *options):
-    _, exit_code = run_program(carry_out(fleet, lines), *options)
+    _, exit_code = program.run(carry_out(fleet, lines), *options)
     assert exit_code == 0, "a failure is unsafe after the plan was carried out"
 
 
@@ -92,7 +79,7 @@ def ranked_orders(models):
 
 
 def model_plan(fleet, peaks):
-    """Returns the lines that the ticket calls for, if no search runs out of steps."""
+    """Returns the lines that README.md and NOTES.md call for, if no search runs out of steps."""
     upgraded, lines, models = copy.deepcopy(fleet), ["Plan for every failure:"], fleet["models"]
     for host in upgraded["hosts"]:
         load, added = fleets.total(peaks[host["name"]].values()), []
@@ -197,7 +184,7 @@ def main():
             {"name": "fast", "cpu_millicores": 8_000, "memory_mb": 30_000, "labels": ["ssd"], "price": 8}]
         lines = run_plan(fleet, "--steps", steps)
         grown = (with_new_hosts(fleet, counts) for counts in ranked_orders(fleet["models"]))
-        if working := next((each for each in grown if run_program(each, "--steps", steps)[1] == 0), None):
+        if working := next((each for each in grown if program.run(each, "--steps", steps)[1] == 0), None):
             assert carry_out(fleet, lines) == working, lines
         else:
             assert lines == [NOT_FOUND], lines
