@@ -10,12 +10,13 @@ import tempfile
 import time
 
 sys.path.insert(0, str(pathlib.Path(__file__).resolve().parent.parent / "test"))
+import cases
 import plans
 import program
 
 
-def measure(title, fleet):
-    with program.start(fleet, "--plan") as process:
+def measure(title, case):
+    with program.start(case, "--plan") as process:
         next(line for line in process.stdout if line.startswith("Unsafe failures"))
         started = time.monotonic()
         lines = process.stdout.read().splitlines()[1:]
@@ -24,7 +25,7 @@ def measure(title, fleet):
     print(f"{title}: {seconds:.1f} s. {lines[-1].strip()}", flush=True)
     assert seconds <= 120
     if lines[0] not in (plans.NO_ORDER, plans.NOT_FOUND):
-        plans.check_carried_out(fleet, lines)
+        plans.check_carried_out(case, lines)
     return seconds, lines
 
 
@@ -40,15 +41,15 @@ def add_rules(fleet):
 
 with tempfile.TemporaryDirectory() as folder:
     os.chdir(folder)
-    measure("the totals rule out every order", plans.make_large_fleet(room=0, smallest=3000, step=100))
-    measure("one large host is enough", plans.make_large_fleet(room=400, smallest=40_000, step=1000))
-    measure("every order is searched, and none works", plans.make_large_fleet(room=400, smallest=3000, step=100))
-    measure("many orders nearly work", plans.make_large_fleet(room=0, smallest=4600, step=100))
+    measure("the totals rule out every order", cases.make_large_fleet(room=0, smallest=3000, step=100))
+    measure("one large host is enough", cases.make_large_fleet(room=400, smallest=40_000, step=1000))
+    measure("every order is searched, and none works", cases.make_large_fleet(room=400, smallest=3000, step=100))
+    measure("many orders nearly work", cases.make_large_fleet(room=0, smallest=4600, step=100))
 
-    fleet = plans.make_large_fleet(room=0, smallest=4700, step=40)
-    with_one_rule, _ = measure("the same, with other models", fleet)
-    add_rules(fleet)
-    with_rules, lines = measure("the same, with a rule for every service", fleet)
+    case = cases.make_large_fleet(room=0, smallest=4700, step=40)
+    with_one_rule, _ = measure("the same, with other models", case)
+    add_rules(case.fleet)
+    with_rules, lines = measure("the same, with a rule for every service", case)
     assert lines[1:] == [
         "  buy 1 of m2 at 1,274 each",
         "  buy 1 of m3 at 1,411 each",

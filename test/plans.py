@@ -1,38 +1,37 @@
 #!/usr/bin/env python3
 """Runs the built program with --plan, carries out each plan, and checks the fleet again."""
-import copy
 import itertools
-import random
 import re
 
-import fleets
+import cases
 import program
 import report
+from model import find_peaks, may_take, survivors_of, total
 
 NO_ORDER = "No order of up to 8 hosts makes every failure safe."
 NOT_FOUND = "No order was found. The search ran out of steps, so one may exist."
 
 
-def run_plan(fleet, *options):
+def run_plan(case, *options):
     """Returns the plan's lines, and checks that --plan changes nothing else."""
-    usual, exit_code = program.run(fleet, *options)
-    output, plan_exit_code = program.run(fleet, "--plan", *options)
+    usual, exit_code = program.run(case, *options)
+    output, plan_exit_code = program.run(case, "--plan", *options)
     assert plan_exit_code == exit_code and output.startswith(usual + "\n")
     return output[len(usual) + 1:].splitlines()
 
 
-def with_new_hosts(fleet, counts):
-    grown = copy.deepcopy(fleet)
-    for model, count in zip(fleet["models"], counts, strict=True):
+def with_new_hosts(case, counts):
+    grown = case.copy()
+    for model, count in zip(case.fleet["models"], counts, strict=True):
         host = {key: value for key, value in model.items() if key != "price"}
-        grown["hosts"] += [{**host, "name": f"{model['name']}_{n}", "spare": True} for n in range(count)]
+        grown.fleet["hosts"] += [{**host, "name": f"{model['name']}_{n}", "spare": True} for n in range(count)]
     return grown
 
 
-def carry_out(fleet, lines):
-    """Returns the fleet of someone who did just as the lines say."""
-    upgraded, counts = copy.deepcopy(fleet), {model["name"]: 0 for model in fleet["models"]}
-    hosts = {host["name"]: host for host in upgraded["hosts"]}
+def carry_out(case, lines):
+    """Returns the case of someone who did just as the lines say."""
+    upgraded, counts = case.copy(), {model["name"]: 0 for model in case.fleet["models"]}
+    hosts = {host["name"]: host for host in upgraded.fleet["hosts"]}
     assert lines[0] == "Plan for every failure:", lines
     for line in lines[1:-1]:
         if match := re.fullmatch(r"  add (.*) to (\w+)", line):
@@ -45,28 +44,28 @@ def carry_out(fleet, lines):
     return with_new_hosts(upgraded, counts.values())
 
 
-def check_carried_out(fleet, lines, *options):
-    _, exit_code = program.run(carry_out(fleet, lines), *options)
+def check_carried_out(case, lines, *options):
+    _, exit_code = program.run(carry_out(case, lines), *options)
     assert exit_code == 0, "a failure is unsafe after the plan was carried out"
 
 
 def can_place(fleet, peaks, failed, services):
     """Whether these services of the failed host all fit, which it finds out by trying every way."""
-    survivors = fleets.survivors_of(fleet, failed)
+    survivors = survivors_of(fleet, failed)
     peaks = {name: {} for name in survivors} | peaks
 
     def can_place_rest(waiting, loads):
         if not waiting:
             return True
         for name, host in survivors.items():
-            cpu, memory = fleets.total([loads[name], peaks[failed][waiting[0]]])
+            cpu, memory = total([loads[name], peaks[failed][waiting[0]]])
             if (cpu <= host["cpu_millicores"] and memory <= host["memory_mb"]
-                    and fleets.may_take(fleet, peaks, waiting[0], host)
+                    and may_take(fleet, peaks, waiting[0], host)
                     and can_place_rest(waiting[1:], {**loads, name: (cpu, memory)})):
                 return True
         return False
 
-    return can_place_rest(services, {name: fleets.total(peaks[name].values()) for name in survivors})
+    return can_place_rest(services, {name: total(peaks[name].values()) for name in survivors})
 
 
 def price_of(counts, models):
@@ -78,11 +77,12 @@ def ranked_orders(models):
     return sorted(orders, key=lambda counts: (price_of(counts, models), sum(counts), [-n for n in counts]))
 
 
-def model_plan(fleet, peaks):
+def model_plan(case):
     """Returns the lines that README.md and NOTES.md call for, if no search runs out of steps."""
-    upgraded, lines, models = copy.deepcopy(fleet), ["Plan for every failure:"], fleet["models"]
-    for host in upgraded["hosts"]:
-        load, added = fleets.total(peaks[host["name"]].values()), []
+    upgraded, lines, models = case.copy(), ["Plan for every failure:"], case.fleet["models"]
+    peaks = find_peaks(case)
+    for host in upgraded.fleet["hosts"]:
+        load, added = total(peaks[host["name"]].values()), []
         for key, unit, needed in zip(("cpu_millicores", "memory_mb"), ("millicores", "MB"), load):
             if (lacked := needed - host[key]) > 0:
                 added.append(f"{lacked:,} {unit.rstrip('s') if lacked == 1 else unit}")
@@ -94,13 +94,13 @@ def model_plan(fleet, peaks):
     misfits = [
         f"  {service} on {name} fits on no survivor or model"
         for name in peaks for service in sorted(peaks[name])
-        if not can_place(one_of_each, peaks, name, [service])]
+        if not can_place(one_of_each.fleet, peaks, name, [service])]
     if misfits:
         return [NO_ORDER] + misfits
 
     for counts in ranked_orders(models):
         grown = with_new_hosts(upgraded, counts)
-        if all(can_place(grown, peaks, name, list(peaks[name])) for name in peaks):
+        if all(can_place(grown.fleet, peaks, name, list(peaks[name])) for name in peaks):
             lines += [
                 f"  buy {count} of {model['name']} at {model['price']:,} each"
                 for count, model in zip(counts, models) if count]
@@ -110,63 +110,18 @@ def model_plan(fleet, peaks):
     return [NO_ORDER]
 
 
-def make_models(seed):
-    rng = random.Random(seed)
-    return [{
-        "name": name,
-        "cpu_millicores": rng.choice([4_000, 16_000, 32_000]),
-        "memory_mb": rng.choice([16_000, 64_000, 128_000]),
-        "labels": rng.sample(["gpu", "spot", "ssd"], rng.randint(0, 3)),
-        "price": rng.choice([600, 1200, 1800]),
-    } for name in rng.sample(["big", "fast", "plain", "small"], rng.randint(1, 4))]
-
-
-def make_large_fleet(room, smallest, step):
-    """Writes history.csv, and returns 1,000 hosts of 30 services, and six models that go up by `step`.
-
-    Each host has the same load of 36 cores. It has up to `room` millicores to spare, and up to 400
-    is too little for nearly any service, though the totals don't show that.
-    """
-    rng = random.Random(1)
-
-    def split(whole):
-        shares = [rng.uniform(1, 3) for _ in range(30)]
-        return [int(whole * share / sum(shares)) for share in shares]
-
-    hosts = []
-    with open("history.csv", "w") as history:
-        history.write(fleets.HEADER)
-        for number in range(1000):
-            cpus, memories = split(36_000), split(144_000)
-            for service, cpu, memory in zip(rng.sample(range(150), 30), cpus, memories):
-                history.write(f"2026-01-01,h{number},s{service},{cpu},{memory}\n")
-            hosts.append({
-                "name": f"h{number}",
-                "cpu_millicores": sum(cpus) + rng.randint(0, room),
-                "memory_mb": sum(memories) + rng.randint(0, 4 * room),
-            })
-
-    models = [{
-        "name": f"m{number}",
-        "cpu_millicores": smallest + step * number,
-        "memory_mb": 4 * (smallest + step * number),
-        "price": 1000 + 137 * number,
-    } for number in range(6)]
-    return {"hosts": hosts, "rules": {"s0": {"one_per_host": True}}, "models": models}
-
-
 def main():
     endings = []
     for seed in range(300):
-        fleet, peaks, _ = fleets.make_untidy_fleet(seed)
+        case = cases.make_untidy_fleet(seed)
         if seed >= 200:
-            fleets.add_limits(fleet, peaks, seed)
-        fleet["models"] = make_models(seed)
+            case = cases.with_limits(case, seed)
+        case.fleet["models"] = cases.make_models(seed)
         try:
-            lines = run_plan(fleet)
-            assert lines == model_plan(fleet, peaks), lines
+            lines = run_plan(case)
+            assert lines == model_plan(case), lines
             if lines[0] != NO_ORDER:
-                check_carried_out(fleet, lines)
+                check_carried_out(case, lines)
         except AssertionError as error:
             raise AssertionError(f"the untidy fleet with seed {seed}") from error
         endings.append(lines[-1])
@@ -178,24 +133,24 @@ def main():
     # These have too many services for every placement to be tried, so each order gets the usual check.
     endings = []
     for slack, steps in itertools.product([0, 0.5, 0.9], ["0", "20000", "2000000"]):
-        fleet, _ = fleets.make_fleet(host_count=6, service_count=30, day_count=1, slack=slack)
-        fleet["models"] = [
+        case = cases.make_fleet(host_count=6, service_count=30, day_count=1, slack=slack)
+        case.fleet["models"] = [
             {"name": "plain", "cpu_millicores": 6_000, "memory_mb": 24_000, "labels": [], "price": 5},
             {"name": "fast", "cpu_millicores": 8_000, "memory_mb": 30_000, "labels": ["ssd"], "price": 8}]
-        lines = run_plan(fleet, "--steps", steps)
-        grown = (with_new_hosts(fleet, counts) for counts in ranked_orders(fleet["models"]))
+        lines = run_plan(case, "--steps", steps)
+        grown = (with_new_hosts(case, counts) for counts in ranked_orders(case.fleet["models"]))
         if working := next((each for each in grown if program.run(each, "--steps", steps)[1] == 0), None):
-            assert carry_out(fleet, lines) == working, lines
+            assert carry_out(case, lines) == working, lines
         else:
             assert lines == [NOT_FOUND], lines
         endings.append(lines[-1])
     assert any("a cheaper one may do" in ending for ending in endings)
 
-    fleet = make_large_fleet(room=0, smallest=4900, step=4)
-    check_carried_out(fleet, run_plan(fleet))
+    case = cases.make_large_fleet(room=0, smallest=4900, step=4)
+    check_carried_out(case, run_plan(case))
 
     # Each order of 8 hosts has to be searched, and none works.
-    assert run_plan(make_large_fleet(room=0, smallest=4600, step=4)) == [NOT_FOUND]
+    assert run_plan(cases.make_large_fleet(room=0, smallest=4600, step=4)) == [NOT_FOUND]
 
 
 if __name__ == "__main__":
