@@ -1,8 +1,10 @@
 # headroom
 
-Checks whether a cluster would survive the loss of any one host at its coming peak. It forecasts each host's demand from its services' history, plays out each host's failure, and says which survivors would be overloaded, by how much, and what capacity to add. It can also plan one purchase that covers every failure. It's a Stet library (src/headroom/) with a small command.
+Headroom checks whether a cluster would survive the loss of any one host at its coming peak. You give it your hosts, and a history of what each service has used on them. It forecasts each host's peak, and then plays out each host's failure by moving its services onto the survivors. It tells you which survivors would be overloaded, by how much, and what capacity to add. It's a Stet library with a small command.
 
-## The command
+## Check a cluster
+
+Build the command, and check the example's three hosts up to the end of 2027:
 
     stet build
     tmp/main example/fleet.json example/history.csv --until 2027-12-31
@@ -24,80 +26,64 @@ If cedar fails: safe
 Unsafe failures: 1 of 3.
 ```
 
-`--moves` also shows where each service goes, `--plan` says [what to buy](#what-to-buy), and `--steps N` sets how long to search for each placement. The exit code is 0 if every failure is safe, 1 if one isn't, 2 for bad input and 3 if output was lost.
+This cluster can lose birch or cedar, but it can't lose alder until birch has 1,472 MB more. The exit code is 0 if every failure is safe, 1 if one isn't, 2 for bad input and 3 if output was lost. Add `--moves` to see where each service goes, `--plan` to see [what to buy](#what-to-buy), or `--steps N` to set how long to search for each placement.
 
-**The fleet** ([example](example/fleet.json)) is JSON. Each of its `hosts` has a `name`, a capacity in `cpu_millicores` and `memory_mb`, and optional `labels`. A host with no history needs `"spare": true`. `rules` may give a service any of these:
+**The fleet** ([example](example/fleet.json)) is a JSON file. Each of its `hosts` has a `name`, a capacity in `cpu_millicores` and `memory_mb`, and optional `labels`. A host with no history needs `"spare": true`. Its `rules` may give a service any of these:
 
-| Rule | The service may only move to a host that |
+| Rule | Meaning |
 |-|-|
-| `"needs": ["ssd"]` | has all of these labels |
-| `"avoids": ["spot"]` | has none of these labels |
-| `"one_per_host": true` | doesn't already run it |
+| `"needs": ["ssd"]` | It may only move to a host that has all of these labels. |
+| `"avoids": ["spot"]` | It may only move to a host that has none of these labels. |
+| `"one_per_host": true` | It may only move to a host that doesn't already run it. Otherwise the two demands add up. |
+| `"max_cpu_millicores": 3000`, `"max_memory_mb": 8192` | Its growth stops at this limit, which is a whole number from 1 to 1,000,000,000. |
 
-A rule may also give a limit, `max_cpu_millicores` or `max_memory_mb`, which is described below.
+Names are matched exactly, and the run is refused if a rule misses a service or a label only by a capital letter.
 
-Names are matched exactly. So that a capital letter can't free a service from its rule, the run is refused if a rule names `db` and the history has `DB`, or a rule names `spot` and a host or a model has `Spot`.
+**The history** ([example](example/history.csv)) is a CSV file, or `-` for standard input. It has the columns `date`, `host`, `service`, `cpu_millicores` and `memory_mb`. A date is `2026-11-27` or an RFC 3339 time, and rows may be in any order. A row is the service's whole demand on that host. Cells may be quoted, but a line break inside one is refused, even in the header.
 
-**The history** ([example](example/history.csv)) is CSV with the columns `date`, `host`, `service`, `cpu_millicores` and `memory_mb`, or `-` for standard input. A date is `2026-11-27` or an RFC 3339 time, and rows may be in any order. A row is the service's whole demand on that host, so add up its replicas first: of several rows for a day, only the highest counts. Cells may be quoted, but a line break inside one is refused, even in the header, since two stray quotes would hide the rows between them.
+Read the [known limits](#known-limits) before you trust a verdict of safe.
 
-**The forecast** supposes that any day of the history may come again, larger by as much as the service will have grown by `--until`. So include last year's seasonal peak, since one that isn't in the history can't be foreseen. A host's forecast is the sum of its services' peaks. Growth is a straight line through the median day of each half of the history. A long season can hide growth from the halves, so with samples on at least 120 days, the line takes the median slope between eight equal runs of those days, if that's steeper. That's a guess, and its limits are in the table below. NOTES.md has the exact rules.
+## What's proved, and what's only tested
 
-**Growth isn't projected from a short or mostly idle history.** That's one whose first and last days are fewer than 28 days apart, or whose later median is below a hundredth of its highest sample. The forecast for that resource is then its highest sample. If that leaves out a rise, a line under the table names the host's services, and the exit code doesn't change:
+**These are proved,** for any input and however short the search:
+- Each service of a failed host moves whole to a survivor that the rules allow, or is stranded if they allow none. Together they add up to exactly that host's load.
+- A failure is called safe exactly when nothing is stranded and every survivor stays within its capacity. The overloads are exactly what the moves would cause.
+- The suggested capacity is for survivors only, and removes every overload. If it's called the smallest, no allowed placement needs less, counting a millicore as 4 MB. The search for it always ends.
+- If a plan is carried out, the same check calls every failure safe. If an order is called the cheapest, or none is said to exist, that's true of every placement and every order of up to 8 hosts.
+- Each row that the CSV reader finds is counted, or the run is refused. A forecast is never below a sample, and a limit only cuts its own service and resource, as described below.
+- The report is told exactly which services were cut, are above a limit or stop early, and which had a rise that was found and then left out.
+- No rule misses a service or a label because of a capital from A to Z.
+- Each host in the fleet file has its failure played out. A check only exits with 0 if every one was safe and the report was written.
+
+That a fresh search finds a fit with the suggestion is checked on every call. The proofs begin with what the JSON and CSV readers return, and end with what's passed to src/report.stet. They don't cover a run that panics, as on an overflow, which exits with 101. `stet prove --list-claims` lists the claims.
+
+**These are only tested:**
+- Reading and parsing the files, accepting good input and refusing the other kinds of bad input.
+- The forecast's growth, which includes finding a rise and judging a history short or mostly idle, and that the order of the rows doesn't matter.
+- That `forecast.peak` agrees with `forecast.predict`, and that a forecast that was too large isn't cut further than it should be.
+- That the search finishes for small clusters, and that checking again with the suggested capacity passes. The proofs would allow a search that always ran out of steps.
+- That planning ends, follows the fleet file's rules and finds an order if one works. So are its choice on a tie or in doubt, and its list of services that fit nowhere.
+- All that's printed. test/fleets.py and test/plans.py read it back and compare it with plain models.
+
+## The forecast
+
+The forecast supposes that any day of the history may come again, larger by as much as the service will have grown by `--until`. A host's forecast is the sum of its services' peaks. Growth is a straight line through the median day of each half of the history. With samples on at least 120 days, the line takes the median slope between eight equal runs of those days, if that's steeper. NOTES.md has the exact rules.
+
+Lines under the table name the services whose forecasts may be too low. They come in this order, and don't change the exit code:
 
     Growth isn't projected on alder (short or mostly idle history): api, new
-
-**Growth stops at a service's limit.** If its container is limited, give either limit or both in its rule, as whole numbers from 1 to 1,000,000,000:
-
-    "rules": {"db": {"max_cpu_millicores": 3000, "max_memory_mb": 8192}}
-
-A forecast that's above its limit is cut to it, for each resource and on each host separately, and the table, the moves, the suggestions and the plan all use the cut forecast. But it's never cut below the service's highest sample on that host, so a limit that the history has already passed only stops further growth. A limit isn't a placement rule: if a service moves to a host that already runs it, the two demands add up. Each host with a forecast that was cut gets a line, after any about growth that isn't projected, and the line doesn't change the exit code:
-
     Growth stops at a limit on alder: api, db
-
-If any of a service's samples on a host is above its limit, in either resource, it's named there too, whether or not it grows. Check that the limit is right, and is in millicores or megabytes:
-
     Already above a limit on alder: db
-
-**When a service moves, give its old rows its new host's name.** Each host is forecast from its own rows, so otherwise the seasonal peak stays behind, and the service counts on both hosts. If it ran on both at once, add up those days' rows, and if that leaves the old host with no history, make it a spare. A service is named for a host if its last day there is at least 7 days before its last day on another:
-
     History stops early on alder (a peak doesn't follow a move): web
 
-The four kinds of line come in the order shown here, and none changes the exit code.
-
-**The forecast can still be too low, with no warning,** in these cases. Each example has a year of history, unless it says otherwise, and is forecast to a year after its peak.
-
-| Case | Why | Example |
-|-|-|-|
-| An early season, with samples on fewer than 120 days | It lifts the first half's median, and there are too few days for runs | From 1,000 by 2 a day, doubled for the first 35 of 119 days: 2,136, where 3,596 is needed |
-| A season that fills the history's first third | It lifts the medians of the first three runs. A quarter of the history is enough, if it covers most of each | From 1,000 by 3 a day, doubled from January to April: 2,714 for 4,904. Doubled from January 28 to April 28: 2,702 for 4,892 |
-| Over tenfold growth since the peak | A day whose usual demand was below a tenth of the later median is taken for a load test before a launch, and is only scaled from half of that median | From 10 by 5 a day, tripled on day 10: 1,885 for 5,655 |
-| A season of a month or more, before the service doubled | The season is taken for what was usual then | From 100 by 5 a day, tripled for days 30 to 59: 3,580 for 6,660 |
-| A peak with little history around it, before the service doubled | What was usual is judged from later days, or from the peak itself | The same growth, tripled on the first day: 3,300 for 5,775. Tripled on day 30, with a sample every 30 days: 2,054 for 6,225 |
-| Growth in the peaks alone | It doesn't move the medians | A weekly job that went from 4,000 to 8,000 stays at 8,000 |
-| Growth in the last few months | Nor does that | A service that doubled in the last 80 days stays at double |
-
-It can also be too high. Four weeks of history are projected however far off `--until` is, and a load test counts as a seasonal peak once the usual demand around it is a tenth of the later median. One old row is enough to have a single week's rise projected: a week that goes from 1,000 to 1,060, with a row of 1,000 a year before, gives 8,972 a year later. And a job that doesn't grow can seem to: one that alternates between 100 and 1,000 for 30 days can be forecast at 46,640.
-
-**Two kinds of damaged input aren't noticed,** and can pass an unsafe cluster. A history that's cut off inside its last number is accepted, so `16000` may count as `160`. And an invisible character, such as a zero-width space, makes a different label, so a service that avoids `spot` may move to a host that seems to have it.
-
-**Placing services is bin packing,** so in a nearly full cluster the search may run out of steps. That can happen with five hosts of 15 services each, or with fewer if the services are alike. The report then says so. Its suggestion is still enough, but less may do. It only says that none may do if the totals allow that: each survivor can carry its own forecast, and together they have room for the services that move. A verdict of safe is always backed by a placement that fits.
-
-**The suggestion can be more than the overloads.** Adding just the overloads is always enough for the moves that were found, but it leaves an exact fit, which a second check may not find again. The report then says so, and suggests an amount with which a second check does find a fit. For a very small overload, that has been over 100 times as much. It holds for exactly that amount: with more added, as for several failures at once, the search may miss the fit and report an overload, though the earlier moves still work. More `--steps` may find them.
-
-For 1,000 hosts with 30 services each, unless a row says otherwise, these were the times on a few machines. slow/timings.py measures them on yours.
-
-| Case | Seconds | Memory |
-|-|-|-|
-| A year of daily history, a service at a time, with room to spare | 3 to 5 | 650 MB |
-| The same, with the rows in order of date | 5 to 9 | 650 MB |
-| One day's history, with placement rules, so full that every search runs out of steps | 16 to 33 | 20 MB |
-| The same, for 100 hosts with 250 services each | 70 to 165 | 15 MB |
-
-A long history of a full fleet takes the sum of both times. A failure that overloads a host is searched again for each suggestion that's tried. That can be dozens of times, if the host had 100 services or more. The time grows with `--steps`, and with the square of the number of hosts.
+1. CPU or memory rose, but is forecast at its highest sample. That happens if the first and last days are fewer than 28 days apart, or if the later half's median is below a hundredth of the highest sample.
+2. The forecast was cut to the service's limit, but no lower than its highest sample on that host. The table, the moves, the suggestions and the plan all use the cut forecast.
+3. A sample is above the limit. Check that the limit is right, and is in millicores or megabytes.
+4. The service's history goes on for at least 7 more days on another host, so it may have [moved](#known-limits).
 
 ## What to buy
 
-The fleet file may list up to six `models`. Each has a `name`, a capacity and optional `labels`, as a host does, and a `price` from 1 to 1,000,000,000. With `--plan`, the report is followed by one plan for every failure. The exit code still describes the cluster that you have now.
+The fleet file may list up to six `models`. Each has a `name`, a capacity and optional `labels`, as a host does, and a `price` from 1 to 1,000,000,000. With `--plan`, the example's report is followed by one plan for every failure. The exit code still describes the cluster that you have now.
 
 ```text
 Plan for every failure:
@@ -105,30 +91,13 @@ Plan for every failure:
   The cheapest order costs 2,000.
 ```
 
-A host whose own forecast is above its capacity is first upgraded by the difference, which isn't priced. The order is then the cheapest mix of up to 8 new hosts with which the usual check calls every failure safe. On a tie it has the fewest hosts, and then the most of the earlier models.
+Only a host whose own forecast is above its capacity is upgraded, by the difference, which isn't priced. The order is then the cheapest mix of up to 8 new hosts with which the usual check calls every failure safe. On a tie it has the fewest hosts, and then the most of the earlier models. If no order works, the plan says so, and names each service that fits on no survivor or model.
 
-**To carry out a plan,** make its upgrades, and list the new hosts with `"spare": true` at the end of the fleet, in the models' order. Check again with the same `--steps`. With other steps, or the hosts in another order, the search may miss the fit.
-
-**If no order works,** the plan says so, and names each service that fits on no survivor or model, even alone.
-
-**A search that runs out of steps rules no order out,** though the fleet's totals, or a service that fits nowhere, still do. So the plan may say that a cheaper order may do, or that none was found but one may exist. That's usual in a large fleet whose spare room is in pieces too small to use.
-
-For 1,000 hosts with 30 services each and six models, this is what `--plan` added on a few machines of four cores, with the default `--steps`. It used up to about 140 MB. slow/plan_timings.py measures the times on your machine.
-
-| Case | Seconds |
-|-|-|
-| One large host is enough, or the totals rule out every order | under 2 |
-| All 3,003 orders are searched, and none works | 12 to 36 |
-| Every host has the same load, and many orders nearly work | 23 to 75 |
-| The same, with a rule of eight labels for every service | 43, on the fastest of those machines |
-
-The searches use every core. On just one, the second and third cases took about 95 and 190 seconds. Placement rules add about as much time to a plan as they do to the report.
+To carry out a plan, make its upgrades, and list the new hosts with `"spare": true` at the end of the fleet, in the models' order. Then check again with the same `--steps`.
 
 ## The library
 
-Copy src/headroom/ into your program. `forecast.peak` gives a service's forecast. `forecast.predict` gives the same `peak`, along with `omits_rise`, which says whether a rise was left out for a short or mostly idle history. Both take optional limits, such as `forecast.Limits { cpu: 3000 }`, and `predict`'s `is_cut` says whether one lowered the forecast. Its `is_above_limit` says whether a sample is already above one.
-
-A placement rule is any function that only reads. It judges each move alone, so it can't limit how many services a host receives.
+Copy src/headroom/ into your program. A placement rule is any function that only reads and always ends, and the library's claims are proved again for yours.
 
 ```stet
 import time
@@ -161,50 +130,51 @@ fn main() {
 }
 ```
 
-`purchase.plan` gives the command's plan under your rule. `purchase.carry_out` returns the fleet once that's done, which is also how the rule sees it: upgraded, and with each new host under its model's name. A plan reuses the rule's answers, so they mustn't change from one call to the next. The library takes any number of models, but the number of orders to try grows quickly beyond six.
+`forecast.predict` gives the same `peak` as `forecast.peak`, along with `omits_rise`, `is_cut` and `is_above_limit`, which stand for the first three lines under the table. Both take optional limits, such as `forecast.Limits { cpu: 3000 }`.
 
-## What's proved
+An outcome's `is_best` says that no allowed moves need less than its overloads, and `is_smallest()` says the same of its suggestion.
 
-`stet prove --list-claims` lists the claims behind these.
+`purchase.plan` gives the command's plan under your rule, from any number of models. `purchase.carry_out` returns the fleet once that's done, which is also how the rule sees it: upgraded, and with each new host under its model's name.
 
-**The library,** for any hosts and however short the search:
-- Each service of the failed host moves whole to one survivor, or is reported as stranded. Together they add up to exactly that host's load, in millicores and in megabytes.
-- No service moves to a host that the placement rule forbids, and one is only stranded if the rule forbids every survivor.
-- A failure is called safe exactly when nothing is stranded, and the moves leave every survivor's forecast plus received load at or below its capacity.
-- The reported overloads are exactly what those moves would cause, and with the suggested capacity added, the same moves overload nobody.
-- If the moves are called the best (`is_best`), no allowed way of moving the services needs less than their overloads, counting a millicore as 4 MB. A suggestion that's called the smallest (`is_smallest()`) is just those overloads.
-- Every suggestion is for survivors only. It never gives one more than it would lack if it took every service that it may, which is a loose limit. It only goes above the overloads if a fresh search finds no fit with those.
-- A fresh search finds a fit with the suggestion. That's checked on every call, by running it.
-- The search and the suggestion always end. That doesn't say how soon.
-- If a plan is carried out, the usual check with the same steps calls every failure safe, a new host's included. It buys at most 8 hosts, and upgrades exactly those hosts that are above their own capacity, by the difference.
-- If an order is called the cheapest, each order of up to 8 hosts with a lower price leaves a failure in which no allowed placement fits. If none is said to exist, that's true of every order.
-- A service's forecast is never below any of the samples that it was made from, whatever its limits.
-- A limit never raises a forecast, or changes that of the other resource. A forecast that's at or below its limit stays as it is. One that's above is cut to the limit, or to the highest sample if that's higher.
-- A forecast has `is_cut` exactly when it's lower than it would be without limits, or would be refused as too large without them. A service that has both limits is never refused as too large.
-- A forecast has `is_above_limit` exactly when one of its samples is above a limit, in either resource.
-- A forecast has `omits_rise` exactly when a rise was found in either resource, and then wasn't projected. Finding the rise, and judging a history short or mostly idle, are only tested.
+## Known limits
 
-The rules about limits are proved of `forecast.predict`, which the command uses. That `forecast.peak` gives the same peak is only tested. So is this: when a limit brings a forecast that was too large back into range, nothing is cut further than it should be.
+### The input
+- **Replicas in separate rows count once.** Of several rows for a service, host and day, only the highest counts, so add them up first.
+- **A service that moved leaves its seasonal peak behind,** and counts on both hosts. Give its old rows its new host's name. If it ran on both at once, add up those days' rows, and if that leaves the old host with no history, make it a spare.
+- **A peak that isn't in the history can't be foreseen,** so include last year's.
+- **A limit that the history has already passed only stops further growth,** until you remove the higher rows. Nor is a limit a placement rule, so two demands on one host may add up to more.
+- **Two kinds of damage aren't noticed,** and can pass an unsafe cluster. In a history that's cut off inside its last number, `16000` may count as `160`. And an invisible character makes a different label, so a service that avoids `spot` may move to a host that seems to have it.
 
-The rules about moves and plans cover the placement rule that the command passes. A program that copies the library has them proved again for its own rule, which has to end too.
+### The forecast
+**It can be too low, with no warning,** in these cases. Each example has a year of history, unless it says otherwise, and is forecast to a year after its peak.
 
-**The command:**
-- Each row that the CSV reader finds is either refused, which ends the run, or counted: its host's forecast for its service is at least as high, in both resources.
-- A line of the history is refused if the CSV reader is still inside a row from the line before.
-- A host runs just the services that have rows for it. Each is forecast from all of its samples, under its own rule's limits and no others, and each amount in a sample is a row's, from the same day.
-- Each host that's passed to the report names exactly those of its services whose forecasts have `omits_rise`, and likewise for `is_cut` and `is_above_limit`. It names a service as stopping early exactly when another host has a sample of it at least 7 days after the last one here.
-- In a run that's accepted, no service with a rule differs only in the case of A to Z from one in the history, and no label in a rule from a host's or a model's.
-- The hosts are the fleet file's, each once, with its names, capacities and labels.
-- The plan that's passed to the report is the library's, for those hosts, the same `--steps`, and the file's models, of which no two share a name.
-- `needs`, `avoids` and `one_per_host` mean what the table above says, and nothing else keeps a service off a host. The moves and stranded services in the report follow them.
-- Every host's failure is played out and passed to the report, once and in order. Apart from `--help` and the like, the exit code is 0 only if every failure was safe, and no write of the report failed.
+| Case | Why | Example |
+|-|-|-|
+| An early season, with samples on fewer than 120 days | It lifts the first half's median, and there are too few days for runs | From 1,000 by 2 a day, doubled for the first 35 of 119 days: 2,136, where 3,596 is needed |
+| A season in the history's first third | It lifts the medians of the first three runs. Three months are enough, if they cover most of each | From 1,000 by 3 a day, doubled from January to April: 2,714 for 4,904. Doubled from January 28 to April 28: 2,702 for 4,892 |
+| Over tenfold growth since the peak | A day whose usual demand was below a tenth of the later median is taken for a load test before a launch, and is only scaled from half of that median | From 10 by 5 a day, tripled on day 10: 1,885 for 5,655 |
+| A season of a month or more, before the service doubled | The season is taken for what was usual then | From 100 by 5 a day, tripled for days 30 to 59: 3,580 for 6,660 |
+| A peak with little history around it, before the service doubled | What was usual is judged from later days, or from the peak itself | The same growth, tripled on the first day: 3,300 for 5,775. Tripled on day 30, with a sample every 30 days: 2,054 for 6,225 |
+| Growth in the peaks alone | It doesn't move the medians | A weekly job that went from 4,000 to 8,000 stays at 8,000 |
+| Growth in the last few months | Nor does that | A service that doubled in the last 80 days stays at double |
 
-**Where the proofs stop.** They begin with what the JSON and CSV readers return, and end with the hosts, outcomes and plan that are passed to src/report.stet. They're about runs that don't panic. An overflow or an index that's out of range is checked at run time, and stops the program with exit code 101.
+**It can also be too high.** Four weeks of history are projected however far off `--until` is, and one old row is enough to have a single week's rise projected. A load test counts as a seasonal peak once the usual demand around it is a tenth of the later median. And a job that alternates between 100 and 1,000 for 30 days can be forecast at 46,640.
 
-**Only tested:**
-- That every line of the history gets to the CSV reader, how both files and their dates are parsed, and that good input is accepted and each kind of bad input refused.
-- The forecast's growth, and that the order of the rows doesn't matter. test/fleets.py compares the built program with a plain model, on histories with growth, gaps and rows out of order, on 3,000 services at the edges of the forecast's rules, and on 400 with long seasons. It does so with and without limits. That the runs' slope lowers no forecast, and that the rules about limits change nothing for a fleet with none, rest on these tests.
-- That the search finishes for a handful of hosts and services, and finds some tight fits among more. The proofs would allow one that always ran out of steps.
-- That checking again, with the suggested capacity added to the hosts, gives the same answer as the library's own fresh search.
-- That planning ends, and finds an order if one works. The proofs would allow a plan that was always in doubt. Also only tested are which order is chosen on a tie or when there's doubt, the list of services that fit nowhere, and that the command plans under the fleet file's rules. test/plans.py compares the printed plans with a plain model, and carries them out and checks again.
-- The printed report, including its lines under the table, and that it never says that none may do when the totals rule that out. test/fleets.py reads all of it back, for fleets of up to 1,000 hosts.
+### The search
+- **It may run out of steps** in a nearly full cluster, even with five hosts of 15 services, or fewer if the services are alike. The failure is then called unsafe though a fit may exist, and the report says so. Its suggestion is still enough, but less may do. A verdict of safe is always backed by a placement that fits.
+- **The suggestion can be more than the overloads,** even 100 times more, if a second check would miss the exact fit. The report then gives both amounts. With any other amount added, as for several failures at once, the search may miss the fit. More `--steps` may find it.
+- **A plan may be in doubt.** It may say that a cheaper order may do, or that none was found but one may exist. That's usual in a large fleet whose spare room is in small pieces. Checking a plan with other steps, or with the hosts in another order, may miss the fit.
+- **A placement rule judges each move alone,** so it can't limit how many services a host receives. A plan reuses its answers, so they mustn't change from one call to the next.
+
+### Speed
+These times are for 1,000 hosts of 30 services, on a few machines of four cores. slow/timings.py and slow/plan_timings.py measure them on yours.
+
+| Case | Seconds | Memory |
+|-|-|-|
+| A year of daily history, with room to spare | 3 to 5, or up to 9 with the rows in order of date | 650 MB |
+| One day's history, so full that every search runs out of steps | 16 to 33 | 20 MB |
+| The same, for 100 hosts of 250 services | 70 to 165 | 15 MB |
+| What `--plan` adds for six models, if one host is enough or the totals rule out every order | under 2 | up to 140 MB |
+| The same, if every order is searched or many nearly work | 12 to 75, or up to 190 on one core | up to 140 MB |
+
+A long history of a full fleet takes the sum of both times. The time grows with `--steps` and with the square of the number of hosts, and an overload from a host of 100 services may be searched dozens of times. Placement rules add about as much to a plan as to the report, and the library's plans slow down quickly beyond six models.
