@@ -229,27 +229,6 @@ spec fn takeable_load(lost: Host, takers: [List<Size>], count: Int, to: Size, ki
     + part_if(takers[count - 1].has(to), lost.services.entry_list()[count - 1].value, kind)
 }
 
-proof fn takeable_is_allowed(
-  hosts: [Host],
-  failed: Size,
-  takers: [List<Size>],
-  count: Size,
-  to: Size,
-  kind: Kind,
-  allows: readonly fn(service: Str, from: Host, to: Host) -> Bool,
-) {
-  require are_takers(takers, hosts, failed, allows) and count <= takers.size and to < hosts.size
-  decreases count
-
-  claim takeable_load(hosts[failed], takers, count, to, kind)
-    == hosts[failed].services.entry_list()[..count]
-      .sum(entry => part_if(may_move(hosts, failed, entry.key, to, allows), entry.value, kind))
-
-  if count > 0 {
-    takeable_is_allowed(hosts, failed, takers, count - 1, to, kind, allows)
-  }
-}
-
 // `displace` only sees the takers. If they came from the rule, then what it returns obeys the rule.
 internal proof fn displacing_obeys(
   hosts: [Host],
@@ -288,7 +267,5 @@ internal proof fn displacing_obeys(
       takeable_load(hosts[failed], takers, takers.size, to, kind)
         == allowed_load(hosts, failed, to, kind, allows)
     }
-  } by {
-    takeable_is_allowed(hosts, failed, takers, takers.size, to, kind, allows)
   }
 }
