@@ -50,8 +50,15 @@ pub fn Cluster.new(take fleet: Fleet, measured: History, until: time.Date) -> Cl
 
   matching.check_history(fleet, measured.samples)
   last_days = LastDays.of(measured.samples)
-  made = fleet.hosts.map(entry => forecast_host(fleet, entry, measured.samples, last_days, until))
-  Cluster { fleet, hosts: made.map(each => each.host), notes: made.map(each => each.notes) }
+
+  var hosts = List<Host>(), notes = List<Notes>()
+  for entry in fleet.hosts {
+    made = forecast_host(fleet, entry, measured.samples, last_days, until)
+    hosts.push(made.host)
+    notes.push(made.notes)
+  }
+
+  Cluster { fleet, hosts, notes }
 }
 
 data NotedHost { host: Host, notes: Notes }
